@@ -1,0 +1,3 @@
+# backfill
+
+Replays late partitions through parallel child processes. SPEC.md describes it.
