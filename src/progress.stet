@@ -1,0 +1,68 @@
+// How far a partition's replay has come. Records are written in order, so one number, `next`, says
+// which offsets are in the output, however many there are.
+
+// The largest Int is left out, so that there's always a number after a partition's end.
+pub type Offset = Int where 0 <= it <= 9_223_372_036_854_775_806
+
+pub type Progress {
+  pub readonly start: Offset,
+  pub readonly end: Offset,         // the last offset to replay
+  pub readonly next: Int,           // the first offset that isn't written yet
+  pub readonly checkpoint: Offset,  // where the next child resumes
+}
+  claim @start <= @next and @next - 1 <= @end
+  // A restart skips nothing.
+  claim @start <= @checkpoint <= @next
+  // A restarted child can always emit the end offset, as it must to finish.
+  claim @checkpoint <= @end
+
+pub type Verdict = fresh | duplicate | out_of_range | gap
+
+pub fn Progress.new(start: Offset, end: Offset) -> Progress {
+  require start <= end
+  claim result.start == start and result.end == end
+  claim result.next == start and result.checkpoint == start
+
+  Progress { start, end, next: start, checkpoint: start }
+}
+
+pub spec fn Progress.has_written(self, offset: Int) -> Bool { @start <= offset < @next }
+
+// Decides what becomes of a record. The caller has to write it if it's fresh, and only then.
+pub fn Progress.add_record(edit self, offset: Offset) -> Verdict {
+  claim (result is :fresh) == (offset == old @next and offset <= @end)
+  claim (result is :duplicate) == (old self).has_written(offset)
+  claim (result is :gap) == (old @next < offset and old @next <= @end)
+  claim identical(self, Progress { ..old self, next: @next })
+
+  // No offset is let through twice, and none counts as written unless it was let through.
+  claim if result is :fresh { not (old self).has_written(offset) }
+  claim every other: Int {
+    @has_written(other) == ((old self).has_written(other) or (result is :fresh and other == offset))
+  }
+
+  if offset < @start { return :out_of_range }
+  if offset < @next { return :duplicate }
+  if @next > @end { return :out_of_range }
+  if offset > @next { return :gap }
+  @next += 1
+  :fresh
+}
+
+// Returns false if the checkpoint is ahead of the records. That one is ignored and not moved back,
+// because a child may only be able to resume at the offsets that it names.
+pub fn Progress.add_checkpoint(edit self, offset: Offset) -> Bool {
+  claim result == (offset <= @next or @next > @end)
+  claim @checkpoint
+    == if offset <= @next and offset <= @end {
+      max(offset, old @checkpoint)
+    } else {
+      old @checkpoint
+    }
+
+  claim identical(self, Progress { ..old self, checkpoint: @checkpoint })
+
+  if offset > @next and @next <= @end { return false }
+  if @checkpoint < offset <= @end { @checkpoint = offset }
+  true
+}
