@@ -1,0 +1,32 @@
+test "a record reads back with any payload" (offset: Offset, bytes: List<u8>) {
+  payload = bytes.filter(byte => byte != '\n')
+  line = concat(["record orders {offset} ", payload, "\n"])
+  expect parse(line) == Message { partition: "orders", offset, kind: :record(payload) }
+}
+
+test "a record may have no payload" {
+  expect parse("record a 7\n") == Message { partition: "a", offset: 7, kind: :record([]) }
+}
+
+test "a checkpoint has just an offset" {
+  expect parse("checkpoint a 70\n") == Message { partition: "a", offset: 70, kind: :checkpoint }
+  expect parse("checkpoint a 70 \n") is none
+}
+
+test "a line that was cut short anywhere isn't a message" {
+  line = each("record a 123 some text\n", "checkpoint a 123\n")
+  expect parse(line.bytes[..each(0..line.size)]) is none
+}
+
+test "other lines aren't messages" {
+  line = each("", "record", "record a", "record a x", "record a -1 x", "record a  1", "note a 1")
+  expect parse("{line}\n") is none
+  expect parse("record a {each("9223372036854775807", "99999999999999999999")} x\n") is none
+}
+
+test "an output line is the partition, the offset and the payload" {
+  var lines = List<u8>()
+  add_output_line(edit lines, "a", 7, "x\ty \r")
+  add_output_line(edit lines, "b", 0, "")
+  expect lines == "a\t7\tx\ty \r\nb\t0\t\n"
+}
