@@ -1,5 +1,6 @@
 // How far a partition's replay has come. Records are written in order, so one number, `next`, says
 // which offsets are in the output, however many there are.
+import json { Json }
 
 // The largest Int is left out, so that there's always a number after a partition's end.
 pub type Offset = Int where 0 <= it <= 9_223_372_036_854_775_806
@@ -15,6 +16,8 @@ pub type Progress {
   claim @start <= @checkpoint <= @next
   // A restarted child can always emit the end offset, as it must to finish.
   claim @checkpoint <= @end
+
+pub Progress is Json
 
 pub type Verdict = fresh | duplicate | out_of_range | gap
 

@@ -1,0 +1,76 @@
+// The output folder. records.tsv has the records, and checkpoints.json has each partition's
+// progress along with the size that records.tsv had at that point.
+import io
+import json { Json }
+import system
+import tasks
+import ./progress { Progress }
+
+pub port Output {
+  append(lines: [u8]) keeps within forever -> done | failed(io.Error)
+
+  // `partitions` has to account for exactly the lines that have been appended.
+  record_checkpoints(partitions: Map<Text, Progress>) keeps within forever
+    -> done | failed(io.Error)
+}
+
+// Neither of these heeds a cancel, since a signal would then leave records that count as written
+// out of the output.
+pub fn append(lines: [u8]) {
+  match tasks.uncanceled(forever, () => Output.append(lines)) {
+    :done => {}
+    :failed(e) => fail e
+    :timed_out | :canceled | :malformed => panic("the call is local, and nothing interrupts it")
+  }
+}
+
+pub fn record_checkpoints(partitions: Map<Text, Progress>) {
+  match tasks.uncanceled(forever, () => Output.record_checkpoints(partitions)) {
+    :done => {}
+    :failed(e) => fail e
+    :timed_out | :canceled | :malformed => panic("the call is local, and nothing interrupts it")
+  }
+}
+
+data Checkpoints { records_size: Size, partitions: Map<Text, Progress> }
+
+Checkpoints is Json { is_saved = true }
+
+pub table Refusal | message: LogLine {
+  in_use          | "another run is using it"
+  no_checkpoints  | "it has records, but no checkpoints.json to say which"
+}
+
+// Holding `records` open keeps other runs out of the folder.
+pub type Folder { records: io.Appender, checkpoints_path: Path }
+
+pub fn Folder.open(path: Path) -> Folder {
+  io.make_folders(path)
+  records = io.open_appender("{path}/records.tsv", wait: 0s) catch io.Error { reason: :busy, .. } {
+    fail Refusal.in_use
+  }
+
+  if records.size > 0 { fail Refusal.no_checkpoints }
+  Folder { records, checkpoints_path: "{path}/checkpoints.json" }
+}
+
+fn Folder.save(edit self, partitions: Map<Text, Progress>) {
+  // Checkpoints are saved only once all that was appended is safely on the disk.
+  claim before io.save(_, _) { io.Appender.sync returned _ }
+  claim io.Appender.add never called
+
+  @records.sync()
+  io.save(@checkpoints_path, json.encode(Checkpoints { records_size: @records.size, partitions }))
+}
+
+pub Folder is Output {
+  fn append(edit self, lines: [u8]) -> Output.append {
+    @records.add(lines) catch e { return :failed(e) }
+    :done
+  }
+
+  fn record_checkpoints(edit self, partitions: Map<Text, Progress>) -> Output.record_checkpoints {
+    @save(partitions) catch e { return :failed(e) }
+    :done
+  }
+}
