@@ -1,0 +1,157 @@
+// The event loop, which starts children, reads them and restarts them.
+import children { Children }
+import exec
+import logging
+import streams { LineReader }
+import system
+import tasks
+import ./attempt { Attempt, Failure }
+import ./launch
+import ./output
+import ./plan { Plan }
+import ./progress { Progress }
+import ./protocol
+import ./schedule { Policy, Schedule, Turn }
+
+pub data Options { policy: Policy }
+
+// How a partition's replay ended. It's finished if there's no failure.
+pub data Outcome { name: Text, progress: Progress, restarts: Int, failure: Failure? }
+
+// Recording checkpoints waits for the disk, so it's done for many at once.
+const checkpoint_interval = 1s
+
+// A child keeps its slot until it's really gone, however long that takes after the kill.
+const stop_options = exec.StopOptions { grace: 2s, after_kill: forever }
+
+type Child { attempt: Attempt, lines: LineReader }
+
+type Runner {
+  plan: Plan,
+  schedule: Schedule,
+  progress: Map<Text, Progress>,
+  processes: Children<Text> = Children<Text>.new(max_queued_bytes: 0),
+  children: Map<Text, Child> = Map(),
+  restarts: Map<Text, Int> = Map(),
+  failures: Map<Text, Failure> = Map(),
+  checkpoints_due: MonotonicTime? = none,
+}
+
+// Returns an outcome for each partition, in the plan's order.
+pub fn run(plan: Plan, options: Options) -> List<Outcome> {
+  var runner = Runner {
+    plan,
+    schedule: Schedule.new(plan.partitions.keys(), options.policy),
+    progress: Map.of(plan.partitions.values(), it => (it.name, Progress.new(it.start, it.end))),
+  }
+
+  while not runner.schedule.is_done() { runner.run_round() }
+  output.record_checkpoints(runner.progress)
+  plan.partitions.keys().map(name => runner.outcome(name))
+}
+
+fn Runner.outcome(self, name: Str) -> Outcome {
+  restarts = @restarts.get(name) else 0
+  Outcome { name, progress: @progress[name], restarts, failure: copy @failures.get(name) }
+}
+
+fn Runner.run_round(edit self) {
+  while @schedule.start_next(Clock.monotonic()) is some(turn) { @start_child(turn) }
+
+  tasks.limit_waits(@time_to_wait(), () => @processes.wait())
+  while @processes.next() is some(event) {
+    match take event {
+      :output(name, bytes) => @read_output(name, bytes)
+      :error(name, bytes) => log_errors(name, bytes)
+      :exited(name, ended) => @end_child(name, ended.status)
+      :writable(_) => panic("children get no input")
+    }
+  }
+
+  if @checkpoints_due is some(due) and due <= Clock.monotonic() {
+    output.record_checkpoints(@progress)
+    @checkpoints_due = none
+  }
+}
+
+fn Runner.time_to_wait(self) -> Duration {
+  deadlines = [@schedule.next_due(), @checkpoints_due].filter_map(deadline => deadline)
+  first = deadlines.min() else return forever
+  max(first - Clock.monotonic(), 0s)
+}
+
+fn Runner.start_child(edit self, turn: Turn) {
+  name = turn.name
+  from = @progress[name].checkpoint
+  if turn.restarts > 0 {
+    @restarts[name] = turn.restarts
+    log(:warn, "restarting", name, [("from", from), ("restarts", turn.restarts)])
+  }
+
+  started = launch.start(@plan.partitions[name], from)
+  if not @processes.add(name, started, stop: stop_options) { panic("a partition has one child") }
+  @children[name] = Child { attempt: Attempt.new(), lines: LineReader.new(system.no_limit) }
+}
+
+// The records are appended before this returns, so neither a restart nor the recorded checkpoints
+// can get ahead of them. A line that the child never ends is never read.
+fn Runner.read_output(edit self, name: Str, take bytes: List<u8>) {
+  edit child = @children[name]
+  edit progress = @progress[name]
+  var fresh = List<u8>()
+  while (child.lines.next_from_buffer(edit bytes, ended: false) catch _ {
+    panic("there's no limit")
+  }) {
+    match child.attempt.read_line(name, edit progress, child.lines.line_with_ending()) {
+      :write(offset, payload) => protocol.add_output_line(edit fresh, name, offset, payload)
+      :drop_duplicate(offset) => log(:info, "dropped a duplicate", name, [("offset", offset)])
+      :drop_out_of_range(offset) =>
+        log(:debug, "dropped a record outside the range", name, [("offset", offset)])
+      :ignore_early_checkpoint(offset) =>
+        log(:warn, "ignored a checkpoint that's ahead of its records", name, [("offset", offset)])
+      :stop_child => {
+        log_text(
+          :warn,
+          "stopping the child at a bad line",
+          name,
+          "line",
+          child.lines.line().first_items(80).utf8_lossy(),
+        )
+        @processes.stop(name)
+      }
+      :nothing => {}
+    }
+  }
+
+  if not fresh.is_empty() { output.append(fresh) }
+  if @checkpoints_due is none { @checkpoints_due = Clock.monotonic() + checkpoint_interval }
+}
+
+fn Runner.end_child(edit self, name: Str, status: exec.ExitStatus) {
+  child = @children.swap_remove(name) else panic("only a running child can end")
+  failure = child.attempt.failure(@progress[name], status)
+  will_restart = @schedule.end(name, failure is not none, Clock.monotonic())
+  reason = failure else return log(:info, "finished", name)
+  if will_restart {
+    return log_text(:warn, "the child failed", name, "reason", "{reason}")
+  }
+
+  log_text(:error, "abandoned", name, "reason", "{reason}")
+  @failures[name] = reason
+}
+
+fn log_errors(name: Str, bytes: [u8]) {
+  for line in bytes.split('\n') {
+    if not line.is_empty() {
+      log_text(:info, "the child's stderr", name, "text", line.utf8_lossy())
+    }
+  }
+}
+
+fn log(level: logging.Level, message: LogLine, name: Str, numbers: [(LogLine, Int)] = []) {
+  logging.log(level, message, [("partition", "{name}")], numbers)
+}
+
+fn log_text(level: logging.Level, message: LogLine, name: Str, field: LogLine, text: Str) {
+  logging.log(level, message, [("partition", "{name}"), (field, "{text}")])
+}

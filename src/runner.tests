@@ -1,0 +1,132 @@
+// These run the loop with scripted children and an output in memory. A partition's command is its
+// name.
+import exec { FakeExec, FakeStreams, Script, ScriptStep, Scripts }
+import net
+import system { FakeLog }
+import ./output { Output }
+
+shared type FakeOutput { text: Text = "" }
+
+FakeOutput is Output {
+  fn append(edit self, lines: [u8]) -> Output.append {
+    @text.add(lines.utf8_lossy())
+    :done
+  }
+
+  fn record_checkpoints(edit self, _partitions: Map<Text, Progress>) -> Output.record_checkpoints {
+    :done
+  }
+}
+
+with Exec, Scripts = FakeExec.new(),
+  Net = FakeStreams.new(),
+  Log = FakeLog.new(),
+  Output = FakeOutput {}
+
+// Replays offsets 0 to 3 of each partition.
+fn replay(names: [Str], jobs: schedule.Jobs = 2) -> List<Outcome> {
+  entries = names.map(name => "\{\"name\":\"{name}\",\"start\":0,\"end\":3,\"command\":\"{name}\"}")
+  run(plan.parse("\{\"partitions\":[{entries.join(",")}]}"), Options {
+    policy: Policy { jobs, max_restarts: 2, restart_delay: 5s },
+  })
+}
+
+fn next_child(name: Str, steps: List<ScriptStep>, code: Int = 0) {
+  Exec.register_once("sh", Script { steps, code }, [name])
+}
+
+fn records(name: Str, first: Int, last: Int) -> ScriptStep {
+  :stdout(
+    List.filled_by(last - first + 1, i => "record {name} {first + i} v{first + i}\n").join("")
+  )
+}
+
+fn whole(name: Str) -> Text {
+  [0, 1, 2, 3].map(offset => "{name}\t{offset}\tv{offset}\n").join("")
+}
+
+fn resumed_from() -> List<Text> {
+  Exec.start_settings
+    .flat_map(start => start.env.filter(it => it.name == "BACKFILL_FROM"))
+    .map(it => copy it.value)
+}
+
+test "a crashed child is restarted from its checkpoint, and its repeats are dropped and logged" {
+  next_child("a", [records("a", 0, 0), :stdout("checkpoint a 1\n"), records("a", 1, 2)], code: 7)
+  next_child("a", [records("a", 1, 3)])
+  expect replay(["a"]) is [Outcome { restarts: 1, failure: none, .. }]
+  expect Output.text == whole("a") and resumed_from() == ["0", "1"]
+  expect Log.lines == [
+    `warn: the child failed partition="a" reason="exited with code 7"`,
+    `warn: restarting partition="a" from=1 restarts=1`,
+    `info: dropped a duplicate partition="a" offset=1`,
+    `info: dropped a duplicate partition="a" offset=2`,
+    `info: finished partition="a"`,
+  ]
+}
+
+test "a checkpoint is recorded only after its records reach the output" {
+  next_child(
+    "a",
+    [
+      :stdout("checkpoint a 3\n"),
+      :sleep(2s),
+      :stdout("record a 0 v0\ncheckpoint a 1\n"),
+      :sleep(2s),
+    ],
+    code: 1,
+  )
+  next_child("a", [records("a", 1, 2), :stdout("checkpoint a 3\n"), :sleep(2s), records("a", 3, 3)])
+  _ = replay(["a"])
+  expect Output.record_checkpoints.calls.map(call => call.args.partitions["a"].checkpoint)
+    == [0, 1, 3, 3]
+  expect before Output.record_checkpoints(partitions) {
+    every offset in 0..partitions["a"].checkpoint {
+      any Output.append(lines) returned :done { lines.contains("a\t{offset}\t") }
+    }
+  }
+}
+
+test "a line may come in pieces, but one that's never ended isn't written" {
+  next_child(
+    "a",
+    [:stdout("record a 0 "), :sleep(1s), :stdout("v0\nrecord a 1 v")],
+    code: each(0, 1),
+  )
+  next_child("a", [records("a", 0, 3)])
+  expect replay(["a"]) is [Outcome { restarts: 1, failure: none, .. }]
+  expect Output.text == whole("a")
+}
+
+test "a crash after the end offset takes a restart that emits it again" {
+  next_child("a", [records("a", 0, 3), :stdout("checkpoint a 3\ncheckpoint a 4\n")], code: 1)
+  next_child("a", [])
+  next_child("a", [records("a", 3, 3)])
+  expect replay(["a"]) is [Outcome { restarts: 2, failure: none, .. }]
+  expect Output.text == whole("a") and resumed_from() == ["0", "3", "3"]
+}
+
+test "a partition that keeps failing is abandoned, and the others go on" {
+  Exec.register("sh", Script { steps: [records("a", 0, 0), records("a", 2, 3), :sleep(1h)] }, ["a"])
+  next_child("b", [:stderr("warming up\n"), records("b", 0, 3)])
+  expect replay(["a", "b"], jobs: 1) is [
+    Outcome { restarts: 2, failure: some(:gap(1, 2)), .. },
+    Outcome { restarts: 0, failure: none, .. },
+  ]
+  expect Output.text == "a\t0\tv0\n" + whole("b")
+  expect Log.lines.has(`error: abandoned partition="a" reason="emitted offset 2 before 1"`)
+  expect Log.lines.has(`info: the child's stderr partition="b" text="warming up"`)
+}
+
+test "a shell that can't start counts as a failed child" {
+  expect replay(["a"]) is [Outcome { restarts: 2, failure: some(:crashed(:failed(:missing))), .. }]
+}
+
+test "as many children run at once as the limit allows" {
+  names = ["a", "b", "c", "d", "e"]
+  for name in names { next_child(name, [:sleep(10s), records(name, 0, 3)]) }
+  (jobs, rounds) = each((1, 5), (2, 3), (4, 2), (9, 1))
+  began = Clock.monotonic()
+  expect replay(names, jobs).all(outcome => outcome.failure is none)
+  expect (Clock.monotonic() - began).seconds() == 10 * rounds
+}
