@@ -41,6 +41,10 @@ pub table Refusal | message: LogLine {
   no_checkpoints  | "it has records, but no checkpoints.json to say which"
 }
 
+pub Refusal is Shown {
+  fn text(self) -> LogLine { @message }
+}
+
 // Holding `records` open keeps other runs out of the folder.
 pub type Folder { records: io.Appender, checkpoints_path: Path }
 
