@@ -13,11 +13,12 @@ import ./schedule { Jobs, Policy, Restarts }
 
 // Replays late partitions in parallel, and writes each record once.
 data Arguments {
-  plan: cli.File,              // the partitions to replay, in JSON
-  out: cli.File,               // the folder for records.tsv and checkpoints.json
-  jobs: Jobs = 4,              // how many children may run at once
-  max_restarts: Restarts = 3,  // abandon a partition that fails again after this many restarts
-  restart_delay: Delay = 1s,   // how long to wait before a restart
+  plan: cli.File,               // the partitions to replay, in JSON
+  out: cli.File,                // the folder for records.tsv and checkpoints.json
+  jobs: Jobs = 4,               // how many children may run at once
+  max_restarts: Restarts = 3,   // abandon a partition that fails again after this many restarts
+  restart_delay: Delay = 1s,    // how long to wait before a restart
+  stall_timeout: Timeout = 1m,  // stop a child that goes this long without a further record
 }
 
 Arguments is cli.Cli {
@@ -27,6 +28,7 @@ Arguments is cli.Cli {
 }
 
 type Delay = Duration where it >= 0s, "can't be negative"
+type Timeout = Duration where it > 0s, "has to be more than 0s"
 
 table Exit      | code: u8 {
   finished      | 0
@@ -51,8 +53,8 @@ fn replay(arguments: Arguments) -> List<Outcome> {
     fail Fatal { exit: :cannot_start, message: "can't use {arguments.out.path().display()}: {e}" }
   }
 
-  Arguments { jobs, max_restarts, restart_delay, .. } = arguments
-  options = runner.Options { policy: Policy { jobs, max_restarts, restart_delay } }
+  Arguments { jobs, max_restarts, restart_delay, stall_timeout, .. } = arguments
+  options = runner.Options { policy: Policy { jobs, max_restarts, restart_delay }, stall_timeout }
   with Output = take folder {
     runner.run(partitions, options) catch e {
       fail Fatal { exit: :output_failed, message: "the output is incomplete: {e}" }

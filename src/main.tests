@@ -66,7 +66,7 @@ test "a bad plan or option starts nothing" {
     expect run_command("plan.json --out out")
       == refused(`plan.json: "partitions[0]": its start is after its end`)
     write_plan(["a"])
-    for option in ["--jobs 0", "--max-restarts -1", "--restart-delay -1s"] {
+    for option in ["--jobs 0", "--max-restarts -1", "--restart-delay -1s", "--stall-timeout 0s"] {
       expect run_command("plan.json --out out {option}").exit_code == 2
     }
 

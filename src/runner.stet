@@ -13,7 +13,7 @@ import ./progress { Progress }
 import ./protocol
 import ./schedule { Policy, Schedule, Turn }
 
-pub data Options { policy: Policy }
+pub data Options { policy: Policy, stall_timeout: Duration }
 
 // How a partition's replay ended. It's finished if there's no failure.
 pub data Outcome { name: Text, progress: Progress, restarts: Int, failure: Failure? }
@@ -21,13 +21,18 @@ pub data Outcome { name: Text, progress: Progress, restarts: Int, failure: Failu
 // Recording checkpoints waits for the disk, so it's done for many at once.
 const checkpoint_interval = 1s
 
+// A wait with no time at all can end before it has read what's ready, which would look like a
+// stall.
+const shortest_wait = 50ms
+
 // A child keeps its slot until it's really gone, however long that takes after the kill.
 const stop_options = exec.StopOptions { grace: 2s, after_kill: forever }
 
-type Child { attempt: Attempt, lines: LineReader }
+type Child { attempt: Attempt, lines: LineReader, stalls_at: MonotonicTime }
 
 type Runner {
   plan: Plan,
+  stall_timeout: Duration,
   schedule: Schedule,
   progress: Map<Text, Progress>,
   processes: Children<Text> = Children<Text>.new(max_queued_bytes: 0),
@@ -41,6 +46,7 @@ type Runner {
 pub fn run(plan: Plan, options: Options) -> List<Outcome> {
   var runner = Runner {
     plan,
+    stall_timeout: options.stall_timeout,
     schedule: Schedule.new(plan.partitions.keys(), options.policy),
     progress: Map.of(plan.partitions.values(), it => (it.name, Progress.new(it.start, it.end))),
   }
@@ -58,6 +64,7 @@ fn Runner.outcome(self, name: Str) -> Outcome {
 fn Runner.run_round(edit self) {
   while @schedule.start_next(Clock.monotonic()) is some(turn) { @start_child(turn) }
 
+  polled_at = Clock.monotonic()
   tasks.limit_waits(@time_to_wait(), () => @processes.wait())
   while @processes.next() is some(event) {
     match take event {
@@ -68,6 +75,7 @@ fn Runner.run_round(edit self) {
     }
   }
 
+  @stop_stalled(polled_at)
   if @checkpoints_due is some(due) and due <= Clock.monotonic() {
     output.record_checkpoints(@progress)
     @checkpoints_due = none
@@ -75,9 +83,25 @@ fn Runner.run_round(edit self) {
 }
 
 fn Runner.time_to_wait(self) -> Duration {
-  deadlines = [@schedule.next_due(), @checkpoints_due].filter_map(deadline => deadline)
+  var deadlines = [@schedule.next_due(), @checkpoints_due].filter_map(deadline => deadline)
+  for _, child in @children {
+    if child.attempt.fault is none { deadlines.push(child.stalls_at) }
+  }
+
   first = deadlines.min() else return forever
-  max(first - Clock.monotonic(), 0s)
+  max(first - Clock.monotonic(), shortest_wait)
+}
+
+// A child has stalled only if a poll that began after its deadline found no headway. The timeouts
+// of `Children` would also kill a healthy child that went unread while this loop waited for the
+// disk.
+fn Runner.stop_stalled(edit self, polled_at: MonotonicTime) {
+  for name, edit child in @children {
+    if child.attempt.fault is none and child.stalls_at <= polled_at {
+      child.attempt.mark_stalled()
+      @processes.stop(name)
+    }
+  }
 }
 
 fn Runner.start_child(edit self, turn: Turn) {
@@ -90,7 +114,11 @@ fn Runner.start_child(edit self, turn: Turn) {
 
   started = launch.start(@plan.partitions[name], from)
   if not @processes.add(name, started, stop: stop_options) { panic("a partition has one child") }
-  @children[name] = Child { attempt: Attempt.new(), lines: LineReader.new(system.no_limit) }
+  @children[name] = Child {
+    attempt: Attempt.new(),
+    lines: LineReader.new(system.no_limit),
+    stalls_at: Clock.monotonic() + @stall_timeout,
+  }
 }
 
 // The records are appended before this returns, so neither a restart nor the recorded checkpoints
@@ -98,6 +126,7 @@ fn Runner.start_child(edit self, turn: Turn) {
 fn Runner.read_output(edit self, name: Str, take bytes: List<u8>) {
   edit child = @children[name]
   edit progress = @progress[name]
+  highest_before = child.attempt.highest
   var fresh = List<u8>()
   while (child.lines.next_from_buffer(edit bytes, ended: false) catch _ {
     panic("there's no limit")
@@ -124,6 +153,10 @@ fn Runner.read_output(edit self, name: Str, take bytes: List<u8>) {
   }
 
   if not fresh.is_empty() { output.append(fresh) }
+  if child.attempt.highest != highest_before {
+    child.stalls_at = Clock.monotonic() + @stall_timeout
+  }
+
   if @checkpoints_due is none { @checkpoints_due = Clock.monotonic() + checkpoint_interval }
 }
 

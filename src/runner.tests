@@ -2,10 +2,11 @@
 // name.
 import exec { FakeExec, FakeStreams, Script, ScriptStep, Scripts }
 import net
+import sim
 import system { FakeLog }
 import ./output { Output }
 
-shared type FakeOutput { text: Text = "" }
+shared type FakeOutput { text: Text = "", delay_ms: Int = 0 }
 
 FakeOutput is Output {
   fn append(edit self, lines: [u8]) -> Output.append {
@@ -14,6 +15,7 @@ FakeOutput is Output {
   }
 
   fn record_checkpoints(edit self, _partitions: Map<Text, Progress>) -> Output.record_checkpoints {
+    Sim.delay(@delay_ms)
     :done
   }
 }
@@ -28,6 +30,7 @@ fn replay(names: [Str], jobs: schedule.Jobs = 2) -> List<Outcome> {
   entries = names.map(name => "\{\"name\":\"{name}\",\"start\":0,\"end\":3,\"command\":\"{name}\"}")
   run(plan.parse("\{\"partitions\":[{entries.join(",")}]}"), Options {
     policy: Policy { jobs, max_restarts: 2, restart_delay: 5s },
+    stall_timeout: 30s,
   })
 }
 
@@ -129,4 +132,45 @@ test "as many children run at once as the limit allows" {
   began = Clock.monotonic()
   expect replay(names, jobs).all(outcome => outcome.failure is none)
   expect (Clock.monotonic() - began).seconds() == 10 * rounds
+}
+
+test "a stalled child is stopped and restarted, and killed if it won't stop" {
+  (ignores_signals, seconds) = each((false, 35), (true, 37))
+  steps: List<ScriptStep> = [
+    records("a", 0, 1),
+    :stdout("checkpoint a 2\n"),
+    :sleep(31s),
+    :stdout("record a 2 cut\n"),
+    :sleep(1h),
+  ]
+  Exec.register_once("sh", Script { steps, ignores_signals }, ["a"])
+  next_child("a", [records("a", 2, 3)])
+  began = Clock.monotonic()
+  expect replay(["a"]) is [Outcome { restarts: 1, failure: none, .. }]
+  expect (Clock.monotonic() - began).seconds() == seconds
+  expect Output.text == whole("a") and resumed_from() == ["0", "2"]
+  expect Log.lines.has(`warn: the child failed partition="a" reason="stalled"`)
+}
+
+test "a child that keeps printing without headway has stalled, even after its end offset" {
+  var steps = List.filled(1, records("a", 0, 3))
+  noise = each(records("a", 3, 3), records("a", 4, 4), ScriptStep.stdout("checkpoint a 3\n"))
+  for _ in 0..10 { steps.extend([:sleep(10s), noise]) }
+  Exec.register("sh", Script { steps })
+  expect replay(["a"]) is [Outcome { restarts: 2, failure: some(:stalled), .. }]
+}
+
+test "a slow child hasn't stalled, even while it repeats what's written" {
+  next_child("a", [records("a", 0, 2)], code: 1)
+  next_child(
+    "a",
+    [0, 1, 2, 3].flat_map(offset => copy [ScriptStep.sleep(29s), records("a", offset, offset)][..]),
+  )
+  expect replay(["a"]) is [Outcome { restarts: 1, failure: none, .. }]
+}
+
+test "a slow disk doesn't make a healthy child look stalled" {
+  Output.delay_ms = 60_000
+  next_child("a", [records("a", 0, 1), :sleep(10s), records("a", 2, 3)])
+  expect replay(["a"]) is [Outcome { restarts: 0, failure: none, .. }]
 }
