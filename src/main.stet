@@ -7,6 +7,7 @@ import logging
 import system
 import ./output { Output }
 import ./plan { Plan }
+import ./progress { Progress }
 import ./report
 import ./runner { Outcome }
 import ./schedule { Jobs, Policy, Restarts }
@@ -47,16 +48,22 @@ fn read_plan(path: Path) -> Plan {
   }
 }
 
+fn open_output(path: Path, partitions: Plan) -> (output.Folder, Map<Text, Progress>) {
+  (folder, saved) = output.Folder.open(path)
+  (folder, partitions.resume(saved))
+}
+
 fn replay(arguments: Arguments) -> List<Outcome> {
   partitions = read_plan(arguments.plan.path())
-  folder = output.Folder.open(arguments.out.path()) catch e {
-    fail Fatal { exit: :cannot_start, message: "can't use {arguments.out.path().display()}: {e}" }
+  out = arguments.out.path()
+  (folder, progress) = open_output(out, partitions) catch e {
+    fail Fatal { exit: :cannot_start, message: "can't use {out.display()}: {e}" }
   }
 
   Arguments { jobs, max_restarts, restart_delay, stall_timeout, .. } = arguments
   options = runner.Options { policy: Policy { jobs, max_restarts, restart_delay }, stall_timeout }
   with Output = take folder {
-    runner.run(partitions, options) catch e {
+    runner.run(partitions, progress, options) catch e {
       fail Fatal { exit: :output_failed, message: "the output is incomplete: {e}" }
     }
   }

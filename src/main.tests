@@ -85,3 +85,69 @@ test "a disk that fills up ends the run, and nothing is reported as complete" {
     expect process.stdout() == "" and process.stderr().contains("the output is incomplete")
   })
 }
+
+test "another run takes up what was abandoned, and repeats nothing" {
+  with_tool(() => {
+    write_plan(["a", "b"])
+    next_child("a", [records("a", [10, 11, 12])])
+    next_child("b", [records("b", [10, 11]), :stdout("checkpoint b 11\n")], code: 1)
+    expect run_command("plan.json --out out --jobs 1 --max-restarts 0").exit_code == 1
+
+    // A partition is remembered through a run whose plan leaves it out.
+    write_plan(["b"])
+    next_child("b", [records("b", [11, 12])])
+    expect run_command("plan.json --out out").exit_code == 0
+    expect Exec.start_settings[2].env.any(it => it.name == "BACKFILL_FROM" and it.value == "11")
+
+    write_plan(["a", "b"])
+    expect run_command("plan.json --out out").exit_code == 0 and Exec.calls.size == 3
+    expect read_file("out/records.tsv")
+      == "a\t10\tv10\na\t11\tv11\na\t12\tv12\nb\t10\tv10\nb\t11\tv11\nb\t12\tv12\n"
+
+    write_plan(["a"], end: 13)
+    expect run_command("plan.json --out out")
+      == refused("can't use out: an earlier run replayed a there as offsets 10 to 12")
+  })
+}
+
+test "of two runs at once on one folder, the second is refused" {
+  with_tool(() => {
+    write_plan(["a"])
+    next_child("a", [records("a", [10]), :sleep(5s), records("a", [11, 12])])
+    first = scenarios.start_command("plan.json --out out")
+    scenarios.wait(500ms)
+    expect run_command("plan.json --out out") == refused("can't use out: another run is using it")
+    expect first.wait_for_exit(1m) == 0
+    expect read_file("out/records.tsv") == "a\t10\tv10\na\t11\tv11\na\t12\tv12\n"
+  })
+}
+
+fn lines_of(name: Str) -> List<Text> {
+  text = read_file("out/records.tsv") else ""
+  text.lines().filter(line => line.starts_with(name)).map(line => copy line)
+}
+
+test "whatever fails, another run leaves each record in the output once" {
+  with_tool(() => {
+    names = ["a", "b"]
+    write_plan(names)
+    for name in names {
+      steps: List<ScriptStep> = [
+        records(name, [10, 11]),
+        :stdout("checkpoint {name} 11\n"),
+        :sleep(2s),
+        records(name, [12]),
+      ]
+      Exec.register("sh", Script { steps }, [name])
+    }
+
+    simulate(() => { _ = run_command("plan.json --out out") })
+    expect run_command("plan.json --out out").exit_code == 0
+    scenarios.power_loss()
+    for name in names {
+      expect lines_of(name) == [10, 11, 12].map(offset => "{name}\t{offset}\tv{offset}")
+    }
+
+    expect read_file("out/records.tsv")?.size == 6 * "a\t10\tv10\n".size
+  })
+}

@@ -2,6 +2,7 @@
 // progress along with the size that records.tsv had at that point.
 import io
 import json { Json }
+import logging
 import system
 import tasks
 import ./progress { Progress }
@@ -36,9 +37,11 @@ data Checkpoints { records_size: Size, partitions: Map<Text, Progress> }
 
 Checkpoints is Json { is_saved = true }
 
-pub table Refusal | message: LogLine {
-  in_use          | "another run is using it"
-  no_checkpoints  | "it has records, but no checkpoints.json to say which"
+pub table Refusal     | message: LogLine {
+  in_use              | "another run is using it"
+  no_checkpoints      | "it has records, but no checkpoints.json to say which"
+  damaged_checkpoints | "its checkpoints.json is damaged"
+  records_missing     | "its records.tsv is shorter than checkpoints.json says"
 }
 
 pub Refusal is Shown {
@@ -48,14 +51,40 @@ pub Refusal is Shown {
 // Holding `records` open keeps other runs out of the folder.
 pub type Folder { records: io.Appender, checkpoints_path: Path }
 
-pub fn Folder.open(path: Path) -> Folder {
+// Also returns what earlier runs saved, and brings the records back into step with that.
+pub fn Folder.open(path: Path) -> (Folder, Map<Text, Progress>) {
   io.make_folders(path)
-  records = io.open_appender("{path}/records.tsv", wait: 0s) catch io.Error { reason: :busy, .. } {
+  var records = io.open_appender(
+    "{path}/records.tsv",
+    wait: 0s,
+  ) catch io.Error { reason: :busy, .. } {
     fail Refusal.in_use
   }
 
-  if records.size > 0 { fail Refusal.no_checkpoints }
-  Folder { records, checkpoints_path: "{path}/checkpoints.json" }
+  checkpoints_path: Path = "{path}/checkpoints.json"
+  saved = read_checkpoints(checkpoints_path, has_records: records.size > 0)
+  if records.size < saved.records_size { fail Refusal.records_missing }
+
+  // What a killed run appended after its last checkpoints may be torn, and will be replayed.
+  if records.size > saved.records_size {
+    extra_bytes = records.size - saved.records_size
+    logging.log(:warn, "removing unconfirmed records", numbers: [("bytes", extra_bytes)])
+    records.cut_to(saved.records_size)
+  }
+
+  // There have to be checkpoints on the disk before there are records.
+  var folder = Folder { records, checkpoints_path }
+  folder.save(saved.partitions)
+  (folder, saved.partitions)
+}
+
+fn read_checkpoints(path: Path, has_records: Bool) -> Checkpoints {
+  source = io.read(path) catch io.Error { reason: :missing, .. } {
+    if has_records { fail Refusal.no_checkpoints }
+    return Checkpoints { records_size: 0, partitions: Map() }
+  }
+
+  json.decode<Checkpoints>(source) catch _ { fail Refusal.damaged_checkpoints }
 }
 
 fn Folder.save(edit self, partitions: Map<Text, Progress>) {

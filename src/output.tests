@@ -1,6 +1,8 @@
-import system { FakeDisk }
+import system { FakeDisk, FakeLog }
 
-with Fs, Disk, FileInfo, FileControl = FakeDisk.new()
+with Fs, Disk, FileInfo, FileControl = FakeDisk.new(), Log = FakeLog.new()
+
+fn open_folder() -> Folder { Folder.open("out").0 }
 
 // Writes offset 0 of the partition a, and records a checkpoint after it.
 fn write_one_record() {
@@ -12,7 +14,7 @@ fn write_one_record() {
 }
 
 test "recorded checkpoints and their records outlast a power cut" {
-  with Output = Folder.open("out") { write_one_record() }
+  with Output = open_folder() { write_one_record() }
   Disk.restart(each(0..10))
   expect io.read_text("out/records.tsv") == "a\t0\tx\n"
   saved = json.decode<Checkpoints>(io.read("out/checkpoints.json"))
@@ -20,7 +22,7 @@ test "recorded checkpoints and their records outlast a power cut" {
 }
 
 test "a full disk is reported" {
-  with Output = Folder.open("out") {
+  with Output = open_folder() {
     Fs.free_bytes = 0
     expect append("a\t0\tx\n") fails io.Error { reason: :full, .. }
     expect record_checkpoints(Map()) fails io.Error { reason: :full, .. }
@@ -36,4 +38,24 @@ test "records of unknown origin are left alone" {
   Fs.files["out/records.tsv"] = copy "a\t0\tx\n".bytes
   expect Folder.open("out") fails Refusal.no_checkpoints
   expect io.read_text("out/records.tsv") == "a\t0\tx\n"
+}
+
+test "what was appended after the last checkpoints is removed" {
+  with Output = open_folder() {
+    write_one_record()
+    append("a\t1\ty\na\t2")
+  }
+
+  (_, saved) = Folder.open("out")
+  expect saved["a"].next == 1 and io.read_text("out/records.tsv") == "a\t0\tx\n"
+}
+
+test "a folder whose files disagree is refused" {
+  with Output = open_folder() { write_one_record() }
+  io.save("out/records.tsv", "")
+  expect Folder.open("out") fails Refusal.records_missing
+
+  saved = io.read_text("out/checkpoints.json")
+  io.save("out/checkpoints.json", each("", saved.replace(`"checkpoint":1`, `"checkpoint":2`)))
+  expect Folder.open("out") fails Refusal.damaged_checkpoints
 }

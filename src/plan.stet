@@ -1,6 +1,6 @@
 // The engineer's list of partitions to replay.
 import json { Json }
-import ./progress { Offset }
+import ./progress { Offset, Progress }
 
 // Spaces and tabs separate the fields of a line, so a name can't have them.
 pub type Name = Text
@@ -32,4 +32,33 @@ pub fn parse(source: [u8]) -> Plan {
   }
 
   Plan { partitions }
+}
+
+pub data RangeChanged { name: Text, start: Offset, end: Offset }
+
+pub RangeChanged is Shown {
+  fn text(self) -> LogLine {
+    "an earlier run replayed {@name} there as offsets {@start} to {@end}"
+  }
+}
+
+// Adds the plan's new partitions to those that earlier runs saved. One that has left the plan is
+// kept, since its records are still in the output.
+pub fn Plan.resume(self, saved: Map<Text, Progress>) -> Map<Text, Progress> {
+  claim if succeeds {
+    every name, progress in saved { result.get(name) == progress }
+  }
+
+  var all = copy saved
+  for name, partition in @partitions {
+    if saved.get(name) is some(earlier) {
+      if (earlier.start, earlier.end) != (partition.start, partition.end) {
+        fail RangeChanged { name, start: earlier.start, end: earlier.end }
+      }
+    } else {
+      all[name] = Progress.new(partition.start, partition.end)
+    }
+  }
+
+  all
 }

@@ -10,12 +10,14 @@ pub type Progress {
   pub readonly end: Offset,         // the last offset to replay
   pub readonly next: Int,           // the first offset that isn't written yet
   pub readonly checkpoint: Offset,  // where the next child resumes
+  pub readonly is_finished: Bool = false,
 }
   claim @start <= @next and @next - 1 <= @end
   // A restart skips nothing.
   claim @start <= @checkpoint <= @next
   // A restarted child can always emit the end offset, as it must to finish.
   claim @checkpoint <= @end
+  claim if @is_finished { @next > @end }
 
 pub Progress is Json
 
@@ -24,7 +26,7 @@ pub type Verdict = fresh | duplicate | out_of_range | gap
 pub fn Progress.new(start: Offset, end: Offset) -> Progress {
   require start <= end
   claim result.start == start and result.end == end
-  claim result.next == start and result.checkpoint == start
+  claim result.next == start and result.checkpoint == start and not result.is_finished
 
   Progress { start, end, next: start, checkpoint: start }
 }
@@ -68,4 +70,11 @@ pub fn Progress.add_checkpoint(edit self, offset: Offset) -> Bool {
   if offset > @next and @next <= @end { return false }
   if @checkpoint < offset <= @end { @checkpoint = offset }
   true
+}
+
+pub fn Progress.finish(edit self) {
+  proved require @next > @end
+  claim identical(self, Progress { ..old self, is_finished: true })
+
+  @is_finished = true
 }

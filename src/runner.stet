@@ -42,13 +42,15 @@ type Runner {
   checkpoints_due: MonotonicTime? = none,
 }
 
-// Returns an outcome for each partition, in the plan's order.
-pub fn run(plan: Plan, options: Options) -> List<Outcome> {
+// Replays what isn't finished yet. `progress` has every partition of the plan, and the result has
+// an outcome for each, in the plan's order.
+pub fn run(plan: Plan, take progress: Map<Text, Progress>, options: Options) -> List<Outcome> {
+  unfinished = plan.partitions.keys().filter(name => not progress[name].is_finished)
   var runner = Runner {
     plan,
     stall_timeout: options.stall_timeout,
-    schedule: Schedule.new(plan.partitions.keys(), options.policy),
-    progress: Map.of(plan.partitions.values(), it => (it.name, Progress.new(it.start, it.end))),
+    schedule: Schedule.new(unfinished, options.policy),
+    progress,
   }
 
   while not runner.schedule.is_done() { runner.run_round() }
@@ -157,12 +159,22 @@ fn Runner.read_output(edit self, name: Str, take bytes: List<u8>) {
     child.stalls_at = Clock.monotonic() + @stall_timeout
   }
 
+  @note_progress()
+}
+
+fn Runner.note_progress(edit self) {
   if @checkpoints_due is none { @checkpoints_due = Clock.monotonic() + checkpoint_interval }
 }
 
 fn Runner.end_child(edit self, name: Str, status: exec.ExitStatus) {
   child = @children.swap_remove(name) else panic("only a running child can end")
-  failure = child.attempt.failure(@progress[name], status)
+  edit progress = @progress[name]
+  failure = child.attempt.failure(progress, status)
+  if failure is none {
+    progress.finish()
+    @note_progress()
+  }
+
   will_restart = @schedule.end(name, failure is not none, Clock.monotonic())
   reason = failure else return log(:info, "finished", name)
   if will_restart {

@@ -28,7 +28,8 @@ with Exec, Scripts = FakeExec.new(),
 // Replays offsets 0 to 3 of each partition.
 fn replay(names: [Str], jobs: schedule.Jobs = 2) -> List<Outcome> {
   entries = names.map(name => "\{\"name\":\"{name}\",\"start\":0,\"end\":3,\"command\":\"{name}\"}")
-  run(plan.parse("\{\"partitions\":[{entries.join(",")}]}"), Options {
+  listed = plan.parse("\{\"partitions\":[{entries.join(",")}]}")
+  run(listed, listed.resume(Map()), Options {
     policy: Policy { jobs, max_restarts: 2, restart_delay: 5s },
     stall_timeout: 30s,
   })
