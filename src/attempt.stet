@@ -12,6 +12,7 @@ pub type Failure =
   | gap(expected: Int, found: Offset)
   | other_partition
   | unreadable_line
+  | interrupted
 
 pub Failure is Shown {
   fn text(self) -> Text {
@@ -27,6 +28,7 @@ pub Failure is Shown {
       :gap(expected, found) => "emitted offset {found} before {expected}"
       :other_partition => "printed a line for another partition"
       :unreadable_line => "printed a line that isn't a record or a checkpoint"
+      :interrupted => "the run was interrupted"
     }
   }
 }

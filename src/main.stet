@@ -4,6 +4,7 @@
 import cli
 import io
 import logging
+import sockets
 import system
 import ./output { Output }
 import ./plan { Plan }
@@ -70,11 +71,12 @@ fn replay(arguments: Arguments) -> List<Outcome> {
 }
 
 fn replay_and_report(arguments: Arguments) -> Exit {
-  outcomes = replay(arguments)
+  (outcomes, received) = sockets.until_signal([:int, :term, :hup], 30s, () => replay(arguments))
   io.write_stdout(report.format(outcomes)) catch e {
     fail Fatal { exit: :output_failed, message: "the report was lost: {e}" }
   }
 
+  if received is some(signal) { Signals.exit_with_signal(signal) }
   if outcomes.all(outcome => outcome.failure is none) { :finished } else { :abandoned }
 }
 

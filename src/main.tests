@@ -151,3 +151,27 @@ test "whatever fails, another run leaves each record in the output once" {
     expect read_file("out/records.tsv")?.size == 6 * "a\t10\tv10\n".size
   })
 }
+
+test "a signal stops the children, and still gets a report and checkpoints" {
+  with_tool(() => {
+    write_plan(["a", "b", "c"])
+    next_child("a", [records("a", [10, 11, 12])])
+    next_child("b", [records("b", [10, 11]), :stdout("checkpoint b 12\n"), :sleep(1h)])
+    process = scenarios.start_command("plan.json --out out --jobs 1")
+    scenarios.wait(500ms)
+    process.signal(:term)
+    expect process.wait_for_exit(1s) == 143 and Exec.signals.has(:term)
+    expect process.stdout() == """
+      PARTITION  STATUS     RESTARTS  RECORDS  REASON
+      a          complete          0      3/3
+      b          abandoned         0      2/3  the run was interrupted
+      c          abandoned         0      0/3  the run was interrupted
+
+      """
+
+    next_child("b", [records("b", [12])])
+    next_child("c", [records("c", [10, 11, 12])])
+    expect run_command("plan.json --out out").exit_code == 0
+    expect lines_of("b") == ["b\t10\tv10", "b\t11\tv11", "b\t12\tv12"]
+  })
+}

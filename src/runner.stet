@@ -42,8 +42,8 @@ type Runner {
   checkpoints_due: MonotonicTime? = none,
 }
 
-// Replays what isn't finished yet. `progress` has every partition of the plan, and the result has
-// an outcome for each, in the plan's order.
+// Replays what isn't finished yet, unless the task is canceled first. `progress` has every
+// partition of the plan, and the result has an outcome for each, in the plan's order.
 pub fn run(plan: Plan, take progress: Map<Text, Progress>, options: Options) -> List<Outcome> {
   unfinished = plan.partitions.keys().filter(name => not progress[name].is_finished)
   var runner = Runner {
@@ -53,18 +53,32 @@ pub fn run(plan: Plan, take progress: Map<Text, Progress>, options: Options) -> 
     progress,
   }
 
-  while not runner.schedule.is_done() { runner.run_round() }
+  while not runner.schedule.is_done() and not tasks.is_canceled() { runner.run_round() }
   output.record_checkpoints(runner.progress)
+
+  // Signaling them all first lets their grace periods overlap.
+  for name, _ in runner.children { runner.processes.stop(name) }
+  runner.processes.stop_all()
   plan.partitions.keys().map(name => runner.outcome(name))
 }
 
 fn Runner.outcome(self, name: Str) -> Outcome {
-  restarts = @restarts.get(name) else 0
-  Outcome { name, progress: @progress[name], restarts, failure: copy @failures.get(name) }
+  claim (result.failure is none) == @progress[name].is_finished
+
+  progress = @progress[name]
+  failure: Failure? = if progress.is_finished {
+    none
+  } else {
+    @failures.get(name) else :interrupted
+  }
+
+  Outcome { name, progress, restarts: @restarts.get(name) else 0, failure }
 }
 
 fn Runner.run_round(edit self) {
-  while @schedule.start_next(Clock.monotonic()) is some(turn) { @start_child(turn) }
+  while not tasks.is_canceled() and @schedule.start_next(Clock.monotonic()) is some(turn) {
+    @start_child(turn)
+  }
 
   polled_at = Clock.monotonic()
   tasks.limit_waits(@time_to_wait(), () => @processes.wait())
