@@ -30,6 +30,11 @@ const stop_options = exec.StopOptions { grace: 2s, after_kill: forever }
 
 type Child { attempt: Attempt, lines: LineReader, stalls_at: MonotonicTime }
 
+// A line that the child never ends is never read.
+fn Child.has_next_line(edit self, edit bytes: List<u8>) -> Bool {
+  @lines.next_from_buffer(edit bytes, ended: false) catch _ { panic("lines have no limit") }
+}
+
 type Runner {
   plan: Plan,
   stall_timeout: Duration,
@@ -121,6 +126,12 @@ fn Runner.stop_stalled(edit self, polled_at: MonotonicTime) {
 }
 
 fn Runner.start_child(edit self, turn: Turn) {
+  // A child is never told to begin past an offset that isn't written.
+  claim before launch.start(_, resume_at) {
+    resume_at == (old @progress)[turn.name].checkpoint
+      and resume_at <= (old @progress)[turn.name].next
+  }
+
   name = turn.name
   from = @progress[name].checkpoint
   if turn.restarts > 0 {
@@ -138,15 +149,13 @@ fn Runner.start_child(edit self, turn: Turn) {
 }
 
 // The records are appended before this returns, so neither a restart nor the recorded checkpoints
-// can get ahead of them. A line that the child never ends is never read.
+// can get ahead of them.
 fn Runner.read_output(edit self, name: Str, take bytes: List<u8>) {
   edit child = @children[name]
   edit progress = @progress[name]
   highest_before = child.attempt.highest
   var fresh = List<u8>()
-  while (child.lines.next_from_buffer(edit bytes, ended: false) catch _ {
-    panic("there's no limit")
-  }) {
+  while child.has_next_line(edit bytes) {
     match child.attempt.read_line(name, edit progress, child.lines.line_with_ending()) {
       :write(offset, payload) => protocol.add_output_line(edit fresh, name, offset, payload)
       :drop_duplicate(offset) => log(:info, "dropped a duplicate", name, [("offset", offset)])
@@ -155,13 +164,8 @@ fn Runner.read_output(edit self, name: Str, take bytes: List<u8>) {
       :ignore_early_checkpoint(offset) =>
         log(:warn, "ignored a checkpoint that's ahead of its records", name, [("offset", offset)])
       :stop_child => {
-        log_text(
-          :warn,
-          "stopping the child at a bad line",
-          name,
-          "line",
-          child.lines.line().first_items(80).utf8_lossy(),
-        )
+        excerpt = child.lines.line().first_items(80).utf8_lossy()
+        log_text(:warn, "stopping the child at a bad line", name, "line", excerpt)
         @processes.stop(name)
       }
       :nothing => {}

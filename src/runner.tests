@@ -49,17 +49,20 @@ fn whole(name: Str) -> Text {
   [0, 1, 2, 3].map(offset => "{name}\t{offset}\tv{offset}\n").join("")
 }
 
-fn resumed_from() -> List<Text> {
-  Exec.start_settings
-    .flat_map(start => start.env.filter(it => it.name == "BACKFILL_FROM"))
-    .map(it => copy it.value)
+fn variable(start: exec.Start, name: Str) -> Text {
+  (start.env.first_where(it => it.name == name) else panic("the child has no {name}")).value
+}
+
+fn resumed_from(name: Str) -> List<Text> {
+  starts = Exec.start_settings.filter(start => variable(start, "BACKFILL_PARTITION") == name)
+  starts.map(start => variable(start, "BACKFILL_FROM"))
 }
 
 test "a crashed child is restarted from its checkpoint, and its repeats are dropped and logged" {
   next_child("a", [records("a", 0, 0), :stdout("checkpoint a 1\n"), records("a", 1, 2)], code: 7)
   next_child("a", [records("a", 1, 3)])
   expect replay(["a"]) is [Outcome { restarts: 1, failure: none, .. }]
-  expect Output.text == whole("a") and resumed_from() == ["0", "1"]
+  expect Output.text == whole("a") and resumed_from("a") == ["0", "1"]
   expect Log.lines == [
     `warn: the child failed partition="a" reason="exited with code 7"`,
     `warn: restarting partition="a" from=1 restarts=1`,
@@ -107,7 +110,7 @@ test "a crash after the end offset takes a restart that emits it again" {
   next_child("a", [])
   next_child("a", [records("a", 3, 3)])
   expect replay(["a"]) is [Outcome { restarts: 2, failure: none, .. }]
-  expect Output.text == whole("a") and resumed_from() == ["0", "3", "3"]
+  expect Output.text == whole("a") and resumed_from("a") == ["0", "3", "3"]
 }
 
 test "a partition that keeps failing is abandoned, and the others go on" {
@@ -149,7 +152,7 @@ test "a stalled child is stopped and restarted, and killed if it won't stop" {
   began = Clock.monotonic()
   expect replay(["a"]) is [Outcome { restarts: 1, failure: none, .. }]
   expect (Clock.monotonic() - began).seconds() == seconds
-  expect Output.text == whole("a") and resumed_from() == ["0", "2"]
+  expect Output.text == whole("a") and resumed_from("a") == ["0", "2"]
   expect Log.lines.has(`warn: the child failed partition="a" reason="stalled"`)
 }
 
@@ -174,4 +177,94 @@ test "a slow disk doesn't make a healthy child look stalled" {
   Output.delay_ms = 60_000
   next_child("a", [records("a", 0, 1), :sleep(10s), records("a", 2, 3)])
   expect replay(["a"]) is [Outcome { restarts: 0, failure: none, .. }]
+}
+
+// A generated child prints runs of records, which may repeat, skip or pass the end.
+type Near = Int where 0 <= it <= 4
+type Printed = records_from(Near) | record(Near) | checkpoint(Near)
+type Ending = clean | crash | torn_line | hang
+data Life { printed: List<Printed>, ending: Ending }
+
+fn Life.lines(self) -> List<(Bool, Int)> {
+  var lines = List<(Bool, Int)>()
+  for item in @printed {
+    match item {
+      :records_from(first) => for offset in first..=3 { lines.push((true, offset)) }
+      :record(offset) => lines.push((true, offset))
+      :checkpoint(offset) => lines.push((false, offset))
+    }
+  }
+
+  lines
+}
+
+fn Life.register(self, name: Str) {
+  var steps = List<ScriptStep>()
+  for (is_record, offset) in @lines() {
+    steps.push(
+      if is_record {
+        records(name, offset, offset)
+      } else {
+        :stdout("checkpoint {name} {offset}\n")
+      }
+    )
+    steps.push(:sleep(10ms))
+  }
+
+  if @ending is :torn_line { steps.push(:stdout("record {name} 3 v")) }
+  if @ending is :hang { steps.push(:sleep(1h)) }
+  next_child(name, steps, code: if @ending is :clean { 0 } else { 1 })
+}
+
+// What the spec asks for, given the children that a partition would get.
+data Model { written: List<Int> = [], resumed_from: List<Text> = [], is_finished: Bool = false }
+
+fn model(lives: [Life]) -> Model {
+  var expected = Model {}, checkpoint = 0
+  for life in lives {
+    expected.resumed_from.push("{checkpoint}")
+    var has_emitted_end = false, has_skipped = false
+    for (is_record, offset) in life.lines() {
+      is_covered =
+        (List.filled_by(min(offset, 4), i => i)).all(earlier => expected.written.has(earlier))
+      if is_record and not is_covered { has_skipped = true }
+      if has_skipped or not is_covered or offset > 3 { continue }
+      if is_record {
+        expected.written.push_unique(offset)
+      } else {
+        checkpoint = max(checkpoint, offset)
+      }
+
+      if is_record and offset == 3 { has_emitted_end = true }
+    }
+
+    expected.is_finished = has_emitted_end and not has_skipped and life.ending is :clean
+    if expected.is_finished { break }
+  }
+
+  expected
+}
+
+test "two partitions side by side match a model, however their children behave" (
+  first: [Life; 3],
+  second: [Life; 3],
+) {
+  for life in first { life.register("a") }
+  for life in second { life.register("b") }
+  outcomes = replay(["a", "b"])
+  for index, expected in [model(first), model(second)] {
+    Outcome { name, restarts, failure, .. } = outcomes[index]
+    expect (failure is none) == expected.is_finished and restarts + 1 == expected.resumed_from.size
+    expect resumed_from(name) == expected.resumed_from
+    expect Output.text.lines().filter(line => line.starts_with(name)).join("\n")
+      == expected.written.map(offset => "{name}\t{offset}\tv{offset}").join("\n")
+  }
+
+  expect before Output.record_checkpoints(partitions) {
+    every name, progress in partitions {
+      every offset in 0..progress.next {
+        any Output.append(lines) returned :done { lines.contains("{name}\t{offset}\t") }
+      }
+    }
+  }
 }
