@@ -1,0 +1,53 @@
+#!/bin/sh
+# Runs real children that crash, stall and leave processes behind.
+set -eu
+
+cat > replay.sh <<'END'
+name=$BACKFILL_PARTITION
+
+# Every process of a child holds its slot's lock, so a third child at once finds both taken.
+exec 8> slot1
+flock -n 8 || { exec 8> slot2; flock -n 8; } || touch too_many
+if mkdir "tried-$name" 2> /dev/null; then is_first=true; else is_first=false; fi
+echo "$name $BACKFILL_FROM" >> starts
+
+for offset in $(seq "$BACKFILL_FROM" "$BACKFILL_END"); do
+  case "$name $is_first $offset" in
+    "crashes true 17") printf 'record %s 17 to' "$name"; kill -9 $$ ;;
+    "stalls true 17") trap '' TERM; setsid sleep 100 & sleep 100 ;;
+    "broken "*" 17") echo "no such segment" >&2; exit 4 ;;
+    "litters true 17") setsid sleep 100 & ;;
+  esac
+  if [ $((offset % 5)) = 0 ]; then echo "checkpoint $name $offset"; fi
+  echo "record $name $offset total of $offset"
+done
+sleep 0.2
+END
+
+entry() { printf '{"name":"%s","start":10,"end":29,"command":"exec sh replay.sh"}' "$1"; }
+echo "{\"partitions\":[$(entry stalls),$(entry litters),$(entry crashes),$(entry broken),$(entry fine)]}" > plan.json
+
+code=0
+"$PROGRAM" plan.json --out out --jobs 2 --max-restarts 2 --restart-delay 0s --stall-timeout 5s \
+  > report 2> log || code=$?
+test "$code" = 1
+
+diff - report <<'END'
+PARTITION  STATUS     RESTARTS  RECORDS  REASON
+stalls     retried           1    20/20
+litters    complete          0    20/20
+crashes    retried           1    20/20
+broken     abandoned         2     7/20  exited with code 4
+fine       complete          0    20/20
+END
+
+expected() { seq 10 "$2" | awk -v name="$1" '{ print name "\t" $1 "\ttotal of " $1 }'; }
+{ expected broken 16; for name in crashes fine litters stalls; do expected $name 29; done; } > all
+sort -s -k1,1 out/records.tsv | diff all -
+
+test "$(grep -c ' 15$' starts)" = 4
+test "$(grep -c 'dropped a duplicate' log)" = 8
+grep -q '"partition":"broken","text":"no such segment"' log
+test ! -e too_many
+flock -n slot1 true
+flock -n slot2 true
