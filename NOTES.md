@@ -17,3 +17,28 @@
    cleanly, and all of its records are in the output.
 6. Half a record never passes for a whole one, wherever a child dies.
 7. A child that keeps crashing or stalling can't hold up the run forever.
+
+## Other rules
+- Offsets go from 0 to 2^63 − 2. A name can't be empty, be listed twice, or have a space or an ASCII
+  control character. A plan with an unknown field is refused.
+- A child is stopped, and has failed, if it skips an offset, names another partition or prints any
+  other line, even a blank one. Nothing that it prints after that, or after it stalls, is used.
+- A last line with no line feed is dropped, even after a clean exit.
+- Records before the start, or after the end once that's written, are dropped, and logged at `debug`.
+- A checkpoint is ignored if it's ahead of the records (with a warning), behind an earlier one, or
+  past the end. So a child that crashes after its end offset is restarted, and has to emit it again.
+- Only a record with a higher offset than that child's earlier ones, up to the end, puts off a stall.
+  It may be a duplicate. Checkpoints don't put it off.
+- Stopping a child sends SIGTERM, and SIGKILL 2 s later. Whatever a child leaves running is killed.
+- A child that can't be started has failed, and uses up a restart like any other.
+- A partition gives up its slot while it waits to restart, and then goes ahead of unstarted ones.
+- Each partition's records are in order in the output, but partitions are interleaved.
+- An abandoned partition's records stay in the output.
+- Checkpoints are saved about once a second, and at the end. After a kill, the next run cuts the
+  output back to the last save and replays the rest, so don't follow records.tsv as it grows.
+- SIGINT, SIGTERM and SIGHUP stop the children, save, and report what's unfinished as abandoned. The
+  tool then ends by that signal. A run whose output fails prints no report.
+- Restarts are counted for each run. A partition that an earlier run finished is reported as complete
+  with 0 restarts, and isn't run again.
+- An output folder is refused if another run has it, if its two files disagree, or if it has one of
+  the plan's partitions with another range. A partition's command may change between runs.

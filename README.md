@@ -1,3 +1,75 @@
 # backfill
 
-Replays late partitions through parallel child processes. SPEC.md describes it.
+Replays late partitions through parallel child processes, and collects their records into one file.
+A child that crashes or stalls is restarted from its last checkpoint, and the records that it sends
+again are dropped, so nothing counts twice.
+
+Build it with `stet release -o out/backfill`.
+
+## An example
+This replay command crashes the first time that it reaches offset 7 of `orders-1`.
+
+```sh
+cat > replay.sh <<'END'
+for offset in $(seq "$BACKFILL_FROM" "$BACKFILL_END"); do
+  [ "$BACKFILL_PARTITION $offset" = "orders-1 7" ] && mkdir crashed 2> /dev/null && exit 1
+  [ $((offset % 5)) = 0 ] && echo "checkpoint $BACKFILL_PARTITION $offset"
+  echo "record $BACKFILL_PARTITION $offset amount=$offset"
+done
+END
+cat > plan.json <<'END'
+{"partitions": [
+  {"name": "orders-0", "start": 100, "end": 199, "command": "sh replay.sh"},
+  {"name": "orders-1", "start": 0, "end": 9, "command": "sh replay.sh"}
+]}
+END
+out/backfill plan.json --out replayed --jobs 2
+```
+```text
+PARTITION  STATUS    RESTARTS  RECORDS  REASON
+orders-0   complete         0  100/100
+orders-1   retried          1    10/10
+```
+`replayed/records.tsv` now has a line for each record: its partition, offset and payload, separated
+by tabs. Each restart, abandoned partition and dropped duplicate is logged to standard error as JSON.
+`LOG_LEVEL=warn` leaves out the duplicates and what children write to their standard error.
+
+| Option | Default | |
+|-|-|-|
+| `--jobs N` | 4 | How many children may run at once |
+| `--max-restarts N` | 3 | A partition that fails again after this many restarts is abandoned |
+| `--restart-delay TIME` | 1s | The wait before a restart |
+| `--stall-timeout TIME` | 1m | How long a child may go without emitting a further record, or exiting |
+
+It exits with 0 if every partition is complete or retried, 1 if any was abandoned, 2 if it couldn't
+start, and 3 if it couldn't write its output.
+
+**To carry on** after a partition was abandoned or the run was killed, run the same command again.
+It resumes from `replayed/checkpoints.json`. Use the records only once a run has printed its report.
+
+## Writing a replay command
+A command is run by `sh -c`. It has to print every offset from `BACKFILL_FROM` to `BACKFILL_END`
+inclusive, in order, and then exit with 0. Its standard output may only have these lines, each ended
+by a line feed:
+
+| Line | Meaning |
+|-|-|
+| `record PARTITION OFFSET PAYLOAD` | A record. The payload is the rest of the line, and may be left out |
+| `checkpoint PARTITION OFFSET` | All records before OFFSET have been printed, and a restart may begin at OFFSET |
+
+## What's proved
+- A partition lets each offset through at most once, in order, and always takes the one that's due
+  from a child that hasn't misbehaved or stalled. Copying those records to the file is only tested.
+- A checkpoint is never past the first offset not yet let through, and the offset that's chosen for
+  a new child is always that checkpoint. Passing it to the child is only tested.
+- The scheduler never has more partitions running than `--jobs`. That each has just one live child
+  is only tested.
+- A child is judged to have finished its partition only if it emitted the end offset and exited with
+  0, with no offset missing. Carrying that verdict to the report is only tested.
+- A line without its line feed is never taken for a record.
+- The records file is synced before checkpoints are saved. That it then has all the records which
+  they cover is only tested.
+
+Also only tested: reading a line's fields, stalls, the count of restarts, signals, and resuming after
+a kill, a power cut or a full disk. Tests compare whole runs with a model, and run the built tool on
+4 million records and on 2,000 partitions. The plan and saved checkpoints are checked as they're read.
