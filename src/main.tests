@@ -175,3 +175,36 @@ test "a signal stops the children, and still gets a report and checkpoints" {
     expect lines_of("b") == ["b\t10\tv10", "b\t11\tv11", "b\t12\tv12"]
   })
 }
+
+// The exporter dies within `1 amount=1234`, and the filter after it ends the line and exits with 0.
+test "a record that's cut inside a pipeline is replaced by the whole one, in this run or the next" {
+  is_same_run = each(true, false)
+  with_tool(() => {
+    write_file("plan.json", `{"partitions":[{"name":"a","start":0,"end":2,"command":"a"}]}`)
+    next_child("a", [:stdout("record a 0 amount=5\nrecord a 1 amount=12\n")])
+    next_child("a", [:stdout("record a 0 amount=5\nrecord a 1 amount=1234\nrecord a 2 amount=7\n")])
+    if is_same_run {
+      result = run_command("plan.json --out out --restart-delay 0s")
+      expect result.exit_code == 0 and result.stdout == """
+        PARTITION  STATUS   RESTARTS  RECORDS  REASON
+        a          retried         1      3/3
+
+        """
+    } else {
+      first = run_command("plan.json --out out --max-restarts 0")
+      expect first.exit_code == 1 and first.stdout == """
+        PARTITION  STATUS     RESTARTS  RECORDS  REASON
+        a          abandoned         0      1/3  exited without emitting its end offset
+
+        """
+      second = run_command("plan.json --out out --max-restarts 0")
+      expect second.exit_code == 0 and second.stdout == """
+        PARTITION  STATUS    RESTARTS  RECORDS  REASON
+        a          complete         0      3/3
+
+        """
+    }
+
+    expect read_file("out/records.tsv") == "a\t0\tamount=5\na\t1\tamount=1234\na\t2\tamount=7\n"
+  })
+}
