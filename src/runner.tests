@@ -181,33 +181,35 @@ test "a slow disk doesn't make a healthy child look stalled" {
 
 // A generated child prints runs of records, which may repeat, skip or pass the end.
 type Near = Int where 0 <= it <= 4
-type Printed = records_from(Near) | record(Near) | checkpoint(Near)
+type Printed = records_from(Near) | line(Line)
+type Line = record(Near) | checkpoint(Near) | bad(BadLine)
+type BadLine = unreadable | other_partition
 type Ending = clean | crash | torn_line | hang
 data Life { printed: List<Printed>, ending: Ending }
 
-fn Life.lines(self) -> List<(Bool, Int)> {
-  var lines = List<(Bool, Int)>()
+fn Life.lines(self) -> List<Line> {
+  var lines = List<Line>()
   for item in @printed {
     match item {
-      :records_from(first) => for offset in first..=3 { lines.push((true, offset)) }
-      :record(offset) => lines.push((true, offset))
-      :checkpoint(offset) => lines.push((false, offset))
+      :records_from(first) => for offset in first..=3 { lines.push(:record(offset)) }
+      :line(line) => lines.push(line)
     }
   }
 
   lines
 }
 
-fn Life.register(self, name: Str) {
+// A payload says which child sent it, and on which line.
+fn Life.register(self, name: Str, child: Int) {
   var steps = List<ScriptStep>()
-  for (is_record, offset) in @lines() {
-    steps.push(
-      if is_record {
-        records(name, offset, offset)
-      } else {
-        :stdout("checkpoint {name} {offset}\n")
-      }
-    )
+  for at, line in @lines() {
+    steps.push(match line {
+      :record(offset) => :stdout("record {name} {offset} {child}.{at}\n")
+      :checkpoint(offset) => :stdout("checkpoint {name} {offset}\n")
+      :bad(:unreadable) => :stdout("export failed\n")
+      :bad(:other_partition) => :stdout("record other 0 v\n")
+    })
+
     steps.push(:sleep(10ms))
   }
 
@@ -216,48 +218,81 @@ fn Life.register(self, name: Str) {
   next_child(name, steps, code: if @ending is :clean { 0 } else { 1 })
 }
 
+// Whether the child goes on to vouch for the record that it printed before the lines `later`.
+fn is_vouched_for(offset: Int, later: [Line], ending: Ending) -> Bool {
+  for line in later {
+    match line {
+      :record(_) => return true
+      :checkpoint(named) => if named == offset + 1 { return true }
+      :bad(_) => return false
+    }
+  }
+
+  offset == 3 and ending is :clean
+}
+
 // What the spec asks for, given the children that a partition would get.
-data Model { written: List<Int> = [], resumed_from: List<Text> = [], is_finished: Bool = false }
+data Model {
+  payloads: List<Text> = [],  // what's written, by offset
+  unvouched: List<Int> = [],
+  duplicates: List<Int> = [],
+  resumed_from: List<Text> = [],
+  is_finished: Bool = false,
+}
 
 fn model(lives: [Life]) -> Model {
   var expected = Model {}, checkpoint = 0
-  for life in lives {
+  for child, life in lives {
     expected.resumed_from.push("{checkpoint}")
-    var has_emitted_end = false, has_skipped = false
-    for (is_record, offset) in life.lines() {
-      is_covered =
-        (List.filled_by(min(offset, 4), i => i)).all(earlier => expected.written.has(earlier))
-      if is_record and not is_covered { has_skipped = true }
-      if has_skipped or not is_covered or offset > 3 { continue }
-      if is_record {
-        expected.written.push_unique(offset)
+    var has_emitted_end = false, has_misbehaved = false
+    lines = life.lines()
+    for at, line in lines {
+      due = expected.payloads.size
+      has_misbehaved = line is :bad(_) or (line is :record(found) and found > due)
+      if has_misbehaved { break }
+      if line is :checkpoint(named) and named <= min(due, 3) { checkpoint = max(checkpoint, named) }
+      :record(offset) = line else continue
+      if offset == 3 { has_emitted_end = true }
+      if offset > 3 { continue }
+      if offset < due {
+        expected.duplicates.push(offset)
+      } else if is_vouched_for(offset, lines[at + 1..], life.ending) {
+        expected.payloads.push("{child}.{at}")
       } else {
-        checkpoint = max(checkpoint, offset)
+        expected.unvouched.push(offset)
       }
-
-      if is_record and offset == 3 { has_emitted_end = true }
     }
 
-    expected.is_finished = has_emitted_end and not has_skipped and life.ending is :clean
+    expected.is_finished = has_emitted_end and not has_misbehaved and life.ending is :clean
     if expected.is_finished { break }
   }
 
   expected
 }
 
+fn logged_offsets(message: Str, name: Str) -> List<Int> {
+  prefix = "{message} partition=\"{name}\" offset="
+  Log.lines.filter_map(line => (try line.strip_prefix(prefix)).to_int())
+}
+
 test "two partitions side by side match a model, however their children behave" (
   first: [Life; 3],
   second: [Life; 3],
 ) {
-  for life in first { life.register("a") }
-  for life in second { life.register("b") }
+  for child, life in first { life.register("a", child) }
+  for child, life in second { life.register("b", child) }
   outcomes = replay(["a", "b"])
   for index, expected in [model(first), model(second)] {
-    Outcome { name, restarts, failure, .. } = outcomes[index]
+    Outcome { name, progress, restarts, failure } = outcomes[index]
     expect (failure is none) == expected.is_finished and restarts + 1 == expected.resumed_from.size
     expect resumed_from(name) == expected.resumed_from
+    written = expected.payloads
     expect Output.text.lines().filter(line => line.starts_with(name)).join("\n")
-      == expected.written.map(offset => "{name}\t{offset}\tv{offset}").join("\n")
+      == List.filled_by(written.size, offset => "{name}\t{offset}\t{written[offset]}").join("\n")
+    expect progress.next == written.size
+    expect logged_offsets("warn: dropped a record that wasn't vouched for", name)
+      == expected.unvouched
+    expect logged_offsets("info: dropped a duplicate", name) == expected.duplicates
   }
 
   expect before Output.record_checkpoints(partitions) {
@@ -267,4 +302,27 @@ test "two partitions side by side match a model, however their children behave" 
       }
     }
   }
+}
+
+// A pipeline's exporter dies after any of its bytes, and its filter tags and ends each line that it
+// was given. The only death left out is the one that README.md gives as the limit.
+test "wherever a pipeline's exporter dies, the output has each record once and whole" {
+  exported = "0 v0\n1 v1\n2 v2\n3 v3\n"
+  size = each(0..=exported.size)
+  is_within_end_record = exported.size - "3 v3\n".size < size < exported.size - 1
+  ending = each(Ending.clean, Ending.crash, Ending.hang)
+  if is_within_end_record and ending is :clean { return }
+
+  has_checkpoints = each(false, true)
+  var steps = List<ScriptStep>()
+  for offset, line in exported.first_bytes(size).lines() {
+    if has_checkpoints { steps.push(:stdout("checkpoint a {offset}\n")) }
+    steps.push(:stdout("record a {line}\n"))
+  }
+
+  if ending is :hang { steps.push(:sleep(1h)) }
+  next_child("a", steps, code: if ending is :clean { 0 } else { 1 })
+  next_child("a", [records("a", 0, 3)])
+  expect replay(["a"]) is [Outcome { failure: none, .. }]
+  expect Output.text == whole("a")
 }
