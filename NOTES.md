@@ -1,12 +1,7 @@
 # Notes
 
 ## Open questions about the spec
-- **Can a partition have holes in its offsets?** The spec speaks of "the first offset not yet
-  written", so this program takes offsets to be consecutive and in order. A child that jumps ahead
-  has failed, since a hole can't be told from a lost record. A compacted topic can't be replayed.
-- **Is the end offset part of the range?** It is here, since a child has to emit it.
-- **What does "retried" mean in the report?** Here, finished after at least one restart. "Complete"
-  is finished with none, and "abandoned" is anything that didn't finish.
+None.
 
 ## Rules that must always hold
 1. No record counts twice: a partition and offset pair is in the output at most once.
@@ -15,20 +10,29 @@
 4. No more children run at once than the limit allows.
 5. A partition is reported as finished only after one child has emitted its end offset and exited
    cleanly, and all of its records are in the output.
-6. Half a record never passes for a whole one, wherever a child dies.
-7. A child that keeps crashing or stalling can't hold up the run forever.
+6. No record is in the output unless the child that sent it vouched for it, in one of the three
+   ways that README.md gives. A line with no line feed is never a record, and vouches for nothing.
+7. A finished partition has each of its offsets in the output exactly once, however its children
+   died.
+8. A child that keeps crashing or stalling can't hold up the run forever.
 
 ## Other rules
+- Offsets are consecutive, so a compacted topic can't be replayed.
+- "Complete" is finished with no restart, "retried" is finished after one or more, and "abandoned" is
+  anything that didn't finish.
 - Offsets go from 0 to 2^63 − 2. A name can't be empty, be listed twice, or have a space or an ASCII
   control character. A plan with an unknown field is refused.
 - A child is stopped, and has failed, if it skips an offset, names another partition or prints any
   other line, even a blank one. Nothing that it prints after that, or after it stalls, is used.
+- A record line that skips an offset still vouches for the record before it.
+- A record that isn't vouched for is logged at `warn`, even if a signal or failed output ends the run.
 - A last line with no line feed is dropped, even after a clean exit.
 - Records before the start, or after the end once that's written, are dropped, and logged at `debug`.
 - A checkpoint is ignored if it's ahead of the records (with a warning), behind an earlier one, or
-  past the end. So a child that crashes after its end offset is restarted, and has to emit it again.
+  past the end, though one just past the end vouches for the end record. So a child that crashes
+  after its end offset is restarted, and has to emit it again.
 - Only a record with a higher offset than that child's earlier ones, up to the end, puts off a stall.
-  It may be a duplicate. Checkpoints don't put it off.
+  It does so as it arrives, and may be a duplicate. Checkpoints don't put it off.
 - Stopping a child sends SIGTERM, and SIGKILL 2 s later. Whatever a child leaves running is killed.
 - A child that can't be started has failed, and uses up a restart like any other.
 - A partition gives up its slot while it waits to restart, and then goes ahead of unstarted ones.

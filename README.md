@@ -57,9 +57,22 @@ by a line feed:
 | `record PARTITION OFFSET PAYLOAD` | A record. The payload is the rest of the line, and may be left out |
 | `checkpoint PARTITION OFFSET` | All records before OFFSET have been printed, and a restart may begin at OFFSET |
 
+A line alone can't show that it was cut short, so a new record is written only once the same child
+**vouches** for it, in one of three ways:
+- It prints another whole record line for that partition, at any offset.
+- It prints a checkpoint for that partition at the very next offset, even one past the end.
+- It finishes the partition, by exiting with 0 after its end offset.
+
+If the child fails or is stopped first, that record isn't written or counted in the report, and is
+logged with its partition and offset. A later child or run has to send it again, and it's then no
+duplicate.
+
 ## What's proved
-- A partition lets each offset through at most once, in order, and always takes the one that's due
-  from a child that hasn't misbehaved or stalled. Copying those records to the file is only tested.
+- A partition lets each offset through at most once, and in order. Copying those records to the file
+  is only tested.
+- A record is let through only when the child that printed it vouches for it. The one that's due
+  always is then, unless the child has misbehaved or stalled. That each child's lines are kept apart
+  from the others', and that a record which isn't vouched for is logged, are only tested.
 - A checkpoint is never past the first offset not yet let through, and the offset that's chosen for
   a new child is always that checkpoint. Passing it to the child is only tested.
 - The scheduler never has more partitions running than `--jobs`. That each has just one live child
@@ -71,5 +84,6 @@ by a line feed:
   they cover is only tested.
 
 Also only tested: reading a line's fields, stalls, the count of restarts, signals, and resuming after
-a kill, a power cut or a full disk. Tests compare whole runs with a model, and run the built tool on
-4 million records and on 2,000 partitions. The plan and saved checkpoints are checked as they're read.
+a kill, a power cut or a full disk. Tests compare whole runs with a model, cut a pipeline's input at
+every byte, and run the built tool on 4 million records and on 2,000 partitions. The plan and saved
+checkpoints are checked as they're read.

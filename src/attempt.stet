@@ -33,8 +33,9 @@ pub Failure is Shown {
   }
 }
 
+pub data Record { offset: Offset, payload: List<u8> }
+
 pub type Action =
-  | write(offset: Offset, payload: [u8])
   | drop_duplicate(Offset)
   | drop_out_of_range(Offset)
   | ignore_early_checkpoint(Offset)
@@ -47,37 +48,77 @@ pub type Attempt {
   pub readonly highest: Offset? = none,
   // Why the child is being stopped.
   pub readonly fault: Failure? = none,
+  // A new record that the child has yet to vouch for. A line feed doesn't show that it's whole,
+  // since a later stage of a pipeline may end a line that an earlier one died in.
+  pub readonly held: Record? = none,
 }
 
 pub fn Attempt.new() -> Attempt {
-  claim result.highest is none and result.fault is none
+  claim result.highest is none and result.fault is none and result.held is none
 
   Attempt {}
 }
 
-pub fn Attempt.read_line(edit self, name: Str, edit progress: Progress, line: [u8]) -> Action {
+// A held record is the one that's due, and the child has come no further than that.
+pub spec fn Attempt.is_in_step(self, progress: Progress) -> Bool {
+  if @held is some(record) {
+    record.offset == progress.next and record.offset <= progress.end and @highest == record.offset
+  } else {
+    (@highest else -1) < progress.next
+  }
+}
+
+spec fn vouches_for(line: [u8], name: Str, offset: Offset) -> Bool {
+  protocol.parse(line) is some(message)
+    and message.partition == name.bytes
+    and (message.kind is :record(_) or message.offset == offset + 1)
+}
+
+// Returns the earlier record that this line vouches for, which the caller has to write, and what to
+// do about the line itself.
+pub fn Attempt.read_line(
+  edit self,
+  name: Str,
+  edit progress: Progress,
+  line: [u8],
+) -> (Record?, Action) {
+  proved require @is_in_step(progress)
+  claim @is_in_step(progress)
+
   // The offsets that count as written are just those that the caller is told to write.
-  claim if result is :write(offset, _) {
-    offset == old progress.next and progress.next == offset + 1
+  claim if result.0 is some(record) {
+    record.offset == old progress.next and progress.next == record.offset + 1
   } else {
     progress.next == old progress.next
   }
 
-  // What's written is a whole record of this partition, as the child printed it.
-  claim if result is :write(offset, payload) {
+  // The held record is written if a child in good standing vouches for it, and nothing else is.
+  claim if old @held is some(record)
+      and old @fault is none
+      and vouches_for(line, name, record.offset) {
+    result.0 == record
+  } else {
+    result.0 is none
+  }
+
+  // A record stays held until it's written.
+  claim if old @held is not none and result.0 is none { @held == old @held }
+
+  // What's held is a record of this partition, as the child printed it.
+  claim if @held is some(record) and @held != old @held {
     protocol.parse(line) is some(message)
       and message.partition == name.bytes
-      and message.offset == offset
-      and message.kind == :record(payload)
+      and message.offset == record.offset
+      and message.kind == :record(record.payload)
   }
 
   // The record that's due is always taken from a child in good standing.
   claim if old @fault is none and protocol.parse(line) is some(message) {
     if message.partition == name.bytes
         and message.kind is :record(_)
-        and message.offset == old progress.next
+        and message.offset == progress.next
         and message.offset <= progress.end {
-      result is :write(_, _)
+      @held is not none
     }
   }
 
@@ -89,26 +130,64 @@ pub fn Attempt.read_line(edit self, name: Str, edit progress: Progress, line: [u
       and @highest == message.offset
   }
 
-  // Stopping a pipeline can cut a record short inside it, and a later stage may still end that
-  // line.
-  if @fault is not none { return :nothing }
+  // A child that's being stopped can't vouch for anything.
+  if @fault is not none { return (none, :nothing) }
 
-  message = protocol.parse(line) else return @give_up(:unreadable_line)
-  if message.partition != name.bytes { return @give_up(:other_partition) }
+  message = protocol.parse(line) else return (none, @give_up(:unreadable_line))
+  if message.partition != name.bytes { return (none, @give_up(:other_partition)) }
   offset = message.offset
   :record(payload) = message.kind else {
-    return if progress.add_checkpoint(offset) { :nothing } else { :ignore_early_checkpoint(offset) }
+    vouched = if @held?.offset == offset - 1 { @release(edit progress) } else { none }
+    is_in_time = progress.add_checkpoint(offset)
+    return (vouched, if is_in_time { :nothing } else { :ignore_early_checkpoint(offset) })
   }
 
-  action: Action = match progress.add_record(offset) {
-    :fresh => :write(offset, payload)
+  vouched = @release(edit progress)
+  action: Action = match progress.judge_record(offset) {
+    :fresh => {
+      @held = Record { offset, payload }
+      :nothing
+    }
     :duplicate => :drop_duplicate(offset)
     :out_of_range => :drop_out_of_range(offset)
-    :gap => return @give_up(:gap(progress.next, offset))
+    :gap => return (vouched, @give_up(:gap(progress.next, offset)))
   }
 
   if offset <= progress.end { @highest = max(offset, @highest else offset) }
-  action
+  (vouched, action)
+}
+
+// Returns the end record if the child vouches for it by this exit. The caller has to write it.
+pub fn Attempt.read_exit(edit self, edit progress: Progress, status: ExitStatus) -> Record? {
+  proved require @is_in_step(progress)
+
+  // An exit vouches for the held record just when it finishes the partition.
+  claim if @failure(progress, status) is none {
+    result == old @held and @held is none
+  } else {
+    result is none and @held == old @held
+  }
+
+  // A child isn't failed for want of the end record that it printed.
+  claim (@failure(progress, status) is none)
+    == (status is :exited(0) and old @fault is none and old @highest == progress.end)
+
+  claim if result is some(record) {
+    record.offset == old progress.next and progress.next == record.offset + 1
+  } else {
+    progress.next == old progress.next
+  }
+
+  if status is not :exited(0) or @fault is not none or @highest != progress.end { return none }
+  @release(edit progress)
+}
+
+fn Attempt.release(edit self, edit progress: Progress) -> Record? {
+  proved require @is_in_step(progress)
+
+  record = try @held.take()
+  progress.add_record(record.offset)
+  record
 }
 
 fn Attempt.give_up(edit self, fault: Failure) -> Action {
@@ -120,7 +199,7 @@ pub fn Attempt.mark_stalled(edit self) {
   if @fault is none { @fault = :stalled }
 }
 
-// Returns none if the child, which has ended with this status, finished its partition.
+// Returns none if the child finished its partition. Call `read_exit` with this status first.
 pub fn Attempt.failure(self, progress: Progress, status: ExitStatus) -> Failure? {
   claim (result is none)
     == (status is :exited(0)

@@ -7,13 +7,15 @@ fn play(edit progress: Progress, lines: [Str]) -> Attempt {
 
 test "each kind of line gets its action" {
   var progress = Progress.new(1, 2), attempt = Attempt.new()
-  expect attempt.read_line("a", edit progress, "record a 0 w\n") == :drop_out_of_range(0)
-  expect attempt.read_line("a", edit progress, "checkpoint a 2\n") == :ignore_early_checkpoint(2)
-  expect attempt.read_line("a", edit progress, "record a 1 x\n") == :write(1, "x")
-  expect attempt.read_line("a", edit progress, "record a 1 y\n") == :drop_duplicate(1)
-  expect attempt.read_line("a", edit progress, "checkpoint a 2\n") == :nothing
+  expect attempt.read_line("a", edit progress, "record a 0 w\n") == (none, :drop_out_of_range(0))
+  expect attempt.read_line("a", edit progress, "checkpoint a 2\n")
+    == (none, :ignore_early_checkpoint(2))
+  expect attempt.read_line("a", edit progress, "record a 1 x\n") == (none, :nothing)
+  expect attempt.read_line("a", edit progress, "record a 1 y\n")
+    == (some(Record { offset: 1, payload: "x".bytes }), :drop_duplicate(1))
+  expect attempt.read_line("a", edit progress, "checkpoint a 2\n") == (none, :nothing)
   expect progress.checkpoint == 2
-  expect attempt.read_line("a", edit progress, "hello\n") == :stop_child
+  expect attempt.read_line("a", edit progress, "hello\n") == (none, :stop_child)
 }
 
 test "finishing takes both the end offset and a clean exit" {
@@ -26,9 +28,18 @@ test "finishing takes both the end offset and a clean exit" {
   expect attempt.failure(progress, :exited(0)) is none
 }
 
+test "a clean exit vouches for the end record, unless the child was being stopped" {
+  var progress = Progress.new(1, 1)
+  var attempt = play(edit progress, ["record a 1 x"])
+  has_stalled = each(false, true)
+  if has_stalled { attempt.mark_stalled() }
+  expect (attempt.read_exit(edit progress, :exited(0)) is none) == has_stalled
+  expect (attempt.failure(progress, :exited(0)) is none) == not has_stalled
+}
+
 test "an end offset from an earlier child doesn't count, and nor does a checkpoint" {
   var progress = Progress.new(1, 1)
-  _ = play(edit progress, ["record a 1"])
+  _ = play(edit progress, ["record a 1", "checkpoint a 2"])
   expect play(edit progress, ["checkpoint a 1"]).failure(progress, :exited(0)) == :ended_early
   expect play(edit progress, ["record a 1"]).failure(progress, :exited(0)) is none
 }

@@ -21,13 +21,17 @@ fn next_child(name: Str, steps: List<ScriptStep>, code: Int = 0) {
   Exec.register_once("sh", Script { steps, code }, [name])
 }
 
+fn unvouched(name: Str, offset: Int) -> Text {
+  "\"dropped a record that wasn't vouched for\",\"partition\":\"{name}\",\"offset\":{offset}}"
+}
+
 test "each partition is reported as complete, retried or abandoned" {
   with_tool(() => {
     write_plan(["a", "b", "c"])
     next_child("a", [records("a", [10, 11, 12])])
-    next_child("b", [records("b", [10, 11])], code: 1)
+    next_child("b", [records("b", [10, 11, 12])], code: 1)
     next_child("b", [records("b", [10, 11, 12])])
-    for _ in 0..2 { next_child("c", [records("c", [10])], code: 5) }
+    for _ in 0..2 { next_child("c", [records("c", [10, 11])], code: 5) }
 
     result = run_command("plan.json --out out --jobs 1 --max-restarts 1 --restart-delay 0s")
     expect result.exit_code == 1
@@ -83,6 +87,7 @@ test "a disk that fills up ends the run, and nothing is reported as complete" {
     set_disk_fault(:full)
     expect process.wait_for_exit(1m) == 3
     expect process.stdout() == "" and process.stderr().contains("the output is incomplete")
+    expect process.stderr().count(unvouched("a", 12)) == 1
   })
 }
 
@@ -206,5 +211,76 @@ test "a record that's cut inside a pipeline is replaced by the whole one, in thi
     }
 
     expect read_file("out/records.tsv") == "a\t0\tamount=5\na\t1\tamount=1234\na\t2\tamount=7\n"
+  })
+}
+
+test "a later record or the very next checkpoint vouches for a record, and no other line does" {
+  with_tool(() => {
+    children: List<(Str, Str, Int)> = [
+      ("next", "checkpoint next 12\n", 3),
+      ("same", "checkpoint same 11\n", 3),
+      ("ahead", "checkpoint ahead 13\n", 3),
+      ("repeat", "record repeat 10 x\n", 3),
+      ("gap", "record gap 13 x\n", 0),
+      ("noise", "export failed\n", 0),
+      ("torn", "record torn 12 x", 3),
+    ]
+    write_plan(children.map(child => child.0), end: 14)
+    for (name, last_line, code) in children {
+      next_child(name, [records(name, [10, 11]), :stdout(last_line)], code)
+    }
+
+    result = run_command("plan.json --out out --max-restarts 0")
+    expect result.exit_code == 1 and result.stdout == """
+      PARTITION  STATUS     RESTARTS  RECORDS  REASON
+      next       abandoned         0      2/5  exited with code 3
+      same       abandoned         0      1/5  exited with code 3
+      ahead      abandoned         0      1/5  exited with code 3
+      repeat     abandoned         0      2/5  exited with code 3
+      gap        abandoned         0      2/5  emitted offset 13 before 12
+      noise      abandoned         0      1/5  printed a line that isn't a record or a checkpoint
+      torn       abandoned         0      1/5  exited with code 3
+
+      """
+  })
+}
+
+test "a clean exit or a checkpoint past the end vouches for the end record" {
+  with_tool(() => {
+    write_plan(["clean", "crash", "marked"], end: 11)
+    next_child("clean", [records("clean", [10, 11])])
+    next_child("crash", [records("crash", [10, 11])], code: 3)
+    next_child("marked", [records("marked", [10, 11]), :stdout("checkpoint marked 12\n")], code: 3)
+    result = run_command("plan.json --out out --max-restarts 0")
+    expect result.exit_code == 1 and result.stdout == """
+      PARTITION  STATUS     RESTARTS  RECORDS  REASON
+      clean      complete          0      2/2
+      crash      abandoned         0      1/2  exited with code 3
+      marked     abandoned         0      2/2  exited with code 3
+
+      """
+  })
+}
+
+test "a child that's stopped by a stall or a signal leaves its last record for the next run" {
+  is_signaled = each(false, true)
+  with_tool(() => {
+    write_plan(["a"])
+    next_child("a", [records("a", [10]), :stdout("record a 11 cut\n"), :sleep(30s)])
+    process = scenarios.start_command("plan.json --out out --max-restarts 0 --stall-timeout 2s")
+    scenarios.wait(1500ms)
+    if is_signaled { process.signal(:term) }
+    expect process.wait_for_exit(5s) == if is_signaled { 143 } else { 1 }
+    reason = if is_signaled { "the run was interrupted" } else { "stalled" }
+    expect process.stdout() == """
+      PARTITION  STATUS     RESTARTS  RECORDS  REASON
+      a          abandoned         0      1/3  {reason}
+
+      """
+    expect process.stderr().count(unvouched("a", 11)) == 1 and lines_of("a") == ["a\t10\tv10"]
+
+    next_child("a", [records("a", [10, 11, 12])])
+    expect run_command("plan.json --out out").exit_code == 0
+    expect lines_of("a") == ["a\t10\tv10", "a\t11\tv11", "a\t12\tv12"]
   })
 }

@@ -33,25 +33,33 @@ pub fn Progress.new(start: Offset, end: Offset) -> Progress {
 
 pub spec fn Progress.has_written(self, offset: Int) -> Bool { @start <= offset < @next }
 
-// Decides what becomes of a record. The caller has to write it if it's fresh, and only then.
-pub fn Progress.add_record(edit self, offset: Offset) -> Verdict {
-  claim (result is :fresh) == (offset == old @next and offset <= @end)
-  claim (result is :duplicate) == (old self).has_written(offset)
-  claim (result is :gap) == (old @next < offset and old @next <= @end)
-  claim identical(self, Progress { ..old self, next: @next })
+// Decides what becomes of a record. Only a fresh one may be written.
+pub fn Progress.judge_record(self, offset: Offset) -> Verdict {
+  claim (result is :fresh) == (offset == @next and offset <= @end)
+  claim (result is :duplicate) == @has_written(offset)
+  claim (result is :gap) == (@next < offset and @next <= @end)
 
-  // No offset is let through twice, and none counts as written unless it was let through.
-  claim if result is :fresh { not (old self).has_written(offset) }
-  claim every other: Int {
-    @has_written(other) == ((old self).has_written(other) or (result is :fresh and other == offset))
-  }
+  // No offset is let through twice.
+  claim if result is :fresh { not @has_written(offset) }
 
   if offset < @start { return :out_of_range }
   if offset < @next { return :duplicate }
   if @next > @end { return :out_of_range }
   if offset > @next { return :gap }
-  @next += 1
   :fresh
+}
+
+// Counts a record as written. The caller has to write it.
+pub fn Progress.add_record(edit self, offset: Offset) {
+  proved require @judge_record(offset) is :fresh
+  claim identical(self, Progress { ..old self, next: @next })
+
+  // No offset counts as written unless it was let through.
+  claim every other: Int {
+    @has_written(other) == ((old self).has_written(other) or other == offset)
+  }
+
+  @next += 1
 }
 
 // Returns false if the checkpoint is ahead of the records. That one is ignored and not moved back,

@@ -7,7 +7,7 @@ import ./progress { Offset }
 pub data Message { partition: [u8], offset: Offset, kind: Kind }
 pub type Kind = record(payload: [u8]) | checkpoint
 
-// `line` includes its line feed, which is the only sign that the child lived to finish it.
+// `line` includes its line feed, without which the child didn't live to finish it.
 pub fn parse(line: [u8]) -> Message? {
   claim if result is not none { line.last() == '\n' }
 

@@ -46,6 +46,9 @@ type Runner {
   failures: Map<Text, Failure> = Map(),
   checkpoints_due: MonotonicTime? = none,
 }
+  claim every name, child in @children {
+    @progress.has(name) and child.attempt.is_in_step(@progress[name])
+  }
 
 // Replays what isn't finished yet, unless the task is canceled first. `progress` has every
 // partition of the plan, and the result has an outcome for each, in the plan's order.
@@ -58,7 +61,14 @@ pub fn run(plan: Plan, take progress: Map<Text, Progress>, options: Options) -> 
     progress,
   }
 
-  while not runner.schedule.is_done() and not tasks.is_canceled() { runner.run_round() }
+  while not runner.schedule.is_done() and not tasks.is_canceled() {
+    runner.run_round() catch e {
+      runner.log_all_unvouched()
+      fail e
+    }
+  }
+
+  runner.log_all_unvouched()
   output.record_checkpoints(runner.progress)
 
   // Signaling them all first lets their grace periods overlap.
@@ -148,16 +158,20 @@ fn Runner.start_child(edit self, turn: Turn) {
   }
 }
 
-// The records are appended before this returns, so neither a restart nor the recorded checkpoints
-// can get ahead of them.
+// Vouched records are appended before this returns, so neither a restart nor the recorded
+// checkpoints can get ahead of them.
 fn Runner.read_output(edit self, name: Str, take bytes: List<u8>) {
   edit child = @children[name]
   edit progress = @progress[name]
   highest_before = child.attempt.highest
   var fresh = List<u8>()
   while child.has_next_line(edit bytes) {
-    match child.attempt.read_line(name, edit progress, child.lines.line_with_ending()) {
-      :write(offset, payload) => protocol.add_output_line(edit fresh, name, offset, payload)
+    (vouched, action) = child.attempt.read_line(name, edit progress, child.lines.line_with_ending())
+    if vouched is some(record) {
+      protocol.add_output_line(edit fresh, name, record.offset, record.payload)
+    }
+
+    match action {
       :drop_duplicate(offset) => log(:info, "dropped a duplicate", name, [("offset", offset)])
       :drop_out_of_range(offset) =>
         log(:debug, "dropped a record outside the range", name, [("offset", offset)])
@@ -185,8 +199,15 @@ fn Runner.note_progress(edit self) {
 }
 
 fn Runner.end_child(edit self, name: Str, status: exec.ExitStatus) {
-  child = @children.swap_remove(name) else panic("only a running child can end")
+  var child = @children.swap_remove(name) else panic("only a running child can end")
   edit progress = @progress[name]
+  if child.attempt.read_exit(edit progress, status) is some(record) {
+    var line = List<u8>()
+    protocol.add_output_line(edit line, name, record.offset, record.payload)
+    output.append(line)
+  }
+
+  log_unvouched(name, child.attempt)
   failure = child.attempt.failure(progress, status)
   if failure is none {
     progress.finish()
@@ -201,6 +222,17 @@ fn Runner.end_child(edit self, name: Str, status: exec.ExitStatus) {
 
   log_text(:error, "abandoned", name, "reason", "{reason}")
   @failures[name] = reason
+}
+
+// The run is ending, so the children that are left won't be heard from again.
+fn Runner.log_all_unvouched(self) {
+  for name, child in @children { log_unvouched(name, child.attempt) }
+}
+
+fn log_unvouched(name: Str, attempt: Attempt) {
+  if attempt.held is some(record) {
+    log(:warn, "dropped a record that wasn't vouched for", name, [("offset", record.offset)])
+  }
 }
 
 fn log_errors(name: Str, bytes: [u8]) {

@@ -64,10 +64,10 @@ test "a crashed child is restarted from its checkpoint, and its repeats are drop
   expect replay(["a"]) is [Outcome { restarts: 1, failure: none, .. }]
   expect Output.text == whole("a") and resumed_from("a") == ["0", "1"]
   expect Log.lines == [
+    `warn: dropped a record that wasn't vouched for partition="a" offset=2`,
     `warn: the child failed partition="a" reason="exited with code 7"`,
     `warn: restarting partition="a" from=1 restarts=1`,
     `info: dropped a duplicate partition="a" offset=1`,
-    `info: dropped a duplicate partition="a" offset=2`,
     `info: finished partition="a"`,
   ]
 }
@@ -171,6 +171,12 @@ test "a slow child hasn't stalled, even while it repeats what's written" {
     [0, 1, 2, 3].flat_map(offset => copy [ScriptStep.sleep(29s), records("a", offset, offset)][..]),
   )
   expect replay(["a"]) is [Outcome { restarts: 1, failure: none, .. }]
+}
+
+test "a record puts off a stall as it arrives, before it's vouched for" {
+  next_child("a", [:sleep(29s), records("a", 0, 0), :sleep(29s), records("a", 1, 3), :sleep(29s)])
+  expect replay(["a"]) is [Outcome { restarts: 0, failure: none, .. }]
+  expect Output.text == whole("a")
 }
 
 test "a slow disk doesn't make a healthy child look stalled" {

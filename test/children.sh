@@ -37,16 +37,17 @@ PARTITION  STATUS     RESTARTS  RECORDS  REASON
 stalls     retried           1    20/20
 litters    complete          0    20/20
 crashes    retried           1    20/20
-broken     abandoned         2     7/20  exited with code 4
+broken     abandoned         2     6/20  exited with code 4
 fine       complete          0    20/20
 END
 
 expected() { seq 10 "$2" | awk -v name="$1" '{ print name "\t" $1 "\ttotal of " $1 }'; }
-{ expected broken 16; for name in crashes fine litters stalls; do expected $name 29; done; } > all
+{ expected broken 15; for name in crashes fine litters stalls; do expected $name 29; done; } > all
 sort -s -k1,1 out/records.tsv | diff all -
 
 test "$(grep -c ' 15$' starts)" = 4
-test "$(grep -c 'dropped a duplicate' log)" = 8
+test "$(grep -c 'dropped a duplicate' log)" = 4
+test "$(grep -c 'vouched for.*"offset":16' log)" = 5
 grep -q '"partition":"broken","text":"no such segment"' log
 test ! -e too_many
 flock -n slot1 true
