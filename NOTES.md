@@ -20,8 +20,8 @@ None.
 - Offsets are consecutive, so a compacted topic can't be replayed.
 - "Complete" is finished with no restart, "retried" is finished after one or more, and "abandoned" is
   anything that didn't finish.
-- Offsets go from 0 to 2^63 − 2. A name can't be empty, be listed twice, or have a space or an ASCII
-  control character. A plan with an unknown field is refused.
+- Offsets go from 0 to 2^63 − 2, and a checkpoint may name one more. A name can't be empty, be listed
+  twice, or have a space or an ASCII control character. A plan with an unknown field is refused.
 - A child is stopped, and has failed, if it skips an offset, names another partition or prints any
   other line, even a blank one. Nothing that it prints after that, or after it stalls, is used.
 - A record line that skips an offset still vouches for the record before it.

@@ -38,7 +38,7 @@ pub data Record { offset: Offset, payload: List<u8> }
 pub type Action =
   | drop_duplicate(Offset)
   | drop_out_of_range(Offset)
-  | ignore_early_checkpoint(Offset)
+  | ignore_early_checkpoint(Int)
   | stop_child
   | nothing
 
@@ -71,7 +71,7 @@ pub spec fn Attempt.is_in_step(self, progress: Progress) -> Bool {
 spec fn vouches_for(line: [u8], name: Str, offset: Offset) -> Bool {
   protocol.parse(line) is some(message)
     and message.partition == name.bytes
-    and (message.kind is :record(_) or message.offset == offset + 1)
+    and (message.kind is :record(_, _) or message.kind == :checkpoint(offset + 1))
 }
 
 // Returns the earlier record that this line vouches for, which the caller has to write, and what to
@@ -108,16 +108,15 @@ pub fn Attempt.read_line(
   claim if @held is some(record) and @held != old @held {
     protocol.parse(line) is some(message)
       and message.partition == name.bytes
-      and message.offset == record.offset
-      and message.kind == :record(record.payload)
+      and message.kind == :record(record.offset, record.payload)
   }
 
   // The record that's due is always taken from a child in good standing.
   claim if old @fault is none and protocol.parse(line) is some(message) {
     if message.partition == name.bytes
-        and message.kind is :record(_)
-        and message.offset == progress.next
-        and message.offset <= progress.end {
+        and message.kind is :record(offset, _)
+        and offset == progress.next
+        and offset <= progress.end {
       @held is not none
     }
   }
@@ -126,8 +125,8 @@ pub fn Attempt.read_line(
   claim if @highest != old @highest {
     protocol.parse(line) is some(message)
       and message.partition == name.bytes
-      and message.kind is :record(_)
-      and @highest == message.offset
+      and message.kind is :record(offset, _)
+      and @highest == offset
   }
 
   // A child that's being stopped can't vouch for anything.
@@ -135,14 +134,21 @@ pub fn Attempt.read_line(
 
   message = protocol.parse(line) else return (none, @give_up(:unreadable_line))
   if message.partition != name.bytes { return (none, @give_up(:other_partition)) }
-  offset = message.offset
-  :record(payload) = message.kind else {
-    vouched = if @held?.offset == offset - 1 { @release(edit progress) } else { none }
-    is_in_time = progress.add_checkpoint(offset)
-    return (vouched, if is_in_time { :nothing } else { :ignore_early_checkpoint(offset) })
+  match message.kind {
+    :record(offset, payload) => {
+      vouched = @release(edit progress)
+      (vouched, @read_record(progress, offset, payload))
+    }
+    :checkpoint(offset) => {
+      is_next = @held is some(record) and offset == record.offset + 1
+      vouched = if is_next { @release(edit progress) } else { none }
+      is_early = not progress.add_checkpoint(offset)
+      (vouched, if is_early { :ignore_early_checkpoint(offset) } else { :nothing })
+    }
   }
+}
 
-  vouched = @release(edit progress)
+fn Attempt.read_record(edit self, progress: Progress, offset: Offset, payload: [u8]) -> Action {
   action: Action = match progress.judge_record(offset) {
     :fresh => {
       @held = Record { offset, payload }
@@ -150,11 +156,11 @@ pub fn Attempt.read_line(
     }
     :duplicate => :drop_duplicate(offset)
     :out_of_range => :drop_out_of_range(offset)
-    :gap => return (vouched, @give_up(:gap(progress.next, offset)))
+    :gap => return @give_up(:gap(progress.next, offset))
   }
 
   if offset <= progress.end { @highest = max(offset, @highest else offset) }
-  (vouched, action)
+  action
 }
 
 // Returns the end record if the child vouches for it by this exit. The caller has to write it.

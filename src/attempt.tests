@@ -61,3 +61,10 @@ test "repeats, checkpoints and records past the end aren't headway" {
   expect play(edit progress, ["checkpoint a 1"]).highest is none
   expect play(edit progress, ["record a 1", "record a 2", "record a 1", "record a 3"]).highest == 2
 }
+
+test "a checkpoint one past the largest offset vouches for its record" {
+  last = 9_223_372_036_854_775_806
+  var progress = Progress.new(last, last)
+  attempt = play(edit progress, ["record a {last}", "checkpoint a {last + 1}"])
+  expect attempt.fault is none and progress.next == last + 1 and progress.checkpoint == last
+}

@@ -64,7 +64,7 @@ pub fn Progress.add_record(edit self, offset: Offset) {
 
 // Returns false if the checkpoint is ahead of the records. That one is ignored and not moved back,
 // because a child may only be able to resume at the offsets that it names.
-pub fn Progress.add_checkpoint(edit self, offset: Offset) -> Bool {
+pub fn Progress.add_checkpoint(edit self, offset: Int) -> Bool {
   claim result == (offset <= @next or @next > @end)
   claim @checkpoint
     == if offset <= @next and offset <= @end {

@@ -4,8 +4,10 @@
 //     checkpoint PARTITION OFFSET
 import ./progress { Offset }
 
-pub data Message { partition: [u8], offset: Offset, kind: Kind }
-pub type Kind = record(payload: [u8]) | checkpoint
+pub data Message { partition: [u8], kind: Kind }
+
+// A checkpoint may be one past the largest offset, to vouch for the record there.
+pub type Kind = record(offset: Offset, payload: [u8]) | checkpoint(offset: Int)
 
 // `line` includes its line feed, without which the child didn't live to finish it.
 pub fn parse(line: [u8]) -> Message? {
@@ -14,13 +16,13 @@ pub fn parse(line: [u8]) -> Message? {
   (keyword, after_keyword) = (try line.strip_suffix("\n")).cut(' ')
   (partition, after_partition) = (try after_keyword).cut(' ')
   (digits, payload) = (try after_partition).cut(' ')
-  offset = try Offset.of(try digits.parse_digits(10))
+  number = try digits.parse_digits(10)
   if keyword == "record" {
-    return Message { partition, offset, kind: :record(payload else []) }
+    return Message { partition, kind: :record(try Offset.of(number), payload else []) }
   }
 
   if keyword != "checkpoint" or payload is not none { return none }
-  Message { partition, offset, kind: :checkpoint }
+  Message { partition, kind: :checkpoint(try Int.of(number)) }
 }
 
 pub fn add_output_line(edit lines: List<u8>, partition: Str, offset: Offset, payload: [u8]) {

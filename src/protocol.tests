@@ -1,15 +1,15 @@
 test "a record reads back with any payload" (offset: Offset, bytes: List<u8>) {
   payload = bytes.filter(byte => byte != '\n')
   line = concat(["record orders {offset} ", payload, "\n"])
-  expect parse(line) == Message { partition: "orders", offset, kind: :record(payload) }
+  expect parse(line) == Message { partition: "orders", kind: :record(offset, payload) }
 }
 
 test "a record may have no payload" {
-  expect parse("record a 7\n") == Message { partition: "a", offset: 7, kind: :record([]) }
+  expect parse("record a 7\n") == Message { partition: "a", kind: :record(7, []) }
 }
 
 test "a checkpoint has just an offset" {
-  expect parse("checkpoint a 70\n") == Message { partition: "a", offset: 70, kind: :checkpoint }
+  expect parse("checkpoint a 70\n") == Message { partition: "a", kind: :checkpoint(70) }
   expect parse("checkpoint a 70 \n") is none
 }
 
@@ -22,6 +22,7 @@ test "other lines aren't messages" {
   line = each("", "record", "record a", "record a x", "record a -1 x", "record a  1", "note a 1")
   expect parse("{line}\n") is none
   expect parse("record a {each("9223372036854775807", "99999999999999999999")} x\n") is none
+  expect parse("checkpoint a {each("-1", "9223372036854775808")}\n") is none
 }
 
 test "an output line is the partition, the offset and the payload" {
