@@ -67,6 +67,25 @@ If the child fails or is stopped first, that record isn't written or counted in 
 logged with its partition and offset. A later child or run has to send it again, and it's then no
 duplicate.
 
+### Pipelines
+**A cut record still passes if the command vouches for it.** A pipeline exits as its last stage does,
+so it can hide a crash within its end record: the exporter dies partway through that line, the filter
+ends it, and the command exits with 0.
+
+To avoid that, have the pipeline fail if any stage does. `sh` may not have `pipefail`, so put this in
+a file, and give `bash replay.sh` as the command. Here `export.sh` prints `OFFSET PAYLOAD` lines.
+
+```bash
+set -o pipefail
+sh export.sh "$BACKFILL_FROM" "$BACKFILL_END" | awk -v name="$BACKFILL_PARTITION" '
+  NR % 1000 == 0 { print "checkpoint", name, $1 }
+  { print "record", name, $0 }'
+```
+- Keep the pipeline last in the file, so that its status is the command's.
+- Have a filter print a checkpoint just before the record that it names, as here. One that's printed
+  straight after a record would vouch for it even if it was cut.
+- Leave restarts to backfill. An exporter that the command starts again would vouch for the cut record.
+
 ## What's proved
 - A partition lets each offset through at most once, and in order. Copying those records to the file
   is only tested.
