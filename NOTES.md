@@ -29,8 +29,8 @@ None.
 - A last line with no line feed is dropped, even after a clean exit.
 - Records before the start, or after the end once that's written, are dropped, and logged at `debug`.
 - A checkpoint is ignored if it's ahead of the records (with a warning), behind an earlier one, or
-  past the end, though one just past the end vouches for the end record. So a child that crashes
-  after its end offset is restarted, and has to emit it again.
+  past the end. So a child that crashes after its end offset is restarted, and has to emit it again,
+  even if a checkpoint just past the end vouched for that record.
 - Only a record with a higher offset than that child's earlier ones, up to the end, puts off a stall.
   It does so as it arrives, and may be a duplicate. Checkpoints don't put it off.
 - Stopping a child sends SIGTERM, and SIGKILL 2 s later. Whatever a child leaves running is killed.

@@ -89,9 +89,9 @@ sh export.sh "$BACKFILL_FROM" "$BACKFILL_END" | awk -v name="$BACKFILL_PARTITION
 ## What's proved
 - A partition lets each offset through at most once, and in order. Copying those records to the file
   is only tested.
-- A record is let through only when the child that printed it vouches for it. The one that's due
-  always is then, unless the child has misbehaved or stalled. That each child's lines are kept apart
-  from the others', and that a record which isn't vouched for is logged, are only tested.
+- A record is let through only when the child that printed it vouches for it. A vouched record that's
+  due is always let through, unless its child has already misbehaved or stalled. Keeping each child's
+  lines apart, and logging a record that isn't vouched for, are only tested.
 - A checkpoint is never past the first offset not yet let through, and the offset that's chosen for
   a new child is always that checkpoint. Passing it to the child is only tested.
 - The scheduler never has more partitions running than `--jobs`. That each has just one live child
