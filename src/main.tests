@@ -1,5 +1,6 @@
 // These run the real main on a simulated machine. A partition's command is its name.
 import exec { Script, ScriptStep }
+import tasks
 import server/scenarios { CommandResult, read_file, run_command, set_disk_fault, write_file }
 
 with scenarios
@@ -154,6 +155,64 @@ test "whatever fails, another run leaves each record in the output once" {
     }
 
     expect read_file("out/records.tsv")?.size == 6 * "a\t10\tv10\n".size
+  })
+}
+
+// Stands in for a replay command that sends nothing before BACKFILL_FROM. It's slow enough that
+// checkpoints are saved partway through, both level with the records and behind them.
+fn replay_from_checkpoint() -> u8 {
+  name = Env.get("BACKFILL_PARTITION") else panic("a child is told its partition")
+  from = Env.get("BACKFILL_FROM")?.to_int() else panic("a child is told where to begin")
+  end = Env.get("BACKFILL_END")?.to_int() else panic("a child is told where to end")
+  for offset in from..=end {
+    if offset % 2 == 0 { Console.print("checkpoint {name} {offset}") }
+    _ = tasks.sleep(700ms)
+    Console.print("record {name} {offset} v{offset}")
+  }
+
+  0
+}
+
+fn expect_whole_output(names: [Str], end: Int) {
+  for name in names {
+    expect lines_of(name) == List.filled_by(end - 9, at => "{name}\t{10 + at}\tv{10 + at}")
+  }
+
+  expect read_file("out/records.tsv")?.size == names.size * (end - 9) * "a\t10\tv10\n".size
+}
+
+// The second run gets no restarts, so it can't make up for a resume that's too late.
+test "whatever fails, another run resumes early enough for children that send only what's asked" {
+  scenarios.run(main, autostart: false, other_programs: _ => replay_from_checkpoint(), () => {
+    write_plan(["a", "b"], end: 14)
+    first = simulate(() => run_command("plan.json --out out"))
+    if first.exit_code == 0 { expect_whole_output(["a", "b"], end: 14) }
+
+    expect run_command("plan.json --out out --max-restarts 0").exit_code == 0
+    scenarios.power_loss()
+    expect_whole_output(["a", "b"], end: 14)
+  })
+}
+
+type Stop = kill | power_cut
+
+test "after a kill or a power cut at any time, each child resumes at its saved checkpoint" {
+  (stop, after) = (each(Stop.all), 250ms * each(1..=13))
+  scenarios.run(main, autostart: false, other_programs: _ => replay_from_checkpoint(), () => {
+    write_plan(["a"], end: 14)
+    _ = scenarios.start_command("plan.json --out out")
+    scenarios.wait(after)
+    match stop {
+      :kill => scenarios.kill()
+      :power_cut => scenarios.power_loss()
+    }
+
+    expect run_command("plan.json --out out --max-restarts 0").exit_code == 0
+    expect_whole_output(["a"], end: 14)
+
+    // The checkpoint at 12 comes after 1.4 s, and the save that has it about a second later.
+    from = if after < 2400ms { "10" } else { "12" }
+    expect Exec.start_settings[1].env.any(it => it.name == "BACKFILL_FROM" and it.value == from)
   })
 }
 
