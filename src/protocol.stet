@@ -9,9 +9,31 @@ pub data Message { partition: [u8], kind: Kind }
 // A checkpoint may be one past the largest offset, to vouch for the record there.
 pub type Kind = record(offset: Offset, payload: [u8]) | checkpoint(offset: Int)
 
+spec fn is_decimal(digits: [u8], number: Int) -> Bool {
+  digits.size > 0
+    and (every digit in digits { '0' <= digit <= '9' })
+    and value_of_digits(digits, 10) == number
+}
+
+// Whether `line` is how a child prints `message`, when it writes the offset as `digits`.
+pub spec fn spells(line: [u8], message: Message, digits: [u8]) -> Bool {
+  fields = message.partition + " " + digits
+  not message.partition.has(' ') and match message.kind {
+    :record(offset, payload) => is_decimal(digits, offset)
+      and (line == "record " + fields + " " + payload + "\n"
+        or (payload.is_empty() and line == "record " + fields + "\n"))
+    :checkpoint(offset) => is_decimal(digits, offset) and line == "checkpoint " + fields + "\n"
+  }
+}
+
 // `line` includes its line feed, without which the child didn't live to finish it.
 pub fn parse(line: [u8]) -> Message? {
   claim if result is not none { line.last() == '\n' }
+
+  // The partition, the offset and the payload are those that the line has.
+  claim if result is some(message) {
+    any digits: List<u8> { spells(line, message, digits) }
+  }
 
   (keyword, after_keyword) = (try line.strip_suffix("\n")).cut(' ')
   (partition, after_partition) = (try after_keyword).cut(' ')
@@ -25,7 +47,60 @@ pub fn parse(line: [u8]) -> Message? {
   Message { partition, kind: :checkpoint(try Int.of(number)) }
 }
 
+// No line of the right form is refused or misread.
+pub proof fn reads_every_message(line: [u8], message: Message, digits: [u8]) {
+  require spells(line, message, digits)
+  claim parse(line) == message
+
+  prove not digits.has(' ')
+
+  match message.kind {
+    :record(offset, payload) => {
+      prove digits.parse_digits(10) == offset
+      if line == "record " + (message.partition + " " + digits) + "\n" {
+        reads_fields(line, "record", message.partition, digits)
+        prove digits.cut(' ').0 == digits and digits.cut(' ').1 is none
+      } else {
+        reads_fields(line, "record", message.partition, digits + " " + payload)
+        cuts_at_first_space(digits, payload)
+      }
+    }
+    :checkpoint(offset) => {
+      prove digits.parse_digits(10) == offset
+      reads_fields(line, "checkpoint", message.partition, digits)
+      prove digits.cut(' ').0 == digits and digits.cut(' ').1 is none
+    }
+  }
+}
+
+proof fn reads_fields(line: [u8], keyword: [u8], partition: [u8], rest: [u8]) {
+  require not keyword.has(' ') and not partition.has(' ')
+  require line == keyword + " " + (partition + " " + rest) + "\n"
+  claim line.strip_suffix("\n") is some(text)
+    and text.cut(' ') is (first, some(others))
+    and first == keyword
+    and others.cut(' ') is (second, some(last))
+    and second == partition
+    and last == rest
+
+  prove line.strip_suffix("\n") == keyword + " " + (partition + " " + rest)
+
+  cuts_at_first_space(keyword, partition + " " + rest)
+  cuts_at_first_space(partition, rest)
+}
+
+proof fn cuts_at_first_space(word: [u8], rest: [u8]) {
+  require not word.has(' ')
+  claim (word + " " + rest).cut(' ') == (word, some(rest))
+}
+
+pub spec fn output_line(partition: [u8], offset: Int, payload: [u8]) -> [u8] {
+  partition + "\t" + signed_decimal(offset) + "\t" + payload + "\n"
+}
+
 pub fn add_output_line(edit lines: List<u8>, partition: Str, offset: Offset, payload: [u8]) {
+  claim lines == old lines + output_line(partition, offset, payload)
+
   lines.extend("{partition}\t{offset}\t")
   lines.extend(payload)
   lines.push('\n')
