@@ -68,10 +68,28 @@ pub spec fn Attempt.is_in_step(self, progress: Progress) -> Bool {
   }
 }
 
+spec fn checkpoint_named(line: [u8], name: Str) -> Int? {
+  message = try protocol.parse(line)
+  if message.partition == name.bytes and message.kind is :checkpoint(offset) {
+    offset
+  } else {
+    none
+  }
+}
+
 spec fn vouches_for(line: [u8], name: Str, offset: Offset) -> Bool {
   protocol.parse(line) is some(message)
     and message.partition == name.bytes
     and (message.kind is :record(_, _) or message.kind == :checkpoint(offset + 1))
+}
+
+// Whether the line is unreadable, is for another partition, or skips an offset that's still due.
+spec fn is_bad_line(line: [u8], name: Str, progress: Progress) -> Bool {
+  message = protocol.parse(line) else return true
+  message.partition != name.bytes
+    or (message.kind is :record(offset, _)
+      and progress.next < offset
+      and progress.next <= progress.end)
 }
 
 // Returns the earlier record that this line vouches for, which the caller has to write, and what to
@@ -129,6 +147,30 @@ pub fn Attempt.read_line(
       and @highest == offset
   }
 
+  // The checkpoint moves to the offset that a child in good standing names, unless that's behind
+  // it, ahead of the records or past the end. No other line moves it.
+  claim if old @fault is none
+      and checkpoint_named(line, name) is some(offset)
+      and old progress.checkpoint < offset <= min(progress.next, progress.end) {
+    progress.checkpoint == offset
+  } else {
+    progress.checkpoint == old progress.checkpoint
+  }
+
+  // No line changes a partition's range, or finishes it.
+  claim progress.start == old progress.start and progress.end == old progress.end
+  claim progress.is_finished == old progress.is_finished
+
+  // A child loses its standing by a bad line and by no other, and never gets it back.
+  claim (result.1 is :stop_child) == (old @fault is none and is_bad_line(line, name, progress))
+  claim if result.1 is :stop_child { @fault is not none } else { @fault == old @fault }
+
+  // A child in good standing gets credit for the end offset when it emits it, and keeps that.
+  claim if old @highest == progress.end { @highest == progress.end }
+  claim if @fault is none and protocol.parse(line) is some(message) {
+    if message.kind is :record(offset, _) and offset == progress.end { @highest == progress.end }
+  }
+
   // A child that's being stopped can't vouch for anything.
   if @fault is not none { return (none, :nothing) }
 
@@ -183,6 +225,11 @@ pub fn Attempt.read_exit(edit self, edit progress: Progress, status: ExitStatus)
   } else {
     progress.next == old progress.next
   }
+
+  // An exit changes nothing else in the partition.
+  claim progress.checkpoint == old progress.checkpoint
+  claim progress.start == old progress.start and progress.end == old progress.end
+  claim progress.is_finished == old progress.is_finished
 
   if status is not :exited(0) or @fault is not none or @highest != progress.end { return none }
   @release(edit progress)
