@@ -13,6 +13,7 @@ pub data Partition { name: Name, start: Offset, end: Offset, command: ShellLine 
   where start <= end, "its start is after its end"
 
 pub type Plan { pub readonly partitions: Map<Text, Partition> }
+  claim every name, partition in @partitions { partition.name == name }
 
 data PlanFile { partitions: List<Partition> }
 
@@ -45,8 +46,31 @@ pub RangeChanged is Shown {
 // Adds the plan's new partitions to those that earlier runs saved. One that has left the plan is
 // kept, since its records are still in the output.
 pub fn Plan.resume(self, saved: Map<Text, Progress>) -> Map<Text, Progress> {
+  // It's refused if the range of one of the plan's partitions has changed, and for nothing else.
+  claim fails == any name, partition in @partitions {
+    saved.get(name) is some(earlier)
+      and (earlier.start != partition.start or earlier.end != partition.end)
+  }
+
   claim if succeeds {
     every name, progress in saved { result.get(name) == progress }
+  }
+
+  // Each of the plan's partitions has the plan's range, and a new one begins at its start.
+  claim if succeeds {
+    every name, partition in @partitions {
+      result.get(name) is some(progress)
+        and progress.start == partition.start
+        and progress.end == partition.end
+        and (saved.has(name)
+          or (progress.next == partition.start
+            and progress.checkpoint == partition.start
+            and not progress.is_finished))
+    }
+  }
+
+  claim if succeeds {
+    every name, _ in result { saved.has(name) or @partitions.has(name) }
   }
 
   var all = copy saved

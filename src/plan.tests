@@ -32,3 +32,14 @@ test "a partition that can't be replayed is refused" {
   )
   expect parse_list(entry) fails json.Error { .. }
 }
+
+test "a range that has changed at either end is refused, even with nothing written" {
+  (start, end) = each((4, 9), (6, 9), (5, 8), (5, 10))
+  plan = parse_list(
+    `{"name":"new","start":0,"end":0,"command":"x"}, {"name":"a","start":5,"end":9,"command":"x"}`
+  )
+  expect plan.resume(Map.of_pairs([("a", Progress.new(start, end))])) fails RangeChanged {
+    name: "a",
+    ..,
+  }
+}
