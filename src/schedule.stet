@@ -14,19 +14,55 @@ pub type Schedule {
   pub readonly running: Map<Text, Restarts>,
   unstarted: Deque<Text>,
   retries: Deque<Retry>,  // All wait equally long, so the first is due first.
+
+  // For proofs: the partitions that it was given, a name for each start of a child, and the
+  // partitions that will get no further child.
+  pub readonly names: ProofOnly<List<Text>>,
+  pub readonly starts: ProofOnly<List<Text>> = proof_only([]),
+  pub readonly retired: ProofOnly<List<Text>> = proof_only([]),
 }
   claim @running.size <= @policy.jobs
+  // Each partition is in exactly one place, so none is lost or doubled.
+  claim every name: Text {
+    @unstarted.items().count_of(name)
+        + @retries.items().count(retry => retry.turn.name == name)
+        + Int(@running.has(name))
+        + @retired.count_of(name)
+      == Int(@names.has(name))
+  }
+  // Over a whole run, no partition is restarted more often than the policy allows.
+  claim every name: Text { @starts.count_of(name) <= 1 + @policy.max_restarts }
+  // Wherever a partition is, its count of restarts is true.
+  claim every name in @unstarted.items() { @starts.count_of(name) == 0 }
+  claim every name, restarts in @running { @starts.count_of(name) == restarts + 1 }
+  claim every retry in @retries.items() {
+    @starts.count_of(retry.turn.name) == retry.turn.restarts
+      and retry.turn.restarts <= @policy.max_restarts
+  }
+  claim every method { @policy == old @policy and @names == old @names }
 
-// The names have to differ.
 pub fn Schedule.new(names: [Text], policy: Policy) -> Schedule {
+  proved require every name in names { names.count_of(name) == 1 }
   claim result.policy == policy and result.running.is_empty()
+  claim result.names == names and result.starts.is_empty() and result.retired.is_empty()
 
   var unstarted = Deque<Text>()
   for name in names { unstarted.push_back(name) }
-  Schedule { policy, running: Map(), unstarted, retries: Deque() }
+  Schedule { policy, running: Map(), unstarted, retries: Deque(), names: proof_only(names) }
 }
 
 pub fn Schedule.is_done(self) -> Bool {
+  claim result == every name: Text { @names.has(name) == @retired.has(name) }
+
+  prove every name in @unstarted.items() { @names.has(name) and not @retired.has(name) }
+  prove every name, _ in @running { @names.has(name) and not @retired.has(name) }
+  prove every retry in @retries.items() {
+    @names.has(retry.turn.name) and not @retired.has(retry.turn.name)
+  }
+
+  prove @unstarted.is_empty() or not @retired.has(@unstarted.items()[0])
+  prove @retries.is_empty() or not @retired.has(@retries.items()[0].turn.name)
+  prove @running.is_empty() or not @retired.has(@running.entry_list()[0].key)
   @running.is_empty() and @unstarted.is_empty() and @retries.is_empty()
 }
 
@@ -34,12 +70,28 @@ fn Schedule.has_room(self) -> Bool { @running.size < @policy.jobs }
 
 // Gives a slot to a restart that's due, or else to the next partition of the plan.
 pub fn Schedule.start_next(edit self, now: MonotonicTime) -> Turn? {
-  claim @policy == old @policy
   claim if result is some(turn) {
     old @running.size < @policy.jobs and @running.has(turn.name)
   } else {
     identical(self, old self)
   }
+
+  // No partition runs twice at once, or again once it's retired.
+  claim if result is some(turn) {
+    @names.has(turn.name) and not (old @running).has(turn.name) and not @retired.has(turn.name)
+  }
+
+  claim if result is some(turn) {
+    @starts == old @starts + [turn.name] and turn.restarts == (old @starts).count_of(turn.name)
+  }
+
+  claim if result is some(turn) {
+    @running.size == old @running.size + 1 and every other: Text {
+      other == turn.name or @running.get(other) == (old @running).get(other)
+    }
+  }
+
+  claim @retired == old @retired
 
   // No slot is left idle while a partition has yet to start.
   claim if result is none { @running.size == @policy.jobs or @unstarted.is_empty() }
@@ -52,6 +104,7 @@ pub fn Schedule.start_next(edit self, now: MonotonicTime) -> Turn? {
   }
 
   @running[turn.name] = turn.restarts
+  @starts = proof_only(@starts + [turn.name])
   turn
 }
 
@@ -64,10 +117,20 @@ pub fn Schedule.next_due(self) -> MonotonicTime? {
 pub fn Schedule.end(edit self, name: Str, has_failed: Bool, now: MonotonicTime) -> Bool {
   require @running.has(name)
   claim result == (has_failed and (old @running)[name] < @policy.max_restarts)
-  claim @policy == old @policy and @running.size == old @running.size - 1
+  claim @running.size == old @running.size - 1 and not @running.has(name)
+  claim every other: Text {
+    other == name or @running.get(other) == (old @running).get(other)
+  }
+
+  claim @starts == old @starts
+  claim @retired == if result { old @retired } else { old @retired + [name] }
 
   restarts = @running.swap_remove(name) else panic("it's running")
-  if not has_failed or restarts >= @policy.max_restarts { return false }
+  if not has_failed or restarts >= @policy.max_restarts {
+    @retired = proof_only(@retired + [name])
+    return false
+  }
+
   turn = Turn { name, restarts: restarts + 1 }
   @retries.push_back(Retry { turn, due: now + @policy.restart_delay })
   true
