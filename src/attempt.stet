@@ -208,6 +208,7 @@ fn Attempt.read_record(edit self, progress: Progress, offset: Offset, payload: [
 // Returns the end record if the child vouches for it by this exit. The caller has to write it.
 pub fn Attempt.read_exit(edit self, edit progress: Progress, status: ExitStatus) -> Record? {
   proved require @is_in_step(progress)
+  claim @is_in_step(progress)
 
   // An exit vouches for the held record just when it finishes the partition.
   claim if @failure(progress, status) is none {

@@ -4,6 +4,19 @@ import ./plan { Partition }
 import ./progress { Offset }
 
 pub fn start(partition: Partition, from: Offset) -> exec.StartResult {
+  claim exec.start.calls.size == 1
+
+  // The child is told its own partition, and exactly where to begin and end.
+  claim before exec.start(_, options) {
+    options.env is [name, first, last]
+      and name.name == "BACKFILL_PARTITION"
+      and name.value == partition.name
+      and first.name == "BACKFILL_FROM"
+      and first.value == "{from}"
+      and last.name == "BACKFILL_END"
+      and last.value == "{partition.end}"
+  }
+
   options = exec.Start {
     output: :pipe,
     error: :pipe,

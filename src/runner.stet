@@ -11,7 +11,7 @@ import ./output
 import ./plan { Plan }
 import ./progress { Progress }
 import ./protocol
-import ./schedule { Policy, Schedule, Turn }
+import ./schedule { Policy, Schedule }
 
 pub data Options { policy: Policy, stall_timeout: Duration }
 
@@ -49,10 +49,65 @@ type Runner {
   claim every name, child in @children {
     @progress.has(name) and child.attempt.is_in_step(@progress[name])
   }
+  // The partitions that have a child are those that have a slot.
+  claim every name: Text { @children.has(name) == @schedule.running.has(name) }
+  claim @children.size == @schedule.running.size
+  // A partition is given up only when it's finished, or has failed with no restart left.
+  claim every name: Text {
+    if @schedule.names.has(name) {
+      @plan.partitions.has(name)
+        and @progress.has(name)
+        and @schedule.retired.has(name) == (@progress[name].is_finished or @failures.has(name))
+    }
+  }
+  claim every name, _ in @failures {
+    @schedule.starts.count_of(name) == 1 + @schedule.policy.max_restarts
+  }
+  claim every name: Text {
+    (@restarts.get(name) else 0) == max(@schedule.starts.count_of(name) - 1, 0)
+  }
+  claim every method {
+    identical(@plan, old @plan)
+      and @schedule.policy == old @schedule.policy
+      and @schedule.names == old @schedule.names
+  }
+  // A partition that isn't in this run is left as it was.
+  claim every method {
+    every name: Text {
+      @schedule.names.has(name) or @progress.get(name) == (old @progress).get(name)
+    }
+  }
+
+// The schedule has counted just the children that were started since its starts were `earlier`.
+spec fn Runner.has_counted_starts(self, earlier: [Text]) -> Bool {
+  every name, partition in @plan.partitions {
+    @schedule.starts.count_of(name) == earlier.count_of(name) + launch.start(partition).calls.size
+  }
+}
 
 // Replays what isn't finished yet, unless the task is canceled first. `progress` has every
 // partition of the plan, and the result has an outcome for each, in the plan's order.
 pub fn run(plan: Plan, take progress: Map<Text, Progress>, options: Options) -> List<Outcome> {
+  proved require every name, _ in plan.partitions { progress.has(name) }
+  claim if succeeds {
+    result.map(outcome => outcome.name) == plan.partitions.keys()
+  }
+
+  // A partition is abandoned only when it has had all its restarts, or the run is interrupted.
+  claim if succeeds {
+    every outcome in result {
+      outcome.restarts <= options.policy.max_restarts
+        and (outcome.failure is none
+          or outcome.restarts == options.policy.max_restarts
+          or is_interrupted returned true)
+    }
+  }
+
+  // No partition gets more children than its first and its restarts.
+  claim before launch.start(partition, _) {
+    launch.start(partition).calls.size <= options.policy.max_restarts
+  }
+
   unfinished = plan.partitions.keys().filter(name => not progress[name].is_finished)
   var runner = Runner {
     plan,
@@ -61,7 +116,13 @@ pub fn run(plan: Plan, take progress: Map<Text, Progress>, options: Options) -> 
     progress,
   }
 
-  while not runner.schedule.is_done() and not tasks.is_canceled() {
+  while not runner.schedule.is_done() and not is_interrupted() {
+    invariant identical(runner.plan, plan) and runner.schedule.policy == options.policy
+    invariant runner.schedule.names == unfinished and runner.has_counted_starts([])
+    invariant every name: Text {
+      unfinished.has(name) or runner.progress.get(name) == (old progress).get(name)
+    }
+
     runner.run_round() catch e {
       runner.log_all_unvouched()
       fail e
@@ -70,15 +131,27 @@ pub fn run(plan: Plan, take progress: Map<Text, Progress>, options: Options) -> 
 
   runner.log_all_unvouched()
   output.record_checkpoints(runner.progress)
+  runner.stop_children()
+  prove every name, _ in plan.partitions {
+    unfinished.has(name) or runner.progress[name].is_finished
+  }
 
-  // Signaling them all first lets their grace periods overlap.
-  for name, _ in runner.children { runner.processes.stop(name) }
-  runner.processes.stop_all()
   plan.partitions.keys().map(name => runner.outcome(name))
+}
+
+// A signal cancels the task. Claims can name this function, but not the one that it calls.
+fn is_interrupted() -> Bool { tasks.is_canceled() }
+
+fn Runner.stop_children(edit self) {
+  // Signaling them all first lets their grace periods overlap.
+  for name, _ in @children { @processes.stop(name) }
+  @processes.stop_all()
 }
 
 fn Runner.outcome(self, name: Str) -> Outcome {
   claim (result.failure is none) == @progress[name].is_finished
+  claim result.name == name and result.progress == @progress[name]
+  claim result.restarts == max(@schedule.starts.count_of(name) - 1, 0)
 
   progress = @progress[name]
   failure: Failure? = if progress.is_finished {
@@ -91,8 +164,11 @@ fn Runner.outcome(self, name: Str) -> Outcome {
 }
 
 fn Runner.run_round(edit self) {
-  while not tasks.is_canceled() and @schedule.start_next(Clock.monotonic()) is some(turn) {
-    @start_child(turn)
+  claim @has_counted_starts(old @schedule.starts)
+
+  while not is_interrupted() and @start_next_child() {
+    invariant identical(@plan, old @plan) and @schedule.policy == old @schedule.policy
+    invariant @has_counted_starts(old @schedule.starts)
   }
 
   polled_at = Clock.monotonic()
@@ -135,13 +211,26 @@ fn Runner.stop_stalled(edit self, polled_at: MonotonicTime) {
   }
 }
 
-fn Runner.start_child(edit self, turn: Turn) {
+// Returns false if no partition can start now.
+fn Runner.start_next_child(edit self) -> Bool {
   // A child is never told to begin past an offset that isn't written.
-  claim before launch.start(_, resume_at) {
-    resume_at == (old @progress)[turn.name].checkpoint
-      and resume_at <= (old @progress)[turn.name].next
+  claim before launch.start(partition, resume_at) {
+    resume_at == (old @progress)[partition.name].checkpoint
+      and resume_at <= (old @progress)[partition.name].next
   }
 
+  // It's started only within the limit, and for an unfinished partition that has no child.
+  claim before launch.start(partition, _) {
+    old @children.size < old @schedule.policy.jobs
+      and (old @plan).partitions.get(partition.name) == partition
+      and not (old @children).has(partition.name)
+      and not (old @progress)[partition.name].is_finished
+  }
+
+  claim @has_counted_starts(old @schedule.starts)
+  claim launch.start.calls.size == Int(result)
+
+  turn = @schedule.start_next(Clock.monotonic()) else return false
   name = turn.name
   from = @progress[name].checkpoint
   if turn.restarts > 0 {
@@ -156,6 +245,8 @@ fn Runner.start_child(edit self, turn: Turn) {
     lines: LineReader.new(system.no_limit),
     stalls_at: Clock.monotonic() + @stall_timeout,
   }
+
+  true
 }
 
 // Vouched records are appended before this returns, so neither a restart nor the recorded
@@ -199,7 +290,7 @@ fn Runner.note_progress(edit self) {
 }
 
 fn Runner.end_child(edit self, name: Str, status: exec.ExitStatus) {
-  var child = @children.swap_remove(name) else panic("only a running child can end")
+  edit child = @children.get(name) else panic("only a running child can end")
   edit progress = @progress[name]
   if child.attempt.read_exit(edit progress, status) is some(record) {
     var line = List<u8>()
@@ -209,13 +300,14 @@ fn Runner.end_child(edit self, name: Str, status: exec.ExitStatus) {
 
   log_unvouched(name, child.attempt)
   failure = child.attempt.failure(progress, status)
-  if failure is none {
-    progress.finish()
+  if failure is none { progress.finish() }
+  _ = @children.swap_remove(name)
+  will_restart = @schedule.end(name, failure is not none, Clock.monotonic())
+  reason = failure else {
     @note_progress()
+    return log(:info, "finished", name)
   }
 
-  will_restart = @schedule.end(name, failure is not none, Clock.monotonic())
-  reason = failure else return log(:info, "finished", name)
   if will_restart {
     return log_text(:warn, "the child failed", name, "reason", "{reason}")
   }
