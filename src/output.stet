@@ -18,6 +18,11 @@ pub port Output {
 // Neither of these heeds a cancel, since a signal would then leave records that count as written
 // out of the output.
 pub fn append(lines: [u8]) {
+  claim Output.append.calls.size == 1 and Output.append.calls[0].args.lines == lines
+  claim if succeeds {
+    every Output.append(_) returned answer { answer is :done }
+  }
+
   match tasks.uncanceled(forever, () => Output.append(lines)) {
     :done => {}
     :failed(e) => fail e
@@ -26,6 +31,9 @@ pub fn append(lines: [u8]) {
 }
 
 pub fn record_checkpoints(partitions: Map<Text, Progress>) {
+  claim before Output.record_checkpoints(passed) { identical(passed, partitions) }
+  claim if succeeds { Output.record_checkpoints returned :done }
+
   match tasks.uncanceled(forever, () => Output.record_checkpoints(partitions)) {
     :done => {}
     :failed(e) => fail e

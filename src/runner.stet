@@ -5,9 +5,10 @@ import logging
 import streams { LineReader }
 import system
 import tasks
-import ./attempt { Attempt, Failure }
+import ./attempt { Attempt, Failure, Record }
 import ./launch
-import ./output
+import ./ledger { Entry, accounts_for, appended, has_no_failed_append, lines_of }
+import ./output { Output }
 import ./plan { Plan }
 import ./progress { Progress }
 import ./protocol
@@ -45,7 +46,14 @@ type Runner {
   restarts: Map<Text, Int> = Map(),
   failures: Map<Text, Failure> = Map(),
   checkpoints_due: MonotonicTime? = none,
+
+  // For proofs: the progress that the run began with, and the records vouched for since then.
+  initial: ProofOnly<Map<Text, Progress>>,
+  vouched: ProofOnly<List<Entry>> = proof_only([]),
 }
+  claim accounts_for(@vouched, @initial, @progress)
+  claim every method { identical(@initial, old @initial) }
+  claim every method except [run_round, read_output, end_child] { @vouched == old @vouched }
   claim every name, child in @children {
     @progress.has(name) and child.attempt.is_in_step(@progress[name])
   }
@@ -85,6 +93,11 @@ spec fn Runner.has_counted_starts(self, earlier: [Text]) -> Bool {
   }
 }
 
+// The output has taken just the records that were vouched for since those in `earlier`.
+spec fn Runner.has_appended(self, earlier: [Entry]) -> Bool {
+  has_no_failed_append() and lines_of(earlier) + appended() == lines_of(@vouched)
+}
+
 // Replays what isn't finished yet, unless the task is canceled first. `progress` has every
 // partition of the plan, and the result has an outcome for each, in the plan's order.
 pub fn run(plan: Plan, take progress: Map<Text, Progress>, options: Options) -> List<Outcome> {
@@ -108,17 +121,36 @@ pub fn run(plan: Plan, take progress: Map<Text, Progress>, options: Options) -> 
     launch.start(partition).calls.size <= options.policy.max_restarts
   }
 
+  // Whenever checkpoints are saved or a child is started, the output has taken each vouched record
+  // and nothing else. By Runner's claim, those are just the offsets that the progress counts.
+  claim before Runner.save(runner) {
+    runner.has_appended([]) and identical(runner.initial, old progress)
+  }
+
+  claim before Runner.start_next_child(runner) { runner.has_appended([]) }
+  claim never uses Output.record_checkpoints except [Runner.save]
+  claim never uses Output.append except [Runner.read_output, Runner.end_child]
+
+  // The same is so of the progress that's reported, which has been saved.
+  claim if succeeds {
+    last Runner.save(runner) returned _
+      and runner.has_appended([])
+      and every outcome in result { outcome.progress == runner.progress[outcome.name] }
+  }
+
   unfinished = plan.partitions.keys().filter(name => not progress[name].is_finished)
   var runner = Runner {
     plan,
     stall_timeout: options.stall_timeout,
     schedule: Schedule.new(unfinished, options.policy),
+    initial: proof_only(progress),
     progress,
   }
 
   while not runner.schedule.is_done() and not is_interrupted() {
     invariant identical(runner.plan, plan) and runner.schedule.policy == options.policy
     invariant runner.schedule.names == unfinished and runner.has_counted_starts([])
+    invariant runner.has_appended([]) and identical(runner.initial, old progress)
     invariant every name: Text {
       unfinished.has(name) or runner.progress.get(name) == (old progress).get(name)
     }
@@ -130,7 +162,7 @@ pub fn run(plan: Plan, take progress: Map<Text, Progress>, options: Options) -> 
   }
 
   runner.log_all_unvouched()
-  output.record_checkpoints(runner.progress)
+  runner.save()
   runner.stop_children()
   prove every name, _ in plan.partitions {
     unfinished.has(name) or runner.progress[name].is_finished
@@ -141,6 +173,13 @@ pub fn run(plan: Plan, take progress: Map<Text, Progress>, options: Options) -> 
 
 // A signal cancels the task. Claims can name this function, but not the one that it calls.
 fn is_interrupted() -> Bool { tasks.is_canceled() }
+
+fn Runner.save(self) {
+  claim before Output.record_checkpoints(partitions) { identical(partitions, @progress) }
+  claim if succeeds { Output.record_checkpoints returned :done }
+
+  output.record_checkpoints(@progress)
+}
 
 fn Runner.stop_children(edit self) {
   // Signaling them all first lets their grace periods overlap.
@@ -165,15 +204,23 @@ fn Runner.outcome(self, name: Str) -> Outcome {
 
 fn Runner.run_round(edit self) {
   claim @has_counted_starts(old @schedule.starts)
+  claim if succeeds { @has_appended(old @vouched) }
+  claim before Runner.save(runner) {
+    runner.has_appended(old @vouched) and identical(runner.initial, old @initial)
+  }
+
+  claim before Runner.start_next_child(runner) { runner.has_appended(old @vouched) }
 
   while not is_interrupted() and @start_next_child() {
     invariant identical(@plan, old @plan) and @schedule.policy == old @schedule.policy
-    invariant @has_counted_starts(old @schedule.starts)
+    invariant @has_counted_starts(old @schedule.starts) and @vouched == old @vouched
   }
 
   polled_at = Clock.monotonic()
   tasks.limit_waits(@time_to_wait(), () => @processes.wait())
   while @processes.next() is some(event) {
+    invariant @has_appended(old @vouched)
+
     match take event {
       :output(name, bytes) => @read_output(name, bytes)
       :error(name, bytes) => log_errors(name, bytes)
@@ -184,7 +231,7 @@ fn Runner.run_round(edit self) {
 
   @stop_stalled(polled_at)
   if @checkpoints_due is some(due) and due <= Clock.monotonic() {
-    output.record_checkpoints(@progress)
+    @save()
     @checkpoints_due = none
   }
 }
@@ -219,12 +266,13 @@ fn Runner.start_next_child(edit self) -> Bool {
       and resume_at <= (old @progress)[partition.name].next
   }
 
-  // It's started only within the limit, and for an unfinished partition that has no child.
+  // It's started only within the limits, and for an unfinished partition that has no child.
   claim before launch.start(partition, _) {
     old @children.size < old @schedule.policy.jobs
       and (old @plan).partitions.get(partition.name) == partition
       and not (old @children).has(partition.name)
       and not (old @progress)[partition.name].is_finished
+      and (old @schedule.starts).count_of(partition.name) <= old @schedule.policy.max_restarts
   }
 
   claim @has_counted_starts(old @schedule.starts)
@@ -249,17 +297,42 @@ fn Runner.start_next_child(edit self) -> Bool {
   true
 }
 
+spec fn vouched_by_lines(name: Str) -> [Entry] {
+  Attempt.read_line.calls.flat_map(call => entries_of(name, (call.result else (none, :nothing)).0))
+}
+
+spec fn entries_of(name: Str, vouched: Record?) -> [Entry] {
+  if vouched is some(record) { [Entry { name, record }] } else { [] }
+}
+
 // Vouched records are appended before this returns, so neither a restart nor the recorded
 // checkpoints can get ahead of them.
 fn Runner.read_output(edit self, name: Str, take bytes: List<u8>) {
+  claim before Attempt.read_line(_, partition, _, _) { partition == name }
+  claim @vouched == old @vouched + vouched_by_lines(name)
+  claim if succeeds { @has_appended(old @vouched) }
+
   edit child = @children[name]
   edit progress = @progress[name]
   highest_before = child.attempt.highest
   var fresh = List<u8>()
   while child.has_next_line(edit bytes) {
+    invariant @vouched == old @vouched + vouched_by_lines(name)
+    invariant lines_of(old @vouched) + fresh == lines_of(@vouched)
+    invariant child.attempt.is_in_step(progress)
+    invariant progress.start == (old @progress)[name].start
+      and progress.end == (old @progress)[name].end
+    invariant progress.is_finished == (old @progress)[name].is_finished
+      and (old @progress)[name].next <= progress.next
+    invariant ledger.offsets_of(@vouched, name) == range_list(@initial[name].next, progress.next)
+    invariant every other: Text {
+      other == name or ledger.offsets_of(@vouched, other) == ledger.offsets_of(old @vouched, other)
+    }
+
     (vouched, action) = child.attempt.read_line(name, edit progress, child.lines.line_with_ending())
     if vouched is some(record) {
       protocol.add_output_line(edit fresh, name, record.offset, record.payload)
+      @vouched = proof_only(@vouched + [Entry { name, record }])
     }
 
     match action {
@@ -290,11 +363,19 @@ fn Runner.note_progress(edit self) {
 }
 
 fn Runner.end_child(edit self, name: Str, status: exec.ExitStatus) {
+  claim Attempt.read_exit.calls.size == 1
+  claim every Attempt.read_exit(_, _, _) returned record {
+    @vouched == old @vouched + entries_of(name, record)
+  }
+
+  claim if succeeds { @has_appended(old @vouched) }
+
   edit child = @children.get(name) else panic("only a running child can end")
   edit progress = @progress[name]
   if child.attempt.read_exit(edit progress, status) is some(record) {
     var line = List<u8>()
     protocol.add_output_line(edit line, name, record.offset, record.payload)
+    @vouched = proof_only(@vouched + [Entry { name, record }])
     output.append(line)
   }
 
