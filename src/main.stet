@@ -55,6 +55,8 @@ fn open_output(path: Path, partitions: Plan) -> (output.Folder, Map<Text, Progre
 }
 
 fn replay(arguments: Arguments) -> List<Outcome> {
+  claim if succeeds { last runner.run returned outcomes and result == outcomes }
+
   partitions = read_plan(arguments.plan.path())
   out = arguments.out.path()
   (folder, progress) = open_output(out, partitions) catch e {
@@ -71,6 +73,11 @@ fn replay(arguments: Arguments) -> List<Outcome> {
 }
 
 fn replay_and_report(arguments: Arguments) -> Exit {
+  claim if succeeds {
+    last replay returned outcomes
+      and (result is :finished) == every outcome in outcomes { outcome.failure is none }
+  }
+
   (outcomes, received) = sockets.until_signal([:int, :term, :hup], 30s, () => replay(arguments))
   io.write_stdout(report.format(outcomes)) catch e {
     fail Fatal { exit: :output_failed, message: "the report was lost: {e}" }

@@ -52,8 +52,11 @@ type Runner {
   vouched: ProofOnly<List<Entry>> = proof_only([]),
 }
   claim accounts_for(@vouched, @initial, @progress)
-  claim every method { identical(@initial, old @initial) }
   claim every method except [run_round, read_output, end_child] { @vouched == old @vouched }
+  // Only a child's exit finishes a partition.
+  claim every method except [run_round, end_child] {
+    every name, progress in @progress { progress.is_finished == (old @progress)[name].is_finished }
+  }
   claim every name, child in @children {
     @progress.has(name) and child.attempt.is_in_step(@progress[name])
   }
@@ -76,6 +79,7 @@ type Runner {
   }
   claim every method {
     identical(@plan, old @plan)
+      and identical(@initial, old @initial)
       and @schedule.policy == old @schedule.policy
       and @schedule.names == old @schedule.names
   }
@@ -96,6 +100,22 @@ spec fn Runner.has_counted_starts(self, earlier: [Text]) -> Bool {
 // The output has taken just the records that were vouched for since those in `earlier`.
 spec fn Runner.has_appended(self, earlier: [Entry]) -> Bool {
   has_no_failed_append() and lines_of(earlier) + appended() == lines_of(@vouched)
+}
+
+// A partition that has finished since `earlier` had a child that exited with 0.
+spec fn finished_only_by_exit(earlier: Map<Text, Progress>, now: Map<Text, Progress>) -> Bool {
+  every name, progress in now {
+    not progress.is_finished
+      or earlier.get(name)?.is_finished == true
+      or any Runner.end_child(_, ended, status) returned _ {
+        ended == name and status is :exited(0)
+      }
+  }
+}
+
+spec fn Runner.has_left_alone(self, name: Str, earlier: Runner) -> Bool {
+  @progress.get(name) == earlier.progress.get(name)
+    and @children.get(name)?.attempt == earlier.children.get(name)?.attempt
 }
 
 // Replays what isn't finished yet, unless the task is canceled first. `progress` has every
@@ -138,6 +158,18 @@ pub fn run(plan: Plan, take progress: Map<Text, Progress>, options: Options) -> 
       and every outcome in result { outcome.progress == runner.progress[outcome.name] }
   }
 
+  // What's saved or reported as finished was finished by `end_child`, or by an earlier run.
+  claim before Runner.save(runner) { finished_only_by_exit(old progress, runner.progress) }
+  claim if succeeds {
+    every outcome in result { (outcome.failure is none) == outcome.progress.is_finished }
+  }
+
+  // Nothing gets around the claims on reading a child's lines and its exit.
+  claim never uses Progress.add_checkpoint except [Attempt.read_line]
+  claim never uses Attempt.read_line except [Runner.read_output]
+  claim never uses Attempt.new except [Runner.start_next_child]
+  claim never uses exec.start except [Runner.start_next_child]
+
   unfinished = plan.partitions.keys().filter(name => not progress[name].is_finished)
   var runner = Runner {
     plan,
@@ -150,6 +182,7 @@ pub fn run(plan: Plan, take progress: Map<Text, Progress>, options: Options) -> 
   while not runner.schedule.is_done() and not is_interrupted() {
     invariant identical(runner.plan, plan) and runner.schedule.policy == options.policy
     invariant runner.schedule.names == unfinished and runner.has_counted_starts([])
+    invariant finished_only_by_exit(old progress, runner.progress)
     invariant runner.has_appended([]) and identical(runner.initial, old progress)
     invariant every name: Text {
       unfinished.has(name) or runner.progress.get(name) == (old progress).get(name)
@@ -203,6 +236,7 @@ fn Runner.outcome(self, name: Str) -> Outcome {
 }
 
 fn Runner.run_round(edit self) {
+  // These carry the claims on `run` through one round.
   claim @has_counted_starts(old @schedule.starts)
   claim if succeeds { @has_appended(old @vouched) }
   claim before Runner.save(runner) {
@@ -210,6 +244,21 @@ fn Runner.run_round(edit self) {
   }
 
   claim before Runner.start_next_child(runner) { runner.has_appended(old @vouched) }
+  claim if succeeds { finished_only_by_exit(old @progress, @progress) }
+  claim before Runner.save(runner) { finished_only_by_exit(old @progress, runner.progress) }
+
+  // Each child's output and exit go to its own partition.
+  claim before Runner.read_output(_, name, bytes) {
+    last Children<Text>.next returned some(:output(sender, sent))
+      and sender == name
+      and sent == bytes
+  }
+
+  claim before Runner.end_child(_, name, status) {
+    last Children<Text>.next returned some(:exited(sender, ended))
+      and sender == name
+      and ended.status == status
+  }
 
   while not is_interrupted() and @start_next_child() {
     invariant identical(@plan, old @plan) and @schedule.policy == old @schedule.policy
@@ -219,7 +268,7 @@ fn Runner.run_round(edit self) {
   polled_at = Clock.monotonic()
   tasks.limit_waits(@time_to_wait(), () => @processes.wait())
   while @processes.next() is some(event) {
-    invariant @has_appended(old @vouched)
+    invariant @has_appended(old @vouched) and finished_only_by_exit(old @progress, @progress)
 
     match take event {
       :output(name, bytes) => @read_output(name, bytes)
@@ -278,6 +327,13 @@ fn Runner.start_next_child(edit self) -> Bool {
   claim @has_counted_starts(old @schedule.starts)
   claim launch.start.calls.size == Int(result)
 
+  // A new child inherits nothing from the last one.
+  claim identical(@progress, old @progress)
+  claim every name, child in @children {
+    child.attempt
+      == if (old @children).get(name) is some(earlier) { earlier.attempt } else { Attempt.new() }
+  }
+
   turn = @schedule.start_next(Clock.monotonic()) else return false
   name = turn.name
   from = @progress[name].checkpoint
@@ -310,6 +366,7 @@ spec fn entries_of(name: Str, vouched: Record?) -> [Entry] {
 fn Runner.read_output(edit self, name: Str, take bytes: List<u8>) {
   claim before Attempt.read_line(_, partition, _, _) { partition == name }
   claim @vouched == old @vouched + vouched_by_lines(name)
+  claim every other: Text { other == name or @has_left_alone(other, old self) }
   claim if succeeds { @has_appended(old @vouched) }
 
   edit child = @children[name]
@@ -363,6 +420,16 @@ fn Runner.note_progress(edit self) {
 }
 
 fn Runner.end_child(edit self, name: Str, status: exec.ExitStatus) {
+  // The partition is finished just if this child emitted its end offset, and exited with 0 in good
+  // standing.
+  claim if succeeds {
+    attempt = (old @children)[name].attempt
+    @progress[name].is_finished
+      == (status is :exited(0) and attempt.fault is none and attempt.highest == @progress[name].end)
+  }
+
+  claim every other: Text { other == name or @has_left_alone(other, old self) }
+  claim if succeeds { not @children.has(name) }
   claim Attempt.read_exit.calls.size == 1
   claim every Attempt.read_exit(_, _, _) returned record {
     @vouched == old @vouched + entries_of(name, record)
