@@ -2,6 +2,7 @@
 //
 // Replays the partitions in PLAN through child processes, and reports how each one ended.
 import cli
+import exec
 import io
 import logging
 import sockets
@@ -55,6 +56,20 @@ fn open_output(path: Path, partitions: Plan) -> (output.Folder, Map<Text, Progre
 }
 
 fn replay(arguments: Arguments) -> List<Outcome> {
+  // The run begins from what the folder had saved, along with the plan's new partitions.
+  claim before Plan.resume(_, saved) {
+    any output.Folder.open(_) returned opened { identical(saved, opened.1) }
+  }
+
+  claim before runner.run(_, progress, _) {
+    last Plan.resume returned resumed and identical(progress, resumed)
+  }
+
+  claim never uses files except [files.read, output.Folder.open, Output, exec.start]
+  claim before runner.run(_, _, options) {
+    options.policy.jobs == arguments.jobs and options.policy.max_restarts == arguments.max_restarts
+  }
+
   claim if succeeds { last runner.run returned outcomes and result == outcomes }
 
   partitions = read_plan(arguments.plan.path())

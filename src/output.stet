@@ -61,6 +61,22 @@ pub type Folder { records: io.Appender, checkpoints_path: Path }
 
 // Also returns what earlier runs saved, and brings the records back into step with that.
 pub fn Folder.open(path: Path) -> (Folder, Map<Text, Progress>) {
+  // The records are cut back to just those that the saved progress accounts for.
+  claim if succeeds {
+    last read_checkpoints returned saved
+      and identical(result.1, saved.partitions)
+      and result.0.records.size == saved.records_size
+  }
+
+  claim io.Appender.add never called
+  claim before Folder.save(folder, partitions) {
+    last read_checkpoints returned saved
+      and identical(partitions, saved.partitions)
+      and folder.records.size == saved.records_size
+  }
+
+  claim if succeeds { Folder.save returned _ }
+
   io.make_folders(path)
   var records = io.open_appender(
     "{path}/records.tsv",
@@ -100,17 +116,33 @@ fn Folder.save(edit self, partitions: Map<Text, Progress>) {
   claim before io.save(_, _) { io.Appender.sync returned _ }
   claim io.Appender.add never called
 
+  // They have the progress that was given, and the size of the records at that point.
+  claim before io.save(path, contents) {
+    path == old @checkpoints_path
+      and json.spells(contents, Checkpoints { records_size: old @records.size, partitions })
+  }
+
+  claim if succeeds { io.save returned _ }
+  claim @records.size == old @records.size and @records.added == old @records.added
+
   @records.sync()
   io.save(@checkpoints_path, json.encode(Checkpoints { records_size: @records.size, partitions }))
 }
 
 pub Folder is Output {
   fn append(edit self, lines: [u8]) -> Output.append {
+    claim @records.added
+      == if result is :done { old @records.added + lines } else { old @records.added }
+
     @records.add(lines) catch e { return :failed(e) }
     :done
   }
 
   fn record_checkpoints(edit self, partitions: Map<Text, Progress>) -> Output.record_checkpoints {
+    claim before Folder.save(_, saved) { identical(saved, partitions) }
+    claim if result is :done { Folder.save returned _ }
+    claim @records.added == old @records.added
+
     @save(partitions) catch e { return :failed(e) }
     :done
   }
