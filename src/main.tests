@@ -1,6 +1,7 @@
 // These run the real main on a simulated machine. A partition's command is its name.
 import exec { Script, ScriptStep }
 import tasks
+import unix { SignalKind }
 import server/scenarios { CommandResult, read_file, run_command, set_disk_fault, write_file }
 
 with scenarios
@@ -76,6 +77,25 @@ test "a bad plan or option starts nothing" {
     }
 
     expect Exec.calls.is_empty() and read_file("out/records.tsv") is none
+  })
+}
+
+test "the options and their defaults set the limit on children, the restarts and the waits" {
+  // Five partitions stall at each try.
+  (options, at_once, children, seconds) = each(
+    ("--jobs 5", 5, 20, 4 * 60 + 3),
+    ("--jobs 5 --max-restarts 1 --restart-delay 7s --stall-timeout 10s", 5, 10, 2 * 10 + 7),
+    ("--max-restarts 0", 4, 5, 2 * 60),
+  )
+  with_tool(() => {
+    write_plan(["a", "b", "c", "d", "e"])
+    Exec.register("sh", Script { steps: [:sleep(1h)] })
+    began = Clock.monotonic()
+    process = scenarios.start_command("plan.json --out out {options}")
+    scenarios.wait(1s)
+    expect Exec.calls.size == at_once
+    expect process.wait_for_exit(1h) == 1
+    expect (Exec.calls.size, (Clock.monotonic() - began).seconds()) == (children, seconds)
   })
 }
 
@@ -217,14 +237,15 @@ test "after a kill or a power cut at any time, each child resumes at its saved c
 }
 
 test "a signal stops the children, and still gets a report and checkpoints" {
+  (signal, exit_code) = each((SignalKind.term, 143), (SignalKind.int, 130), (SignalKind.hup, 129))
   with_tool(() => {
     write_plan(["a", "b", "c"])
     next_child("a", [records("a", [10, 11, 12])])
     next_child("b", [records("b", [10, 11]), :stdout("checkpoint b 12\n"), :sleep(1h)])
     process = scenarios.start_command("plan.json --out out --jobs 1")
     scenarios.wait(500ms)
-    process.signal(:term)
-    expect process.wait_for_exit(1s) == 143 and Exec.signals.has(:term)
+    process.signal(signal)
+    expect process.wait_for_exit(1s) == exit_code and Exec.signals.has(:term)
     expect process.stdout() == """
       PARTITION  STATUS     RESTARTS  RECORDS  REASON
       a          complete          0      3/3

@@ -156,6 +156,32 @@ test "a stalled child is stopped and restarted, and killed if it won't stop" {
   expect Log.lines.has(`warn: the child failed partition="a" reason="stalled"`)
 }
 
+test "a child that never prints anything has stalled" {
+  Exec.register("sh", Script { steps: [:sleep(1h)] })
+  began = Clock.monotonic()
+  expect replay(["a"]) is [Outcome { restarts: 2, failure: some(:stalled), .. }]
+  expect (Clock.monotonic() - began).seconds() == 3 * 30 + 2 * 5
+}
+
+// No stall timeout runs for such a child, so nothing else would end it.
+test "a child that misbehaves is stopped at once, and killed if it won't stop" {
+  line = each("export failed\n", "record b 0 v0\n", "record a 1 v1\n")
+  (ignores_signals, seconds) = each((false, 5), (true, 7))
+  Exec.register_once("sh", Script { steps: [:stdout(line), :sleep(1h)], ignores_signals }, ["a"])
+  next_child("a", [records("a", 0, 3)])
+  began = Clock.monotonic()
+  expect replay(["a"]) is [Outcome { restarts: 1, failure: none, .. }]
+  expect (Clock.monotonic() - began).seconds() == seconds
+}
+
+test "an interrupted run gives its children one grace period between them" {
+  Exec.register("sh", Script { steps: [:sleep(1h)], ignores_signals: true })
+  began = Clock.monotonic()
+  outcomes = tasks.limit_waits(10s, () => replay(["a", "b", "c"], jobs: 3))
+  expect outcomes.all(outcome => outcome.failure == :interrupted)
+  expect (Clock.monotonic() - began).seconds() == 12
+}
+
 test "a child that keeps printing without headway has stalled, even after its end offset" {
   var steps = List.filled(1, records("a", 0, 3))
   noise = each(records("a", 3, 3), records("a", 4, 4), ScriptStep.stdout("checkpoint a 3\n"))
