@@ -261,6 +261,33 @@ test "a signal stops the children, and still gets a report and checkpoints" {
   })
 }
 
+test "records that are read as a signal arrives are written, and counted just once" {
+  signaled_at = 1ms * each(995..=1005)
+  with_tool(() => {
+    write_plan(["a"])
+    next_child("a", [:sleep(1s), records("a", [10, 11]), :sleep(1h)])
+    process = scenarios.start_command("plan.json --out out")
+    scenarios.wait(signaled_at)
+    process.signal(:term)
+    expect process.wait_for_exit(5s) == 143
+    expect process.stdout().contains(" {lines_of("a").size}/3 ")
+
+    next_child("a", [records("a", [10, 11, 12])])
+    expect run_command("plan.json --out out").exit_code == 0
+    expect_whole_output(["a"], end: 12)
+  })
+}
+
+test "a report that nobody can read isn't a success" {
+  with_tool(() => {
+    write_plan(["a"])
+    next_child("a", [:sleep(1s), records("a", [10, 11, 12])])
+    process = scenarios.start_command("plan.json --out out", has_piped_output: true)
+    process.close_output()
+    expect process.wait_for_exit(1m) == 3 and process.stderr().contains("the report was lost")
+  })
+}
+
 // The exporter dies within `1 amount=1234`, and the filter after it ends the line and exits with 0.
 test "a record that's cut inside a pipeline is replaced by the whole one, in this run or the next" {
   is_same_run = each(true, false)

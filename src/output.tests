@@ -21,6 +21,12 @@ test "recorded checkpoints and their records outlast a power cut" {
   expect saved.records_size == 6 and saved.partitions["a"].checkpoint == 1
 }
 
+test "records and checkpoints are still written once the run is interrupted" {
+  with Output = open_folder() { tasks.limit_waits(0s, () => write_one_record()) }
+  (_, saved) = Folder.open("out")
+  expect saved["a"].next == 1 and io.read_text("out/records.tsv") == "a\t0\tx\n"
+}
+
 test "a full disk is reported" {
   with Output = open_folder() {
     Fs.free_bytes = 0

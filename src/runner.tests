@@ -105,6 +105,63 @@ test "a line may come in pieces, but one that's never ended isn't written" {
   expect Output.text == whole("a")
 }
 
+type PieceSize = Int where 1 <= it <= 40
+
+// Prints the partition's records in pieces that take no account of where lines end.
+fn next_child_in_pieces(name: Str, payloads: [Text], piece_size: Int) {
+  printed = List.filled_by(4, at => "record {name} {at} {payloads[at]}\n").join("")
+  var steps = List<ScriptStep>()
+  for piece in printed.char_list().chunks(piece_size) {
+    steps.extend([:stdout(piece.map(char => "{char}").join("")), :sleep(1ms)])
+  }
+
+  next_child(name, steps)
+}
+
+fn expect_payloads(name: Str, payloads: [Text]) {
+  expect Output.text.split('\n').filter(line => line.starts_with(name)).join("\n")
+    == List.filled_by(4, at => "{name}\t{at}\t{payloads[at]}").join("\n")
+}
+
+test "two children's payloads arrive unchanged, however their lines are split" (
+  texts: [Text; 8],
+  sizes: [PieceSize; 2],
+) {
+  payloads = texts.map(text => text.replace("\n", "\r"))
+  next_child_in_pieces("a", payloads[..4], sizes[0])
+  next_child_in_pieces("b", payloads[4..], sizes[1])
+  expect replay(["a", "b"]).all(outcome => outcome.failure is none)
+  expect_payloads("a", payloads[..4])
+  expect_payloads("b", payloads[4..])
+}
+
+test "a payload may end in a carriage return, look like a line or be longer than a read" {
+  payloads: List<Text> = ["x\r", " \t ", "\rrecord a 3 x", "y".repeat(200_000)]
+  next_child_in_pieces("a", payloads, 50_000)
+  expect replay(["a"]) is [Outcome { restarts: 0, failure: none, .. }]
+  expect_payloads("a", payloads)
+}
+
+test "a record outside the range and an early checkpoint are logged, and do no harm" {
+  next_child("a", [:stdout("checkpoint a 2\n"), records("a", 0, 4)])
+  expect replay(["a"]) is [Outcome { restarts: 0, failure: none, .. }]
+  expect Output.text == whole("a")
+  expect Log.lines == [
+    `warn: ignored a checkpoint that's ahead of its records partition="a" offset=2`,
+    `debug: dropped a record outside the range partition="a" offset=4`,
+    `info: finished partition="a"`,
+  ]
+}
+
+test "a partition that finishes is saved without waiting for the others" {
+  next_child("a", [records("a", 0, 3), :sleep(5s)])
+  next_child("b", [:sleep(20s), records("b", 0, 3)])
+  _ = replay(["a", "b"])
+  expect any Output.record_checkpoints(partitions) returned :done {
+    partitions["a"].is_finished and partitions["b"].next == 0
+  }
+}
+
 test "a crash after the end offset takes a restart that emits it again" {
   next_child("a", [records("a", 0, 3), :stdout("checkpoint a 3\ncheckpoint a 4\n")], code: 1)
   next_child("a", [])
