@@ -14,6 +14,10 @@ pub spec fn has_no_failed_append() -> Bool {
 }
 
 pub spec fn lines_of(entries: [Entry]) -> [u8] {
+  opaque
+
+  claim if entries.is_empty() { result.is_empty() }
+
   entries.flat_map(
     entry => protocol.output_line(entry.name, entry.record.offset, entry.record.payload)
   )
@@ -29,6 +33,7 @@ pub spec fn accounts_for(
   initial: Map<Text, Progress>,
   now: Map<Text, Progress>,
 ) -> Bool {
+  opaque
   every name: Text {
     if initial.get(name) is some(earlier) {
       now.get(name) is some(later)

@@ -136,6 +136,15 @@ pub fn run(plan: Plan, take progress: Map<Text, Progress>, options: Options) -> 
     }
   }
 
+  // The restarts that are reported are those that were made.
+  claim if succeeds {
+    every outcome in result {
+      every name, partition in plan.partitions {
+        name != outcome.name or outcome.restarts == max(launch.start(partition).calls.size - 1, 0)
+      }
+    }
+  }
+
   // No partition gets more children than its first and its restarts.
   claim before launch.start(partition, _) {
     launch.start(partition).calls.size <= options.policy.max_restarts
@@ -201,7 +210,7 @@ pub fn run(plan: Plan, take progress: Map<Text, Progress>, options: Options) -> 
     unfinished.has(name) or runner.progress[name].is_finished
   }
 
-  plan.partitions.keys().map(name => runner.outcome(name))
+  runner.outcomes()
 }
 
 // A signal cancels the task. Claims can name this function, but not the one that it calls.
@@ -218,6 +227,18 @@ fn Runner.stop_children(edit self) {
   // Signaling them all first lets their grace periods overlap.
   for name, _ in @children { @processes.stop(name) }
   @processes.stop_all()
+}
+
+fn Runner.outcomes(self) -> List<Outcome> {
+  claim result.map(outcome => outcome.name) == @plan.partitions.keys()
+  claim every outcome in result {
+    @plan.partitions.has(outcome.name)
+      and @progress.get(outcome.name) == outcome.progress
+      and (outcome.failure is none) == outcome.progress.is_finished
+      and outcome.restarts == max(@schedule.starts.count_of(outcome.name) - 1, 0)
+  }
+
+  @plan.partitions.keys().map(name => @outcome(name))
 }
 
 fn Runner.outcome(self, name: Str) -> Outcome {
