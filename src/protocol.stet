@@ -52,24 +52,11 @@ pub proof fn reads_every_message(line: [u8], message: Message, digits: [u8]) {
   require spells(line, message, digits)
   claim parse(line) == message
 
-  prove not digits.has(' ')
-
   match message.kind {
-    :record(offset, payload) => {
-      prove digits.parse_digits(10) == offset
-      if line == "record " + (message.partition + " " + digits) + "\n" {
-        reads_fields(line, "record", message.partition, digits)
-        prove digits.cut(' ').0 == digits and digits.cut(' ').1 is none
-      } else {
-        reads_fields(line, "record", message.partition, digits + " " + payload)
-        cuts_at_first_space(digits, payload)
-      }
+    :record(_, payload) => if line != "record " + (message.partition + " " + digits) + "\n" {
+      reads_fields(line, "record", message.partition, digits + " " + payload)
     }
-    :checkpoint(offset) => {
-      prove digits.parse_digits(10) == offset
-      reads_fields(line, "checkpoint", message.partition, digits)
-      prove digits.cut(' ').0 == digits and digits.cut(' ').1 is none
-    }
+    :checkpoint(_) => reads_fields(line, "checkpoint", message.partition, digits)
   }
 }
 
@@ -82,16 +69,6 @@ proof fn reads_fields(line: [u8], keyword: [u8], partition: [u8], rest: [u8]) {
     and others.cut(' ') is (second, some(last))
     and second == partition
     and last == rest
-
-  prove line.strip_suffix("\n") == keyword + " " + (partition + " " + rest)
-
-  cuts_at_first_space(keyword, partition + " " + rest)
-  cuts_at_first_space(partition, rest)
-}
-
-proof fn cuts_at_first_space(word: [u8], rest: [u8]) {
-  require not word.has(' ')
-  claim (word + " " + rest).cut(' ') == (word, some(rest))
 }
 
 pub spec fn output_line(partition: [u8], offset: Int, payload: [u8]) -> [u8] {

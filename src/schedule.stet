@@ -54,15 +54,12 @@ pub fn Schedule.new(names: [Text], policy: Policy) -> Schedule {
 pub fn Schedule.is_done(self) -> Bool {
   claim result == every name: Text { @names.has(name) == @retired.has(name) }
 
-  prove every name in @unstarted.items() { @names.has(name) and not @retired.has(name) }
+  // A partition that's running or waiting isn't retired.
   prove every name, _ in @running { @names.has(name) and not @retired.has(name) }
   prove every retry in @retries.items() {
     @names.has(retry.turn.name) and not @retired.has(retry.turn.name)
   }
 
-  prove @unstarted.is_empty() or not @retired.has(@unstarted.items()[0])
-  prove @retries.is_empty() or not @retired.has(@retries.items()[0].turn.name)
-  prove @running.is_empty() or not @retired.has(@running.entry_list()[0].key)
   @running.is_empty() and @unstarted.is_empty() and @retries.is_empty()
 }
 
