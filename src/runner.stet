@@ -451,6 +451,12 @@ fn Runner.end_child(edit self, name: Str, status: exec.ExitStatus) {
 
   claim every other: Text { other == name or @has_left_alone(other, old self) }
   claim if succeeds { not @children.has(name) }
+
+  // All that's appended is the record that this child's exit vouches for.
+  claim before Attempt.read_exit(attempt, _, judged) {
+    attempt == (old @children)[name].attempt and judged == status
+  }
+
   claim Attempt.read_exit.calls.size == 1
   claim every Attempt.read_exit(_, _, _) returned record {
     @vouched == old @vouched + entries_of(name, record)
