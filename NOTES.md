@@ -26,6 +26,7 @@ None.
   other line, even a blank one. Nothing that it prints after that, or after it stalls, is used.
 - A record line that skips an offset still vouches for the record before it.
 - A record that isn't vouched for is logged at `warn`, even if a signal or failed output ends the run.
+- A line may be of any length, and is kept whole in memory.
 - A last line with no line feed is dropped, even after a clean exit.
 - Records before the start, or after the end once that's written, are dropped, and logged at `debug`.
 - A checkpoint is ignored if it's ahead of the records (with a warning), behind an earlier one, or

@@ -87,22 +87,42 @@ sh export.sh "$BACKFILL_FROM" "$BACKFILL_END" | awk -v name="$BACKFILL_PARTITION
 - Leave restarts to backfill. An exporter that the command starts again would vouch for the cut record.
 
 ## What's proved
-- A partition lets each offset through at most once, and in order. Copying those records to the file
-  is only tested.
-- A record is let through only when the child that printed it vouches for it. A vouched record that's
-  due is always let through, unless its child has already misbehaved or stalled. Keeping each child's
-  lines apart, and logging a record that isn't vouched for, are only tested.
-- A checkpoint is never past the first offset not yet let through, and the offset that's chosen for
-  a new child is always that checkpoint. Passing it to the child is only tested.
-- The scheduler never has more partitions running than `--jobs`. That each has just one live child
-  is only tested.
-- A child is judged to have finished its partition only if it emitted the end offset and exited with
-  0, with no offset missing. Carrying that verdict to the report is only tested.
-- A line without its line feed is never taken for a record.
-- The records file is synced before checkpoints are saved. That it then has all the records which
-  they cover is only tested.
+Each point says where its proof stops.
 
-Also only tested: reading a line's fields, stalls, the count of restarts, signals, and resuming after
-a kill, a power cut or a full disk. Tests compare whole runs with a model, cut a pipeline's input at
-every byte, and run the built tool on 4 million records and on 2,000 partitions. The plan and saved
-checkpoints are checked as they're read.
+- **Reading a line.** A line of either form above is read with the partition, offset and payload that
+  it has. No other line is accepted, such as one without its line feed. Splitting a child's output
+  into lines, and passing on each of them, are only tested.
+- **Vouching.** A record is let through only when the child that printed it vouches for it. A vouched
+  record that's due is always let through, unless its child has already misbehaved or stalled. What's
+  read from one child changes nothing for another partition, and a new child inherits no held record.
+- **Writing.** Whenever a run saves checkpoints, starts a child or returns its results, it has
+  appended exactly the records that it let through, and no append has failed. For each partition,
+  those are the offsets that it has counted in this run, each once and in order.
+- **Checkpoints.** One moves only to the offset that a checkpoint line names. It always does, unless
+  that's behind it, ahead of the records or past the end, or the child has misbehaved or stalled. It's
+  never past the first offset not yet written, and it's what a new child gets as `BACKFILL_FROM`.
+- **Finishing.** A run finishes a partition just when one child has emitted the end offset and exited
+  with 0, and hadn't misbehaved or stalled. No offset is then missing. Only such a partition, or one
+  that an earlier run finished, is saved as finished or has the status complete or retried. Printing
+  the table and the exit code are only tested.
+- **Children.** A child is started only while fewer than `--jobs` are running, and only for an
+  unfinished partition that has none. One counts as running until its exit is reported. That all its
+  processes are gone by then is only tested.
+- **Restarts.** In one run, no partition is restarted more than `--max-restarts` times, and the count
+  in its result is true. The schedule loses no partition: a run that returns has a result for each,
+  and abandons one only after all its restarts, or at a signal. That a run does end, because stalled
+  and misbehaving children are stopped, is only tested.
+- **Saving.** The records file is synced before checkpoints are saved, and its size is saved with
+  them. A run that returns its results has saved them.
+- **Resuming.** A run cuts the records file back to the saved size, and begins from the saved
+  progress. A new partition begins at its start, and a changed range is refused.
+
+The proofs are about one run, and the calls that it makes. That the next run reads back what was
+saved, and so repeats and skips nothing after a kill, a power cut or a full disk, is only tested. So
+are the lock on the folder, signals, delays and logging.
+
+The tests compare whole runs with a model, cut a pipeline's input at every byte, and simulate faults
+with children that send everything again and with children that begin at `BACKFILL_FROM`. They also
+run the built tool on 4 million records and on 2,000 partitions.
+
+The options, the plan and the saved checkpoints are checked at run time, as they're read.
