@@ -90,8 +90,8 @@ sh export.sh "$BACKFILL_FROM" "$BACKFILL_END" | awk -v name="$BACKFILL_PARTITION
 Each point says where its proof stops.
 
 - **Reading a line.** A line of either form above is read with the partition, offset and payload that
-  it has. No other line is accepted, such as one without its line feed. Splitting a child's output
-  into lines, and passing on each of them, are only tested.
+  it has, unless the offset is too large. No other line is accepted, such as one without its line
+  feed. Splitting a child's output into lines, and passing on each of them, are only tested.
 - **Vouching.** A record is let through only when the child that printed it vouches for it. A vouched
   record that's due is always let through, unless its child has already misbehaved or stalled. What's
   read from one child changes nothing for another partition, and a new child inherits no held record.
