@@ -136,6 +136,23 @@ test "another run takes up what was abandoned, and repeats nothing" {
   })
 }
 
+test "a run doesn't cut finished records off a file that was edited since the last one" {
+  with_tool(() => {
+    write_plan(["a"])
+    next_child("a", [records("a", [10, 11, 12])])
+    expect run_command("plan.json --out out").exit_code == 0
+
+    edited = each(
+      "partition\toffset\tpayload\na\t10\tv10\na\t11\tv11\na\t12\tv12\n",
+      "a\t10\tcorrected\na\t11\tv11\na\t12\tv12\n",
+    )
+    write_file("out/records.tsv", edited)
+    expect run_command("plan.json --out out")
+      == refused("can't use out: its records.tsv has changed since checkpoints.json was saved")
+    expect read_file("out/records.tsv") == edited
+  })
+}
+
 test "of two runs at once on one folder, the second is refused" {
   with_tool(() => {
     write_plan(["a"])
