@@ -65,3 +65,88 @@ test "a folder whose files disagree is refused" {
   io.save("out/checkpoints.json", each("", saved.replace(`"checkpoint":1`, `"checkpoint":2`)))
   expect Folder.open("out") fails Refusal.damaged_checkpoints
 }
+
+type Name = a | b
+data Row { name: Name, payload: List<u8> }
+
+// Appends a record for each row, and counts it in `partitions`.
+fn append_rows(edit partitions: Map<Text, Progress>, rows: [Row]) {
+  for row in rows {
+    edit progress = partitions.get_or_insert(row.name.name, Progress.new(9, 1_000_000))
+    offset = progress.next
+    progress.add_record(offset)
+    append(concat(["{row.name}\t{offset}\t", row.payload.filter(byte => byte != '\n'), "\n"]))
+  }
+}
+
+// Leaves the folder as a killed run would, and returns the records that it had saved.
+fn run_until_killed(saved: [Row], unsaved: [Row]) -> List<u8> {
+  var partitions = Map<Text, Progress>()
+  with Output = open_folder() {
+    append_rows(edit partitions, saved)
+    record_checkpoints(partitions)
+    confirmed = io.read("out/records.tsv")
+    append_rows(edit partitions, unsaved)
+    confirmed
+  }
+}
+
+test "whatever a killed run wrote, the next keeps just what it had saved" (
+  saved: List<Row>,
+  unsaved: List<Row>,
+  torn_end: List<u8>,
+) {
+  confirmed = run_until_killed(saved, unsaved)
+  io.save("out/records.tsv", io.read("out/records.tsv") + torn_end)
+  _ = open_folder()
+  expect io.read("out/records.tsv") == confirmed
+}
+
+type Edit =
+  | splice(at: u8, removed: u8, added: List<u8>)
+  | repeat_line(at: u8)
+  | drop_line(at: u8)
+  | swap_lines(first: u8, second: u8)
+  | overwrite_line(at: u8, from: u8)
+
+fn Edit.apply(self, text: [u8]) -> List<u8> {
+  var lines = text.split('\n').map(line => copy line)
+  count = lines.size
+  match self {
+    :splice(at, removed, added) => {
+      from = Int(at) % (text.size + 1)
+      return concat([text[..from], added, text[min(from + removed, text.size)..]])
+    }
+    :repeat_line(at) => lines.insert(Int(at) % count, copy lines[Int(at) % count])
+    :drop_line(at) => _ = lines.remove(Int(at) % count)
+    :swap_lines(first, second) => lines.swap(Int(first) % count, Int(second) % count)
+    :overwrite_line(at, from) => lines[Int(at) % count] = copy lines[Int(from) % count]
+  }
+
+  lines.join("\n")
+}
+
+test "however the records are edited, they're left alone or have each counted offset once" (
+  saved: List<Row>,
+  unsaved: List<Row>,
+  edits: List<Edit>,
+) {
+  _ = run_until_killed(saved, unsaved)
+  var edited = io.read("out/records.tsv")
+  for change in edits { edited = change.apply(edited) }
+  io.save("out/records.tsv", edited)
+
+  (_, partitions) = Folder.open("out") catch Refusal(_) {
+    expect io.read("out/records.tsv") == edited
+    return
+  }
+
+  kept = io.read("out/records.tsv")
+  expect kept.is_empty() or kept.last() == '\n'
+  expect kept.count(byte => byte == '\n') == saved.size
+  for name, progress in partitions {
+    for offset in progress.start..progress.next {
+      expect kept.split('\n').list().count(line => line.starts_with("{name}\t{offset}\t")) == 1
+    }
+  }
+}
