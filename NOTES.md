@@ -47,3 +47,6 @@ None.
   with 0 restarts, and isn't run again.
 - An output folder is refused if another run has it, if its two files disagree, or if it has one of
   the plan's partitions with another range. A partition's command may change between runs.
+- The two files agree if records.tsv, up to its saved size, has a whole line for each counted offset
+  and no other, with each partition's in order. Payloads aren't compared. Anything after that size is
+  removed, with a warning, whoever added it.

@@ -46,6 +46,8 @@ start, and 3 if it couldn't write its output.
 
 **To carry on** after a partition was abandoned or the run was killed, run the same command again.
 It resumes from `replayed/checkpoints.json`. Use the records only once a run has printed its report.
+To sort or edit them, make a copy: a later run refuses the folder if their lines have changed, and
+removes anything that was added after them.
 
 ## Writing a replay command
 A command is run by `sh -c`. It has to print every offset from `BACKFILL_FROM` to `BACKFILL_END`
@@ -114,8 +116,9 @@ Each point says where its proof stops.
   and misbehaving children are stopped, is only tested.
 - **Saving.** The records file is synced before checkpoints are saved, and its size is saved with
   them. A run that returns its results has saved them.
-- **Resuming.** A run cuts the records file back to the saved size, and begins from the saved
-  progress. A new partition begins at its start, and a changed range is refused.
+- **Resuming.** A run checks the records file, cuts it back to the saved size, and begins from the
+  saved progress. A new partition begins at its start, and a changed range is refused. That the check
+  refuses a file whose lines aren't the saved records is only tested.
 
 The proofs are about one run, and the calls that it makes. That the next run reads back what was
 saved, and so repeats and skips nothing after a kill, a power cut or a full disk, is only tested. So

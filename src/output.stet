@@ -3,9 +3,11 @@
 import io
 import json { Json }
 import logging
+import streams { LineReader }
 import system
 import tasks
 import ./progress { Progress }
+import ./protocol
 
 pub port Output {
   append(lines: [u8]) keeps within forever -> done | failed(io.Error)
@@ -50,6 +52,7 @@ pub table Refusal     | message: LogLine {
   no_checkpoints      | "it has records, but no checkpoints.json to say which"
   damaged_checkpoints | "its checkpoints.json is damaged"
   records_missing     | "its records.tsv is shorter than checkpoints.json says"
+  records_changed     | "its records.tsv has changed since checkpoints.json was saved"
 }
 
 pub Refusal is Shown {
@@ -67,6 +70,10 @@ pub fn Folder.open(path: Path) -> (Folder, Map<Text, Progress>) {
       and identical(result.1, saved.partitions)
       and result.0.records.size == saved.records_size
   }
+
+  // Nothing is cut, and no run begins, unless the records that are kept have been checked.
+  claim before io.Appender.cut_to(_, _) { has_counted_records returned true }
+  claim if succeeds { has_counted_records returned true }
 
   claim io.Appender.add never called
   claim before Folder.save(folder, partitions) {
@@ -88,6 +95,7 @@ pub fn Folder.open(path: Path) -> (Folder, Map<Text, Progress>) {
   checkpoints_path: Path = "{path}/checkpoints.json"
   saved = read_checkpoints(checkpoints_path, has_records: records.size > 0)
   if records.size < saved.records_size { fail Refusal.records_missing }
+  if not has_counted_records(records.file, saved) { fail Refusal.records_changed }
 
   // What a killed run appended after its last checkpoints may be torn, and will be replayed.
   if records.size > saved.records_size {
@@ -109,6 +117,25 @@ fn read_checkpoints(path: Path, has_records: Bool) -> Checkpoints {
   }
 
   json.decode<Checkpoints>(source) catch _ { fail Refusal.damaged_checkpoints }
+}
+
+// Whether the file, up to the saved size, has a line for each offset that's counted as written, in
+// order, and no other. The size alone can't tell a killed run's leftovers from an edit that has
+// pushed finished records past it.
+fn has_counted_records(file: io.File, saved: Checkpoints) -> Bool {
+  var due = Map<List<u8>, Int>()
+  for name, progress in saved.partitions { due[name.bytes] = progress.start }
+
+  var lines = LineReader.new(system.no_limit)
+  while lines.at < saved.records_size and file.next_line(edit lines) {
+    (name, offset) = protocol.parse_output_line(lines.line_with_ending()) else return false
+    edit next = due.get(name) else return false
+    if offset != next { return false }
+    next = offset + 1
+  }
+
+  lines.at == saved.records_size
+    and saved.partitions.all((name, progress) => due[name.bytes] == progress.next)
 }
 
 fn Folder.save(edit self, partitions: Map<Text, Progress>) {

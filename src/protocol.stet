@@ -82,3 +82,10 @@ pub fn add_output_line(edit lines: List<u8>, partition: Str, offset: Offset, pay
   lines.extend(payload)
   lines.push('\n')
 }
+
+// Returns the partition and the offset of an output line, which includes its line feed.
+pub fn parse_output_line(line: [u8]) -> ([u8], Offset)? {
+  (partition, after_partition) = (try line.strip_suffix("\n")).cut('\t')
+  (digits, some(_)) = (try after_partition).cut('\t') else return none
+  (partition, try Offset.of(try digits.parse_digits(10)))
+}

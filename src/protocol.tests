@@ -31,3 +31,13 @@ test "an output line is the partition, the offset and the payload" {
   add_output_line(edit lines, "b", 0, "")
   expect lines == "a\t7\tx\ty \r\nb\t0\t\n"
 }
+
+test "an output line reads back as its partition and offset" (offset: Offset, payload: List<u8>) {
+  var line = List<u8>()
+  add_output_line(edit line, "a", offset, payload)
+  expect parse_output_line(line) is some((partition, read)) and partition == "a" and read == offset
+}
+
+test "a line that's cut short or lacks a field isn't an output line" {
+  expect parse_output_line(each("a\t7\tx", "a\t7\n", "a\t\tx\n", "a\t-7\tx\n", "a\n", "")) is none
+}
