@@ -268,6 +268,15 @@ test "a slow disk doesn't make a healthy child look stalled" {
   expect replay(["a"]) is [Outcome { restarts: 0, failure: none, .. }]
 }
 
+test "a slow disk doesn't make a child look stalled that has more to print than its pipe holds" {
+  Output.delay_ms = 60_000
+  long = "x".repeat(200_000)
+  steps: List<ScriptStep> =
+    each([:stdout("record a 1 {long}\n")], [:stderr("{long}\n"), :sleep(1ms), records("a", 1, 1)])
+  next_child("a", [records("a", 0, 0), :sleep(10s)] + steps + [records("a", 2, 3)])
+  expect replay(["a"]) is [Outcome { restarts: 0, failure: none, .. }]
+}
+
 // A generated child prints runs of records, which may repeat, skip or pass the end.
 type Near = Int where 0 <= it <= 4
 type Printed = records_from(Near) | line(Line)
