@@ -277,6 +277,44 @@ test "a slow disk doesn't make a child look stalled that has more to print than 
   expect replay(["a"]) is [Outcome { restarts: 0, failure: none, .. }]
 }
 
+// What a healthy child does for one record. It pauses for less than the stall timeout.
+data Stride { pause: Pause, errors: Bulk, payload: Bulk }
+type Pause = Int where 0 <= it <= 28  // in seconds
+type Bulk = Int where 0 <= it <= 4    // in halves of a pipe
+
+fn bulk(size: Bulk) -> Text { "x".repeat(size * 32_768) }
+
+test "however long the loop is held up, a child that keeps going is never stopped" (
+  held_up_seconds: u8,
+  strides: [Stride; 4],
+) {
+  Output.delay_ms = Int(held_up_seconds) * 1000
+  var steps = List<ScriptStep>()
+  for offset, stride in strides {
+    steps.extend([
+      :sleep(1s * stride.pause),
+      :stderr(bulk(stride.errors)),
+      :stdout("record a {offset} {bulk(stride.payload)}\n"),
+    ])
+  }
+
+  next_child("a", steps)
+  expect replay(["a"]) is [Outcome { restarts: 0, failure: none, .. }]
+}
+
+test "however long the loop is held up, a child that gets no further is stopped" (
+  held_up_seconds: u8,
+) {
+  Output.delay_ms = Int(held_up_seconds) * 1000
+  noise = each(ScriptStep.sleep(0s), ScriptStep.stderr("waiting\n"), records("a", 0, 0))
+  var steps = List.filled(1, records("a", 0, 0))
+  for _ in 0..1000 { steps.extend([:sleep(10s), noise]) }
+  next_child("a", steps)
+  next_child("a", [records("a", 0, 3)])
+  expect replay(["a"]) is [Outcome { restarts: 1, failure: none, .. }]
+  expect Log.lines.has(`warn: the child failed partition="a" reason="stalled"`)
+}
+
 // A generated child prints runs of records, which may repeat, skip or pass the end.
 type Near = Int where 0 <= it <= 4
 type Printed = records_from(Near) | line(Line)
