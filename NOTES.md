@@ -34,6 +34,8 @@ None.
   even if a checkpoint just past the end vouched for that record.
 - Only a record with a higher offset than that child's earlier ones, up to the end, puts off a stall.
   It does so as it arrives, and may be a duplicate. Checkpoints don't put it off.
+- Time in which the tool itself is held up, by its disk, an unread log or Ctrl-Z, counts toward a stall
+  for at most half a second each time.
 - Stopping a child sends SIGTERM, and SIGKILL 2 s later. Whatever a child leaves running is killed.
 - A child that can't be started has failed, and uses up a restart like any other.
 - A partition gives up its slot while it waits to restart, and then goes ahead of unstarted ones.

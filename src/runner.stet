@@ -13,6 +13,7 @@ import ./plan { Plan }
 import ./progress { Progress }
 import ./protocol
 import ./schedule { Policy, Schedule }
+import ./stopwatch { Stopwatch, longest_wait }
 
 pub data Options { policy: Policy, stall_timeout: Duration }
 
@@ -29,7 +30,8 @@ const shortest_wait = 50ms
 // A child keeps its slot until it's really gone, however long that takes after the kill.
 const stop_options = exec.StopOptions { grace: 2s, after_kill: forever }
 
-type Child { attempt: Attempt, lines: LineReader, stalls_at: MonotonicTime }
+// `stalls_at` is a time on the runner's stopwatch.
+type Child { attempt: Attempt, lines: LineReader, stalls_at: Duration }
 
 // A line that the child never ends is never read.
 fn Child.has_next_line(edit self, edit bytes: List<u8>) -> Bool {
@@ -39,6 +41,7 @@ fn Child.has_next_line(edit self, edit bytes: List<u8>) -> Bool {
 type Runner {
   plan: Plan,
   stall_timeout: Duration,
+  stopwatch: Stopwatch,
   schedule: Schedule,
   progress: Map<Text, Progress>,
   processes: Children<Text> = Children<Text>.new(max_queued_bytes: 0),
@@ -183,6 +186,7 @@ pub fn run(plan: Plan, take progress: Map<Text, Progress>, options: Options) -> 
   var runner = Runner {
     plan,
     stall_timeout: options.stall_timeout,
+    stopwatch: Stopwatch.new(Clock.monotonic()),
     schedule: Schedule.new(unfinished, options.policy),
     initial: proof_only(progress),
     progress,
@@ -286,7 +290,8 @@ fn Runner.run_round(edit self) {
     invariant @has_counted_starts(old @schedule.starts) and @vouched == old @vouched
   }
 
-  polled_at = Clock.monotonic()
+  @stopwatch.begin_round(Clock.monotonic())
+  polled_at = @stopwatch.elapsed(Clock.monotonic())
   tasks.limit_waits(@time_to_wait(), () => @processes.wait())
   while @processes.next() is some(event) {
     invariant @has_appended(old @vouched) and finished_only_by_exit(old @progress, @progress)
@@ -307,19 +312,20 @@ fn Runner.run_round(edit self) {
 }
 
 fn Runner.time_to_wait(self) -> Duration {
-  var deadlines = [@schedule.next_due(), @checkpoints_due].filter_map(deadline => deadline)
+  now = Clock.monotonic()
+  elapsed = @stopwatch.elapsed(now)
+  var waits = [@schedule.next_due(), @checkpoints_due].filter_map(due => (try due) - now)
   for _, child in @children {
-    if child.attempt.fault is none { deadlines.push(child.stalls_at) }
+    if child.attempt.fault is none { waits.push(min(child.stalls_at - elapsed, longest_wait)) }
   }
 
-  first = deadlines.min() else return forever
-  max(first - Clock.monotonic(), shortest_wait)
+  max(waits.min() else forever, shortest_wait)
 }
 
 // A child has stalled only if a poll that began after its deadline found no headway. The timeouts
 // of `Children` would also kill a healthy child that went unread while this loop waited for the
 // disk.
-fn Runner.stop_stalled(edit self, polled_at: MonotonicTime) {
+fn Runner.stop_stalled(edit self, polled_at: Duration) {
   for name, edit child in @children {
     if child.attempt.fault is none and child.stalls_at <= polled_at {
       child.attempt.mark_stalled()
@@ -368,7 +374,7 @@ fn Runner.start_next_child(edit self) -> Bool {
   @children[name] = Child {
     attempt: Attempt.new(),
     lines: LineReader.new(system.no_limit),
-    stalls_at: Clock.monotonic() + @stall_timeout,
+    stalls_at: @stopwatch.elapsed(Clock.monotonic()) + @stall_timeout,
   }
 
   true
@@ -430,7 +436,7 @@ fn Runner.read_output(edit self, name: Str, take bytes: List<u8>) {
 
   if not fresh.is_empty() { output.append(fresh) }
   if child.attempt.highest != highest_before {
-    child.stalls_at = Clock.monotonic() + @stall_timeout
+    child.stalls_at = @stopwatch.elapsed(Clock.monotonic()) + @stall_timeout
   }
 
   @note_progress()
