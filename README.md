@@ -31,7 +31,9 @@ orders-0   complete         0  100/100
 orders-1   retried          1    10/10
 ```
 `replayed/records.tsv` now has a line for each record: its partition, offset and payload, separated
-by tabs. Each restart, abandoned partition and dropped duplicate is logged to standard error as JSON.
+by tabs. A payload is copied as it is, so it may have tabs of its own.
+
+Each restart, abandoned partition and dropped duplicate is logged to standard error as JSON.
 `LOG_LEVEL=warn` leaves out the duplicates and what children write to their standard error.
 
 | Option | Default | |
@@ -87,6 +89,8 @@ sh export.sh "$BACKFILL_FROM" "$BACKFILL_END" | awk -v name="$BACKFILL_PARTITION
 - Have a filter print a checkpoint just before the record that it names, as here. One that's printed
   straight after a record would vouch for it even if it was cut.
 - Leave restarts to backfill. An exporter that the command starts again would vouch for the cut record.
+- If the exporter is slow, have each stage pass on lines at once, or the child will look stalled while
+  they sit in a buffer. Call `fflush()` after awk's `print`. mawk also needs `-W interactive`.
 
 ## What's proved
 Each point says where its proof stops.
@@ -115,17 +119,18 @@ Each point says where its proof stops.
   and abandons one only after all its restarts, or at a signal. That a run does end, because stalled
   and misbehaving children are stopped, is only tested.
 - **Saving.** The records file is synced before checkpoints are saved, and its size is saved with
-  them. A run that returns its results has saved them.
+  them. A run that returns its results has saved the progress that they give.
 - **Resuming.** A run checks the records file, cuts it back to the saved size, and begins from the
   saved progress. A new partition begins at its start, and a changed range is refused. That the check
   refuses a file whose lines aren't the saved records is only tested.
 
 The proofs are about one run, and the calls that it makes. That the next run reads back what was
 saved, and so repeats and skips nothing after a kill, a power cut or a full disk, is only tested. So
-are the lock on the folder, signals, delays and logging.
+are deciding that a child has stalled, reading the plan, the lock on the folder, signals, delays and
+logging.
 
 The tests compare whole runs with a model, cut a pipeline's input at every byte, and simulate faults
 with children that send everything again and with children that begin at `BACKFILL_FROM`. They also
-run the built tool on 4 million records and on 2,000 partitions.
+run the built tool on 4 million records and on 2,000 partitions, and suspend it while children print.
 
 The options, the plan and the saved checkpoints are checked at run time, as they're read.
