@@ -1,7 +1,17 @@
 # Notes
 
 ## Open questions about the spec
-None.
+1. Should a child have to confirm its end record with a last line? Today an exit with 0 is enough. So a
+   pipeline without `pipefail` whose exporter dies within that record gets `amount=12` written for
+   `amount=1234`, and is reported as complete. Requiring a line would break today's commands.
+2. Should a line have a longest length? Today it has none, so a child that prints fast with no line
+   feed can use up memory (over 1 GB a second) and end the whole run before it counts as stalled.
+3. Should a run refuse a file with lines added after its saved records, if the last run wasn't killed?
+   Today it can't tell them from a killed run's leftovers, and removes them with a warning.
+4. Should a child's exit count while a process outside its tree still has its standard output open?
+   Today the tool keeps reading, so that child is taken as stalled even if it printed every record.
+5. Should `--jobs` be lowered to fit the hard limit on open files? Each child takes about three. Today
+   a run that has too few ends with exit code 3, and can be resumed with fewer jobs.
 
 ## Rules that must always hold
 1. No record counts twice: a partition and offset pair is in the output at most once.
@@ -27,6 +37,8 @@ None.
 - A record line that skips an offset still vouches for the record before it.
 - A record that isn't vouched for is logged at `warn`, even if a signal or failed output ends the run.
 - A line may be of any length, and is kept whole in memory.
+- A child's standard error is logged as it's read, so a line that comes in pieces is logged in pieces,
+  and a character that's split between them is lost. A long piece is cut at about 1,000 bytes.
 - A last line with no line feed is dropped, even after a clean exit.
 - Records before the start, or after the end once that's written, are dropped, and logged at `debug`.
 - A checkpoint is ignored if it's ahead of the records (with a warning), behind an earlier one, or
