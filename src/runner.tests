@@ -231,6 +231,17 @@ test "a child that misbehaves is stopped at once, and killed if it won't stop" {
   expect (Clock.monotonic() - began).seconds() == seconds
 }
 
+// Fails if the replay takes more than a few megabytes.
+fn replay_in_little_memory(names: [Str]) -> List<Outcome> {
+  tasks.isolated(limits: tasks.Limits { memory: 4 << 20 }, () => replay(names))
+}
+
+test "what a child prints while it's being stopped isn't kept" {
+  steps: List<ScriptStep> = [:stdout("junk\n"), :stdout("x".repeat(16 << 20))]
+  Exec.register("sh", Script { steps, ignores_signals: true })
+  expect replay_in_little_memory(["a"]) is [Outcome { failure: some(:unreadable_line), .. }]
+}
+
 test "an interrupted run gives its children one grace period between them" {
   Exec.register("sh", Script { steps: [:sleep(1h)], ignores_signals: true })
   began = Clock.monotonic()
