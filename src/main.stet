@@ -16,12 +16,13 @@ import ./schedule { Jobs, Policy, Restarts }
 
 // Replays late partitions in parallel, and writes each record once.
 data Arguments {
-  plan: cli.File,               // the partitions to replay, in JSON
-  out: cli.File,                // the folder for records.tsv and checkpoints.json
-  jobs: Jobs = 4,               // how many children may run at once
-  max_restarts: Restarts = 3,   // abandon a partition that fails again after this many restarts
-  restart_delay: Delay = 1s,    // how long to wait before a restart
+  plan: cli.File,  // the partitions to replay, in JSON
+  out: cli.File,  // the folder for records.tsv and checkpoints.json
+  jobs: Jobs = 4,  // how many children may run at once
+  max_restarts: Restarts = 3,  // abandon a partition that fails again after this many restarts
+  restart_delay: Delay = 1s,  // how long to wait before a restart
   stall_timeout: Timeout = 1m,  // stop a child that goes this long without a further record
+  max_line_bytes: Int = 16_777_216,  // stop a child that prints a longer line than this
 }
 
 Arguments is cli.Cli {
@@ -78,8 +79,9 @@ fn replay(arguments: Arguments) -> List<Outcome> {
     fail Fatal { exit: :cannot_start, message: "can't use {out.display()}: {e}" }
   }
 
-  Arguments { jobs, max_restarts, restart_delay, stall_timeout, .. } = arguments
-  options = runner.Options { policy: Policy { jobs, max_restarts, restart_delay }, stall_timeout }
+  Arguments { jobs, max_restarts, restart_delay, stall_timeout, max_line_bytes, .. } = arguments
+  policy = Policy { jobs, max_restarts, restart_delay }
+  options = runner.Options { policy, stall_timeout, max_line_bytes }
   with Output = take folder {
     runner.run(partitions, progress, options) catch e {
       fail Fatal { exit: :output_failed, message: "the output is incomplete: {e}" }

@@ -15,7 +15,7 @@ import ./protocol
 import ./schedule { Policy, Schedule }
 import ./stopwatch { Stopwatch, longest_wait }
 
-pub data Options { policy: Policy, stall_timeout: Duration }
+pub data Options { policy: Policy, stall_timeout: Duration, max_line_bytes: Int }
 
 // How a partition's replay ended. It's finished if there's no failure.
 pub data Outcome { name: Text, progress: Progress, restarts: Int, failure: Failure? }
@@ -41,6 +41,7 @@ fn Child.has_next_line(edit self, edit bytes: List<u8>) -> Bool {
 type Runner {
   plan: Plan,
   stall_timeout: Duration,
+  max_line_bytes: Int,
   stopwatch: Stopwatch,
   schedule: Schedule,
   progress: Map<Text, Progress>,
@@ -186,6 +187,7 @@ pub fn run(plan: Plan, take progress: Map<Text, Progress>, options: Options) -> 
   var runner = Runner {
     plan,
     stall_timeout: options.stall_timeout,
+    max_line_bytes: options.max_line_bytes,
     stopwatch: Stopwatch.new(Clock.monotonic()),
     schedule: Schedule.new(unfinished, options.policy),
     initial: proof_only(progress),
@@ -395,6 +397,9 @@ fn Runner.read_output(edit self, name: Str, take bytes: List<u8>) {
   claim @vouched == old @vouched + vouched_by_lines(name)
   claim every other: Text { other == name or @has_left_alone(other, old self) }
   claim if succeeds { @has_appended(old @vouched) }
+
+  // A line that's past the limit is never read, so it can't be written or vouch for anything.
+  claim before Attempt.read_line(_, _, _, line) { line.size - 1 <= old @max_line_bytes }
 
   edit child = @children[name]
   edit progress = @progress[name]

@@ -26,12 +26,13 @@ with Exec, Scripts = FakeExec.new(),
   Output = FakeOutput {}
 
 // Replays offsets 0 to 3 of each partition.
-fn replay(names: [Str], jobs: schedule.Jobs = 2) -> List<Outcome> {
+fn replay(names: [Str], jobs: schedule.Jobs = 2, max_line_bytes: Int = 250_000) -> List<Outcome> {
   entries = names.map(name => "\{\"name\":\"{name}\",\"start\":0,\"end\":3,\"command\":\"{name}\"}")
   listed = plan.parse("\{\"partitions\":[{entries.join(",")}]}")
   run(listed, listed.resume(Map()), Options {
     policy: Policy { jobs, max_restarts: 2, restart_delay: 5s },
     stall_timeout: 30s,
+    max_line_bytes,
   })
 }
 
@@ -107,15 +108,19 @@ test "a line may come in pieces, but one that's never ended isn't written" {
 
 type PieceSize = Int where 1 <= it <= 40
 
-// Prints the partition's records in pieces that take no account of where lines end.
-fn next_child_in_pieces(name: Str, payloads: [Text], piece_size: Int) {
-  printed = List.filled_by(4, at => "record {name} {at} {payloads[at]}\n").join("")
+// Prints in pieces that take no account of where lines end.
+fn in_pieces(printed: Str, piece_size: Int) -> List<ScriptStep> {
   var steps = List<ScriptStep>()
   for piece in printed.char_list().chunks(piece_size) {
     steps.extend([:stdout(piece.map(char => "{char}").join("")), :sleep(1ms)])
   }
 
-  next_child(name, steps)
+  steps
+}
+
+fn next_child_in_pieces(name: Str, payloads: [Text], piece_size: Int) {
+  printed = List.filled_by(4, at => "record {name} {at} {payloads[at]}\n").join("")
+  next_child(name, in_pieces(printed, piece_size))
 }
 
 fn expect_payloads(name: Str, payloads: [Text]) {
@@ -140,6 +145,45 @@ test "a payload may end in a carriage return, look like a line or be longer than
   next_child_in_pieces("a", payloads, 50_000)
   expect replay(["a"]) is [Outcome { restarts: 0, failure: none, .. }]
   expect_payloads("a", payloads)
+}
+
+type Glyph = letter | accent | carriage_return
+type ShortPayload = List<Glyph> where it.size <= 6
+type SmallLimit = Int where 11 <= it <= 20
+
+fn spell(glyphs: [Glyph]) -> Text {
+  glyphs
+    .map(glyph => match glyph {
+      :letter => "x"
+      :accent => "é"
+      :carriage_return => "\r"
+    })
+    .join("")
+}
+
+test "a line is used just if its bytes are within the limit, however they arrive" (
+  glyphs: [ShortPayload; 4],
+  limit: SmallLimit,
+  piece_size: PieceSize,
+  is_last_line_ended: Bool,
+) {
+  payloads = glyphs.map(payload => spell(payload))
+  lines = List.filled_by(4, at => "record a {at} {payloads[at]}")
+  printed = lines.join("\n") + if is_last_line_ended { "\n" } else { "" }
+  Exec.register("sh", Script { steps: in_pieces(printed, piece_size) })
+  failure = replay(["a"], max_line_bytes: limit)[0].failure.map(failure => "{failure}")
+
+  // The record before a line that isn't read has nothing to vouch for it.
+  (written, reason): (Int, Text?) = if lines.find_where(line => line.size > limit) is some(at) {
+    (max(at - 1, 0), "printed a line longer than {limit} bytes")
+  } else if is_last_line_ended {
+    (4, none)
+  } else {
+    (2, "exited without emitting its end offset")
+  }
+
+  expect failure == reason
+  expect Output.text == List.filled_by(written, at => "a\t{at}\t{payloads[at]}\n").join("")
 }
 
 test "a record outside the range and an early checkpoint are logged, and do no harm" {
@@ -222,7 +266,7 @@ test "a child that never prints anything has stalled" {
 
 // No stall timeout runs for such a child, so nothing else would end it.
 test "a child that misbehaves is stopped at once, and killed if it won't stop" {
-  line = each("export failed\n", "record b 0 v0\n", "record a 1 v1\n")
+  line = each("export failed\n", "record b 0 v0\n", "record a 1 v1\n", "x".repeat(250_001))
   (ignores_signals, seconds) = each((false, 5), (true, 7))
   Exec.register_once("sh", Script { steps: [:stdout(line), :sleep(1h)], ignores_signals }, ["a"])
   next_child("a", [records("a", 0, 3)])
@@ -240,6 +284,24 @@ test "what a child prints while it's being stopped isn't kept" {
   steps: List<ScriptStep> = [:stdout("junk\n"), :stdout("x".repeat(16 << 20))]
   Exec.register("sh", Script { steps, ignores_signals: true })
   expect replay_in_little_memory(["a"]) is [Outcome { failure: some(:unreadable_line), .. }]
+}
+
+test "whatever a child prints, it takes little memory, and another partition still finishes" {
+  before = each(
+    ScriptStep.sleep(0s),
+    ScriptStep.sleep(30_500ms),  // It's being stopped as stalled.
+    records("a", 0, 1),
+    records("a", 2, 2),
+    ScriptStep.stdout("x".repeat(250_001)),
+  )
+  long = "x".repeat(249_000)
+  repeated = each(copy long, "{long}{long}\n", "record a 0 {long}\n", "record a 9 {long}\n")
+  flood = repeated.repeat(32)
+  steps = [before, each(ScriptStep.stdout(flood), ScriptStep.stderr(flood))]
+  Exec.register("sh", Script { steps, ignores_signals: true }, ["a"])
+  next_child("b", [:sleep(1s), records("b", 0, 3)])
+  expect replay_in_little_memory(["a", "b"])
+    is [Outcome { failure: some(_), .. }, Outcome { restarts: 0, failure: none, .. }]
 }
 
 test "an interrupted run gives its children one grace period between them" {
@@ -330,9 +392,11 @@ test "however long the loop is held up, a child that gets no further is stopped"
 type Near = Int where 0 <= it <= 4
 type Printed = records_from(Near) | line(Line)
 type Line = record(Near) | checkpoint(Near) | bad(BadLine)
-type BadLine = unreadable | other_partition
+type BadLine = unreadable | other_partition | too_long
 type Ending = clean | crash | torn_line | hang
 data Life { printed: List<Printed>, ending: Ending }
+
+const model_line_limit = 30
 
 fn Life.lines(self) -> List<Line> {
   var lines = List<Line>()
@@ -355,6 +419,7 @@ fn Life.register(self, name: Str, child: Int) {
       :checkpoint(offset) => :stdout("checkpoint {name} {offset}\n")
       :bad(:unreadable) => :stdout("export failed\n")
       :bad(:other_partition) => :stdout("record other 0 v\n")
+      :bad(:too_long) => :stdout("record {name} 0 ".pad_end(model_line_limit + 1) + "\n")
     })
 
     steps.push(:sleep(10ms))
@@ -428,7 +493,7 @@ test "two partitions side by side match a model, however their children behave" 
 ) {
   for child, life in first { life.register("a", child) }
   for child, life in second { life.register("b", child) }
-  outcomes = replay(["a", "b"])
+  outcomes = replay(["a", "b"], max_line_bytes: model_line_limit)
   for index, expected in [model(first), model(second)] {
     Outcome { name, progress, restarts, failure } = outcomes[index]
     expect (failure is none) == expected.is_finished and restarts + 1 == expected.resumed_from.size
