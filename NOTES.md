@@ -4,13 +4,11 @@
 1. Should a child have to confirm its end record with a last line? Today an exit with 0 is enough. So a
    pipeline without `pipefail` whose exporter dies within that record gets `amount=12` written for
    `amount=1234`, and is reported as complete. Requiring a line would break today's commands.
-2. Should a line have a longest length? Today it has none, so a child that prints fast with no line
-   feed can use up memory (over 1 GB a second) and end the whole run before it counts as stalled.
-3. Should a run refuse a file with lines added after its saved records, if the last run wasn't killed?
+2. Should a run refuse a file with lines added after its saved records, if the last run wasn't killed?
    Today it can't tell them from a killed run's leftovers, and removes them with a warning.
-4. Should a child's exit count while a process outside its tree still has its standard output open?
+3. Should a child's exit count while a process outside its tree still has its standard output open?
    Today the tool keeps reading, so that child is taken as stalled even if it printed every record.
-5. Should `--jobs` be lowered to fit the hard limit on open files? Each child takes about three. Today
+4. Should `--jobs` be lowered to fit the hard limit on open files? Each child takes about three. Today
    a run that has too few ends with exit code 3, and can be resumed with fewer jobs.
 
 ## Rules that must always hold
@@ -25,6 +23,10 @@
 7. A finished partition has each of its offsets in the output exactly once, however its children
    died.
 8. A child that keeps crashing or stalling can't hold up the run forever.
+9. Whatever a child prints, the memory that's held for it is bounded by a small multiple of the line
+   limit plus a fixed amount, and the other partitions still finish.
+10. A line within the limit is read whole, and no part of a longer one reaches the output, however
+    the bytes arrive.
 
 ## Other rules
 - Offsets are consecutive, so a compacted topic can't be replayed.
@@ -36,7 +38,10 @@
   other line, even a blank one. Nothing that it prints after that, or after it stalls, is used.
 - A record line that skips an offset still vouches for the record before it.
 - A record that isn't vouched for is logged at `warn`, even if a signal or failed output ends the run.
-- A line may be of any length, and is kept whole in memory.
+- A line that's too long is like any other bad line, whatever it has in it. The limit is at least 1
+  and counts bytes, including a carriage return. A child that's already being stopped keeps its first
+  reason.
+- The line limit may change between runs. A folder with longer records still resumes, and keeps them.
 - A child's standard error is logged as it's read, so a line that comes in pieces is logged in pieces,
   and a character that's split between them is lost. A long piece is cut at about 1,000 bytes.
 - A last line with no line feed is dropped, even after a clean exit.

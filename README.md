@@ -42,6 +42,7 @@ Each restart, abandoned partition and dropped duplicate is logged to standard er
 | `--max-restarts N` | 3 | A partition that fails again after this many restarts is abandoned |
 | `--restart-delay TIME` | 1s | The wait before a restart |
 | `--stall-timeout TIME` | 1m | How long a child may go without emitting a further record, or exiting |
+| `--max-line-bytes N` | 16777216 | The longest line of a child's standard output, not counting its line feed |
 
 It exits with 0 if every partition is complete or retried, 1 if any was abandoned, 2 if it couldn't
 start, and 3 if it couldn't write its output.
@@ -60,6 +61,9 @@ by a line feed:
 |-|-|
 | `record PARTITION OFFSET PAYLOAD` | A record. The payload is the rest of the line, and may be left out |
 | `checkpoint PARTITION OFFSET` | All records before OFFSET have been printed, and a restart may begin at OFFSET |
+
+A child that goes past `--max-line-bytes` is stopped at once and has failed, whether or not it ever
+ends that line. None of the line is written. Standard error has no such limit.
 
 A line alone can't show that it was cut short, so a new record is written only once the same child
 **vouches** for it, in one of three ways:
@@ -97,7 +101,11 @@ Each point says where its proof stops.
 
 - **Reading a line.** A line of either form above is read with the partition, offset and payload that
   it has, unless the offset is too large. No other line is accepted, such as one without its line
-  feed. Splitting a child's output into lines, and passing on each of them, are only tested.
+  feed.
+- **Splitting lines.** However a line's bytes arrive, it's found to be too long just if it has more
+  than `--max-line-bytes`, and otherwise comes out unchanged. No longer line is read, and no more than
+  the limit is kept of one that's yet to end. Passing on each line, stopping the child at a long one,
+  and the memory that the tool takes in all are only tested.
 - **Vouching.** A record is let through only when the child that printed it vouches for it. A vouched
   record that's due is always let through, unless its child has already misbehaved or stalled. What's
   read from one child changes nothing for another partition, and a new child inherits no held record.

@@ -12,6 +12,7 @@ pub type Failure =
   | gap(expected: Int, found: Offset)
   | other_partition
   | unreadable_line
+  | line_too_long(limit: Int)
   | interrupted
 
 pub Failure is Shown {
@@ -28,6 +29,7 @@ pub Failure is Shown {
       :gap(expected, found) => "emitted offset {found} before {expected}"
       :other_partition => "printed a line for another partition"
       :unreadable_line => "printed a line that isn't a record or a checkpoint"
+      :line_too_long(limit) => "printed a line longer than {limit} bytes"
       :interrupted => "the run was interrupted"
     }
   }
@@ -251,6 +253,10 @@ fn Attempt.give_up(edit self, fault: Failure) -> Action {
 
 pub fn Attempt.mark_stalled(edit self) {
   if @fault is none { @fault = :stalled }
+}
+
+pub fn Attempt.mark_line_too_long(edit self, limit: Int) {
+  if @fault is none { @fault = :line_too_long(limit) }
 }
 
 // Returns none if the child finished its partition. Call `read_exit` with this status first.

@@ -7,6 +7,7 @@ import io
 import logging
 import sockets
 import system
+import ./lines
 import ./output { Output }
 import ./plan { Plan }
 import ./progress { Progress }
@@ -22,7 +23,7 @@ data Arguments {
   max_restarts: Restarts = 3,  // abandon a partition that fails again after this many restarts
   restart_delay: Delay = 1s,  // how long to wait before a restart
   stall_timeout: Timeout = 1m,  // stop a child that goes this long without a further record
-  max_line_bytes: Int = 16_777_216,  // stop a child that prints a longer line than this
+  max_line_bytes: lines.Limit = 16_777_216,  // stop a child that prints a longer line than this
 }
 
 Arguments is cli.Cli {
@@ -70,6 +71,8 @@ fn replay(arguments: Arguments) -> List<Outcome> {
   claim before runner.run(_, _, options) {
     options.policy.jobs == arguments.jobs and options.policy.max_restarts == arguments.max_restarts
   }
+
+  claim before runner.run(_, _, options) { options.max_line_bytes == arguments.max_line_bytes }
 
   claim if succeeds { last runner.run returned outcomes and result == outcomes }
 

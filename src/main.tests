@@ -76,6 +76,10 @@ test "a bad plan or option starts nothing" {
       expect run_command("plan.json --out out {option}").exit_code == 2
     }
 
+    result = run_command("plan.json --out out --max-line-bytes {each(0, -1)}")
+    expect result.exit_code == 2 and result.stdout == ""
+    expect result.stderr.contains("max-line-bytes")
+
     expect Exec.calls.is_empty() and read_file("out/records.tsv") is none
   })
 }
@@ -406,5 +410,61 @@ test "a child that's stopped by a stall or a signal leaves its last record for t
     next_child("a", [records("a", [10, 11, 12])])
     expect run_command("plan.json --out out").exit_code == 0
     expect lines_of("a") == ["a\t10\tv10", "a\t11\tv11", "a\t12\tv12"]
+  })
+}
+
+test "a child that prints a line past the limit is restarted, and none of that line is written" {
+  with_tool(() => {
+    write_file("plan.json", `{"partitions":[{"name":"a","start":0,"end":2,"command":"a"}]}`)
+    next_child("a", [:stdout("record a 0 amount=5\nrecord a 1 amount=1\nrecord a 2 amount=999\n")])
+    next_child("a", [:stdout("record a 0 amount=5\nrecord a 1 amount=12\nrecord a 2 amount=77\n")])
+    result = run_command("plan.json --out out --max-line-bytes 20 --restart-delay 0s")
+    expect result.exit_code == 0 and result.stdout == """
+      PARTITION  STATUS   RESTARTS  RECORDS  REASON
+      a          retried         1      3/3
+
+      """
+    expect result.stderr.count(`"stopping the child at a long line","partition":"a","limit":20}`)
+      == 1
+    expect read_file("out/records.tsv") == "a\t0\tamount=5\na\t1\tamount=12\na\t2\tamount=77\n"
+  })
+}
+
+test "the limit counts the bytes of each line of standard output, and a first reason is kept" {
+  with_tool(() => {
+    many = List.filled_by(5000, at => "record many {at + 1}\n").join("")
+    vouch = ["0 x", "1 x", "2 xxxxxx", "2 x", "3 x"].map(rest => "record vouch {rest}\n").join("")
+    children: List<(Str, Int, Int, List<ScriptStep>)> = [
+      ("vouch", 0, 4, [:stdout(vouch)]),
+      ("bytes", 0, 0, [:stdout("record bytes 0 ééé\n")]),
+      ("first", 0, 0, [:stdout("junk\n{"x".repeat(30)}\n")]),
+      ("noise", 0, 0, [:stdout("{"x".repeat(21)}\n")]),
+      ("tail", 0, 0, [:stdout("record tail 0 x\n{"x".repeat(21)}")]),
+      ("short", 0, 0, [:stdout("record short 0 x\n{"x".repeat(20)}")]),
+      ("pieces", 0, 0, [:stdout("record pieces 0 xxx"), :sleep(200ms), :stdout("xx\n")]),
+      ("errors", 0, 0, [:stderr("{"x".repeat(40)}\n"), :stdout("record errors 0 x\n")]),
+      ("many", 1, 5000, [:stdout(many)]),
+    ]
+    var entries = List<Text>()
+    for (name, start, end, steps) in children {
+      entries.push("\{\"name\":\"{name}\",\"start\":{start},\"end\":{end},\"command\":\"{name}\"}")
+      next_child(name, steps)
+    }
+
+    write_file("plan.json", "\{\"partitions\":[{entries.join(",")}]}")
+    result = run_command("plan.json --out out --max-restarts 0 --max-line-bytes 20")
+    expect result.exit_code == 1 and result.stdout == """
+      PARTITION  STATUS     RESTARTS    RECORDS  REASON
+      vouch      abandoned         0        1/5  printed a line longer than 20 bytes
+      bytes      abandoned         0        0/1  printed a line longer than 20 bytes
+      first      abandoned         0        0/1  printed a line that isn't a record or a checkpoint
+      noise      abandoned         0        0/1  printed a line longer than 20 bytes
+      tail       abandoned         0        0/1  printed a line longer than 20 bytes
+      short      complete          0        1/1
+      pieces     abandoned         0        0/1  printed a line longer than 20 bytes
+      errors     complete          0        1/1
+      many       complete          0  5000/5000
+
+      """
   })
 }

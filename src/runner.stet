@@ -2,12 +2,11 @@
 import children { Children }
 import exec
 import logging
-import streams { LineReader }
-import system
 import tasks
 import ./attempt { Attempt, Failure, Record }
 import ./launch
 import ./ledger { Entry, accounts_for, appended, has_no_failed_append, lines_of }
+import ./lines { Limit, Splitter }
 import ./output { Output }
 import ./plan { Plan }
 import ./progress { Progress }
@@ -15,7 +14,7 @@ import ./protocol
 import ./schedule { Policy, Schedule }
 import ./stopwatch { Stopwatch, longest_wait }
 
-pub data Options { policy: Policy, stall_timeout: Duration, max_line_bytes: Int }
+pub data Options { policy: Policy, stall_timeout: Duration, max_line_bytes: Limit }
 
 // How a partition's replay ended. It's finished if there's no failure.
 pub data Outcome { name: Text, progress: Progress, restarts: Int, failure: Failure? }
@@ -31,17 +30,12 @@ const shortest_wait = 50ms
 const stop_options = exec.StopOptions { grace: 2s, after_kill: forever }
 
 // `stalls_at` is a time on the runner's stopwatch.
-type Child { attempt: Attempt, lines: LineReader, stalls_at: Duration }
-
-// A line that the child never ends is never read.
-fn Child.has_next_line(edit self, edit bytes: List<u8>) -> Bool {
-  @lines.next_from_buffer(edit bytes, ended: false) catch _ { panic("lines have no limit") }
-}
+type Child { attempt: Attempt, lines: Splitter, stalls_at: Duration }
 
 type Runner {
   plan: Plan,
   stall_timeout: Duration,
-  max_line_bytes: Int,
+  max_line_bytes: Limit,
   stopwatch: Stopwatch,
   schedule: Schedule,
   progress: Map<Text, Progress>,
@@ -64,6 +58,7 @@ type Runner {
   claim every name, child in @children {
     @progress.has(name) and child.attempt.is_in_step(@progress[name])
   }
+  claim every _, child in @children { child.lines.limit == @max_line_bytes }
   // The partitions that have a child are those that have a slot.
   claim every name: Text { @children.has(name) == @schedule.running.has(name) }
   claim @children.size == @schedule.running.size
@@ -84,6 +79,7 @@ type Runner {
   claim every method {
     identical(@plan, old @plan)
       and identical(@initial, old @initial)
+      and @max_line_bytes == old @max_line_bytes
       and @schedule.policy == old @schedule.policy
       and @schedule.names == old @schedule.names
   }
@@ -176,6 +172,9 @@ pub fn run(plan: Plan, take progress: Map<Text, Progress>, options: Options) -> 
   claim if succeeds {
     every outcome in result { (outcome.failure is none) == outcome.progress.is_finished }
   }
+
+  // Each child's lines have the limit that was asked for.
+  claim before Splitter.new(limit) { limit == options.max_line_bytes }
 
   // Nothing gets around the claims on reading a child's lines and its exit.
   claim never uses Progress.add_checkpoint except [Attempt.read_line]
@@ -375,7 +374,7 @@ fn Runner.start_next_child(edit self) -> Bool {
   if not @processes.add(name, started, stop: stop_options) { panic("a partition has one child") }
   @children[name] = Child {
     attempt: Attempt.new(),
-    lines: LineReader.new(system.no_limit),
+    lines: Splitter.new(@max_line_bytes),
     stalls_at: @stopwatch.elapsed(Clock.monotonic()) + @stall_timeout,
   }
 
@@ -392,7 +391,7 @@ spec fn entries_of(name: Str, vouched: Record?) -> [Entry] {
 
 // Vouched records are appended before this returns, so neither a restart nor the recorded
 // checkpoints can get ahead of them.
-fn Runner.read_output(edit self, name: Str, take bytes: List<u8>) {
+fn Runner.read_output(edit self, name: Str, bytes: [u8]) {
   claim before Attempt.read_line(_, partition, _, _) { partition == name }
   claim @vouched == old @vouched + vouched_by_lines(name)
   claim every other: Text { other == name or @has_left_alone(other, old self) }
@@ -404,8 +403,10 @@ fn Runner.read_output(edit self, name: Str, take bytes: List<u8>) {
   edit child = @children[name]
   edit progress = @progress[name]
   highest_before = child.attempt.highest
-  var fresh = List<u8>()
-  while child.has_next_line(edit bytes) {
+  var fresh = List<u8>(), at: Size = 0
+
+  // What a child prints while it's being stopped is thrown away.
+  while child.attempt.fault is none {
     invariant @vouched == old @vouched + vouched_by_lines(name)
     invariant lines_of(old @vouched) + fresh == lines_of(@vouched)
     invariant child.attempt.is_in_step(progress)
@@ -418,7 +419,15 @@ fn Runner.read_output(edit self, name: Str, take bytes: List<u8>) {
       other == name or ledger.offsets_of(@vouched, other) == ledger.offsets_of(old @vouched, other)
     }
 
-    (vouched, action) = child.attempt.read_line(name, edit progress, child.lines.line_with_ending())
+    found = child.lines.read(bytes, edit at)
+    if found is :too_long {
+      child.attempt.mark_line_too_long(@max_line_bytes)
+      log(:warn, "stopping the child at a long line", name, [("limit", @max_line_bytes)])
+      @processes.stop(name)
+    }
+
+    line = found.line() else break
+    (vouched, action) = child.attempt.read_line(name, edit progress, line)
     if vouched is some(record) {
       protocol.add_output_line(edit fresh, name, record.offset, record.payload)
       @vouched = proof_only(@vouched + [Entry { name, record }])
@@ -431,8 +440,7 @@ fn Runner.read_output(edit self, name: Str, take bytes: List<u8>) {
       :ignore_early_checkpoint(offset) =>
         log(:warn, "ignored a checkpoint that's ahead of its records", name, [("offset", offset)])
       :stop_child => {
-        excerpt = child.lines.line().first_items(80).utf8_lossy()
-        log_text(:warn, "stopping the child at a bad line", name, "line", excerpt)
+        log_text(:warn, "stopping the child at a bad line", name, "line", excerpt(line))
         @processes.stop(name)
       }
       :nothing => {}
@@ -511,6 +519,11 @@ fn log_unvouched(name: Str, attempt: Attempt) {
   if attempt.held is some(record) {
     log(:warn, "dropped a record that wasn't vouched for", name, [("offset", record.offset)])
   }
+}
+
+fn excerpt(line: [u8]) -> Text {
+  text = line.strip_suffix("\r\n") else line.strip_suffix("\n") else line
+  text.first_items(80).utf8_lossy()
 }
 
 fn log_errors(name: Str, bytes: [u8]) {

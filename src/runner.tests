@@ -26,7 +26,7 @@ with Exec, Scripts = FakeExec.new(),
   Output = FakeOutput {}
 
 // Replays offsets 0 to 3 of each partition.
-fn replay(names: [Str], jobs: schedule.Jobs = 2, max_line_bytes: Int = 250_000) -> List<Outcome> {
+fn replay(names: [Str], jobs: schedule.Jobs = 2, max_line_bytes: Limit = 250_000) -> List<Outcome> {
   entries = names.map(name => "\{\"name\":\"{name}\",\"start\":0,\"end\":3,\"command\":\"{name}\"}")
   listed = plan.parse("\{\"partitions\":[{entries.join(",")}]}")
   run(listed, listed.resume(Map()), Options {
@@ -273,6 +273,12 @@ test "a child that misbehaves is stopped at once, and killed if it won't stop" {
   began = Clock.monotonic()
   expect replay(["a"]) is [Outcome { restarts: 1, failure: none, .. }]
   expect (Clock.monotonic() - began).seconds() == seconds
+}
+
+test "a child that has stalled keeps that reason if it then prints a long line" {
+  steps: List<ScriptStep> = [:sleep(31s), :stdout("x".repeat(21))]
+  Exec.register("sh", Script { steps, ignores_signals: true })
+  expect replay(["a"], max_line_bytes: 20) is [Outcome { failure: some(:stalled), .. }]
 }
 
 // Fails if the replay takes more than a few megabytes.

@@ -35,3 +35,20 @@ END
 { BACKFILL_PARTITION=fits sh big.sh 16777202; echo record healthy 0 x; } |
   cut -d ' ' -f 2- | tr ' ' '\t' > expected
 sort out/records.tsv | cmp expected -
+
+# A record that a higher limit let in is kept by a run with a lower one.
+cat > replay.sh <<'END'
+if [ "$BACKFILL_FROM" = 0 ]; then sh big.sh 17000000; echo checkpoint a 1; exit 3; fi
+echo record a 1 x
+END
+echo '{"partitions": [{"name": "a", "start": 0, "end": 1, "command": "sh replay.sh"}]}' > plan.json
+
+code=0
+"$PROGRAM" plan.json --out kept --max-restarts 0 --max-line-bytes 20000000 > report 2> log || code=$?
+test "$code" = 1
+grep -qx 'a  *abandoned  *0  *1/2  exited with code 3' report
+
+"$PROGRAM" plan.json --out kept --max-restarts 0 --max-line-bytes 20 > report 2> log
+grep -qx 'a  *complete  *0  *2/2' report
+{ BACKFILL_PARTITION=a sh big.sh 17000000; echo record a 1 x; } |
+  cut -d ' ' -f 2- | tr ' ' '\t' | cmp kept/records.tsv -
