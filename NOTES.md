@@ -8,8 +8,6 @@
    Today it can't tell them from a killed run's leftovers, and removes them with a warning.
 3. Should a child's exit count while a process outside its tree still has its standard output open?
    Today the tool keeps reading, so that child is taken as stalled even if it printed every record.
-4. Should `--jobs` be lowered to fit the hard limit on open files? Each child takes about three. Today
-   a run that has too few ends with exit code 3, and can be resumed with fewer jobs.
 
 ## Rules that must always hold
 1. No record counts twice: a partition and offset pair is in the output at most once.
@@ -27,6 +25,8 @@
    limit plus a fixed amount, and the other partitions still finish.
 10. A line within the limit is read whole, and no part of a longer one reaches the output, however
     the bytes arrive.
+11. No partition loses a restart, and no run loses its report, because more children were started
+    than there were open files for.
 
 ## Other rules
 - Offsets are consecutive, so a compacted topic can't be replayed.
@@ -55,6 +55,10 @@
   for at most half a second each time.
 - Stopping a child sends SIGTERM, and SIGKILL 2 s later. Whatever a child leaves running is killed.
 - A child that can't be started has failed, and uses up a restart like any other.
+- The room for children is worked out once, as a run begins, and files that the tool inherited count
+  against it. At least 150 have to fit under a limit of 1,024. There's one warning, with the jobs
+  asked for and used, and none if all the unfinished partitions fit. So a run that needs no child
+  isn't refused for want of room.
 - A partition gives up its slot while it waits to restart, and then goes ahead of unstarted ones.
 - Each partition's records are in order in the output, but partitions are interleaved.
 - An abandoned partition's records stay in the output.

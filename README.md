@@ -44,6 +44,10 @@ Each restart, abandoned partition and dropped duplicate is logged to standard er
 | `--stall-timeout TIME` | 1m | How long a child may go without emitting a further record, or exiting |
 | `--max-line-bytes N` | 16777216 | The longest line of a child's standard output, not counting its line feed |
 
+Each child takes five open files. If the hard limit on those (`ulimit -Hn`) has no room for `--jobs`
+children, the tool runs fewer at once and logs a warning. A limit of 1,024 holds about 200. If it has
+no room for even one, the tool doesn't start.
+
 It exits with 0 if every partition is complete or retried, 1 if any was abandoned, 2 if it couldn't
 start, and 3 if it couldn't write its output.
 
@@ -122,6 +126,9 @@ Each point says where its proof stops.
 - **Children.** A child is started only while fewer than `--jobs` are running, and only for an
   unfinished partition that has none. One counts as running until its exit is reported. That all its
   processes are gone by then is only tested.
+- **Open files.** A run gets fewer jobs than `--jobs` just when the room that was found for children
+  is less than the plan could use, and then it gets all of that room. That so many children really
+  fit under the limit is only tested.
 - **Restarts.** In one run, no partition is restarted more than `--max-restarts` times, and the count
   in its result is true. The schedule loses no partition: a run that returns has a result for each,
   and abandons one only after all its restarts, or at a signal. That a run does end, because stalled
@@ -140,5 +147,7 @@ logging.
 The tests compare whole runs with a model, cut a pipeline's input at every byte, and simulate faults
 with children that send everything again and with children that begin at `BACKFILL_FROM`. They also
 run the built tool on 4 million records and on 2,000 partitions, and suspend it while children print.
+They run it with lines that never end, and under each limit on open files from too few for one child
+to enough for five.
 
 The options, the plan and the saved checkpoints are checked at run time, as they're read.

@@ -8,6 +8,7 @@ import logging
 import sockets
 import system
 import ./lines
+import ./open_files
 import ./output { Output }
 import ./plan { Plan }
 import ./progress { Progress }
@@ -57,6 +58,26 @@ fn open_output(path: Path, partitions: Plan) -> (output.Folder, Map<Text, Progre
   (folder, partitions.resume(saved))
 }
 
+// Lowers `--jobs` if there's no room for all the children that the plan could run at once.
+fn fit_jobs(asked: Jobs, unfinished: Size, room: Size) -> Jobs {
+  claim if succeeds { result <= asked and min(result, unfinished) <= room }
+  claim if succeeds {
+    result == if min(asked, unfinished) <= room { asked } else { room }
+  }
+
+  claim fails == (room == 0 and unfinished > 0)
+
+  if min(asked, unfinished) <= room { return asked }
+  used = Jobs.of(room) else fail Fatal {
+    exit: :cannot_start,
+    message: "the limit on open files has no room for even one child (see ulimit -n)",
+  }
+
+  numbers: List<(LogLine, Int)> = [("asked", asked), ("used", used)]
+  logging.log(:warn, "running fewer jobs, to fit the limit on open files", numbers: numbers)
+  used
+}
+
 fn replay(arguments: Arguments) -> List<Outcome> {
   // The run begins from what the folder had saved, along with the plan's new partitions.
   claim before Plan.resume(_, saved) {
@@ -69,10 +90,21 @@ fn replay(arguments: Arguments) -> List<Outcome> {
 
   claim never uses files except [files.read, output.Folder.open, Output, exec.start]
   claim before runner.run(_, _, options) {
-    options.policy.jobs == arguments.jobs and options.policy.max_restarts == arguments.max_restarts
+    options.policy.jobs <= arguments.jobs
+      and options.policy.max_restarts == arguments.max_restarts
+      and options.max_line_bytes == arguments.max_line_bytes
   }
 
-  claim before runner.run(_, _, options) { options.max_line_bytes == arguments.max_line_bytes }
+  // It has all the jobs that were asked for, unless there's no room for that many children.
+  claim before runner.run(listed, progress, options) {
+    unfinished = listed.partitions.keys().count(name => not progress[name].is_finished)
+    last open_files.room_for_children returned found
+      and if found is some(room) and room < min(arguments.jobs, unfinished) {
+        options.policy.jobs == room
+      } else {
+        options.policy.jobs == arguments.jobs
+      }
+  }
 
   claim if succeeds { last runner.run returned outcomes and result == outcomes }
 
@@ -82,7 +114,13 @@ fn replay(arguments: Arguments) -> List<Outcome> {
     fail Fatal { exit: :cannot_start, message: "can't use {out.display()}: {e}" }
   }
 
-  Arguments { jobs, max_restarts, restart_delay, stall_timeout, max_line_bytes, .. } = arguments
+  unfinished = partitions.partitions.keys().count(name => not progress[name].is_finished)
+  jobs = match open_files.room_for_children() {
+    some(room) => fit_jobs(arguments.jobs, unfinished, room)
+    none => arguments.jobs
+  }
+
+  Arguments { max_restarts, restart_delay, stall_timeout, max_line_bytes, .. } = arguments
   policy = Policy { jobs, max_restarts, restart_delay }
   options = runner.Options { policy, stall_timeout, max_line_bytes }
   with Output = take folder {

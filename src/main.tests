@@ -103,6 +103,14 @@ test "the options and their defaults set the limit on children, the restarts and
   })
 }
 
+test "jobs are lowered only if the children that could run don't fit" {
+  expect fit_jobs(400, unfinished: 150, room: 150) == 400
+  expect fit_jobs(150, unfinished: 600, room: 150) == 150
+  expect fit_jobs(4, unfinished: 0, room: 0) == 4
+  expect fit_jobs(4, unfinished: 1, room: 0) fails Fatal { exit: :cannot_start, .. }
+  expect fit_jobs(400, unfinished: 151, room: 150) == 150
+}
+
 test "a disk that fills up ends the run, and nothing is reported as complete" {
   with_tool(() => {
     write_plan(["a"])

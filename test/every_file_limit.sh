@@ -32,11 +32,8 @@ last        complete         0      1/1
 END
 
 # Takes how many descriptors are free, and how many the tool inherits besides its three streams.
-check() {
+replay() {
   free=$1 inherited=$2
-  mkdir "$free-$inherited"
-  cd "$free-$inherited"
-
   (
     for path in /proc/$BASHPID/fd/*; do
       fd=${path##*/}
@@ -47,7 +44,12 @@ check() {
     exec "$PROGRAM" ../plan.json --out out --jobs 9 --restart-delay 0s
   ) 2>&1 > report | cat > log
   code=${PIPESTATUS[0]}
+}
 
+check() {
+  mkdir "$1-$2"
+  cd "$1-$2"
+  replay "$1" "$2"
   if [ "$code" = 2 ]; then
     test "$free" -lt 20
     test ! -e began
@@ -56,7 +58,7 @@ check() {
   else
     test "$code" = 0
     diff ../expected report
-    if [ "$free" -ge 40 ]; then test "$(grep -c 'open files' log)" = 0; fi
+    test "$(grep -c 'open files' log)" -le $((free < 40 ? 1 : 0))
   fi
 }
 
@@ -72,4 +74,11 @@ status=0
 for pid in "${!runs[@]}"; do
   wait "$pid" || { echo "failed with ${runs[$pid]}"; status=1; }
 done
-exit $status
+test $status = 0
+
+# A limit with no room for a child is refused for that reason, unless every partition is finished.
+grep -q 'no room for even one child' 14-0/log
+cd 41-0
+replay 14 0
+test "$code" = 0
+test ! -s log
