@@ -1,13 +1,7 @@
 # Notes
 
 ## Open questions about the spec
-1. Should a child have to confirm its end record with a last line? Today an exit with 0 is enough. So a
-   pipeline without `pipefail` whose exporter dies within that record gets `amount=12` written for
-   `amount=1234`, and is reported as complete. Requiring a line would break today's commands.
-2. Should a run refuse a file with lines added after its saved records, if the last run wasn't killed?
-   Today it can't tell them from a killed run's leftovers, and removes them with a warning.
-3. Should a child's exit count while a process outside its tree still has its standard output open?
-   Today the tool keeps reading, so that child is taken as stalled even if it printed every record.
+None.
 
 ## Rules that must always hold
 1. No record counts twice: a partition and offset pair is in the output at most once.

@@ -79,6 +79,10 @@ If the child fails or is stopped first, that record isn't written or counted in 
 logged with its partition and offset. A later child or run has to send it again, and it's then no
 duplicate.
 
+A child's exit counts only once its standard output is closed. If a process that the command didn't
+start holds that open, such as a shared SSH connection, the child counts as stalled, even if it
+printed every record.
+
 ### Pipelines
 **A cut record still passes if the command vouches for it.** A pipeline exits as its last stage does,
 so it can hide a crash within its end record: the exporter dies partway through that line, the filter
