@@ -17,6 +17,8 @@ pub type Found = line_in_one_piece([u8]) | joined_line(List<u8>) | part_of_line 
 
 // The whole line that was found, including its line feed.
 pub fn Found.line(self) -> [u8]? {
+  claim (result is none) == (self is :part_of_line | :too_long)
+
   match self {
     :line_in_one_piece(line) => line
     :joined_line(line) => line[..]
