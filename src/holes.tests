@@ -36,3 +36,7 @@ test "every offset may be a hole" {
   holes = holes_of([(0, last)])
   expect holes.count == last + 1 and holes.contains(0) and holes.contains(last)
 }
+
+test "the checksum is the one that saved folders have" {
+  expect holes_of([(1, 6), (8, 8)]).checksum == 7574321243239647774
+}

@@ -1,12 +1,12 @@
-// The output folder. records.tsv has the records, and checkpoints.json has each partition's
-// progress along with the size that records.tsv had at that point.
+// The output folder. records.tsv has the records, and checkpoints.json has a summary of each
+// partition's progress, along with the size that records.tsv had at that point.
 import io
 import json { Json }
 import logging
 import streams { LineReader }
 import system
 import tasks
-import ./progress { Progress }
+import ./progress { Progress, Summary }
 import ./protocol
 
 pub port Output {
@@ -43,7 +43,7 @@ pub fn record_checkpoints(partitions: Map<Text, Progress>) {
   }
 }
 
-data Checkpoints { records_size: Size, partitions: Map<Text, Progress> }
+data Checkpoints { records_size: Size, partitions: Map<Text, Summary> }
 
 Checkpoints is Json { is_saved = true }
 
@@ -67,13 +67,15 @@ pub fn Folder.open(path: Path) -> (Folder, Map<Text, Progress>) {
   // The records are cut back to just those that the saved progress accounts for.
   claim if succeeds {
     last read_checkpoints returned saved
-      and identical(result.1, saved.partitions)
+      and summarizes(saved.partitions, result.1)
       and result.0.records.size == saved.records_size
   }
 
   // Nothing is cut, and no run begins, unless the records that are kept have been checked.
-  claim before io.Appender.cut_to(_, _) { has_counted_records returned true }
-  claim if succeeds { has_counted_records returned true }
+  claim before io.Appender.cut_to(_, _) { read_progress returned some(_) }
+  claim if succeeds {
+    last read_progress returned some(found) and identical(result.1, found)
+  }
 
   claim io.Appender.add never called
   claim before Folder.save(folder, partitions) {
@@ -95,7 +97,7 @@ pub fn Folder.open(path: Path) -> (Folder, Map<Text, Progress>) {
   checkpoints_path: Path = "{path}/checkpoints.json"
   saved = read_checkpoints(checkpoints_path, has_records: records.size > 0)
   if records.size < saved.records_size { fail Refusal.records_missing }
-  if not has_counted_records(records.file, saved) { fail Refusal.records_changed }
+  partitions = read_progress(records.file, saved) else fail Refusal.records_changed
 
   // What a killed run appended after its last checkpoints may be torn, and will be replayed.
   if records.size > saved.records_size {
@@ -107,7 +109,7 @@ pub fn Folder.open(path: Path) -> (Folder, Map<Text, Progress>) {
   // There have to be checkpoints on the disk before there are records.
   var folder = Folder { records, checkpoints_path }
   folder.save(saved.partitions)
-  (folder, saved.partitions)
+  (folder, partitions)
 }
 
 fn read_checkpoints(path: Path, has_records: Bool) -> Checkpoints {
@@ -119,26 +121,56 @@ fn read_checkpoints(path: Path, has_records: Bool) -> Checkpoints {
   json.decode<Checkpoints>(source) catch _ { fail Refusal.damaged_checkpoints }
 }
 
-// Whether the file, up to the saved size, has a line for each offset that's counted as written, in
-// order, and no other. The size alone can't tell a killed run's leftovers from an edit that has
-// pushed finished records past it.
-fn has_counted_records(file: io.File, saved: Checkpoints) -> Bool {
-  var due = Map<List<u8>, Int>()
-  for name, progress in saved.partitions { due[name.bytes] = progress.start }
+// Returns none unless the file, up to the saved size, has a line for each offset that's counted as
+// written, in order, and no other. The size alone can't tell a killed run's leftovers from an edit
+// that has pushed finished records past it.
+fn read_progress(file: io.File, saved: Checkpoints) -> Map<Text, Progress>? {
+  claim if succeeds and result is some(partitions) { summarizes(saved.partitions, partitions) }
+
+  var found = Map<List<u8>, Progress>()
+  for name, summary in saved.partitions {
+    found[name.bytes] = Progress.new(summary.start, summary.end)
+  }
 
   var lines = LineReader.new(system.no_limit)
   while lines.at < saved.records_size and file.next_line(edit lines) {
-    (name, offset) = protocol.parse_output_line(lines.line_with_ending()) else return false
-    edit next = due.get(name) else return false
-    if offset != next { return false }
-    next = offset + 1
+    (name, offset) = try protocol.parse_output_line(lines.line_with_ending())
+    edit progress = try found.get(name)
+    if offset < progress.next or offset > progress.end { return none }
+    progress.add_empty(until: offset)
+    progress.add_record(offset)
   }
 
-  lines.at == saved.records_size
-    and saved.partitions.all((name, progress) => due[name.bytes] == progress.next)
+  if lines.at != saved.records_size { return none }
+
+  var partitions = Map<Text, Progress>()
+  for name, summary in saved.partitions {
+    progress = found.swap_remove(name.bytes) else panic("each saved partition was added")
+    partitions[name] = try summary.restore(progress)
+  }
+
+  partitions
 }
 
-fn Folder.save(edit self, partitions: Map<Text, Progress>) {
+spec fn summarizes(summaries: Map<Text, Summary>, partitions: Map<Text, Progress>) -> Bool {
+  every name: Text {
+    if partitions.get(name) is some(progress) {
+      summaries.get(name) == progress.summary()
+    } else {
+      not summaries.has(name)
+    }
+  }
+}
+
+fn summarize(partitions: Map<Text, Progress>) -> Map<Text, Summary> {
+  claim summarizes(result, partitions)
+
+  var summaries = Map<Text, Summary>()
+  for name, progress in partitions { summaries[name] = progress.summary() }
+  summaries
+}
+
+fn Folder.save(edit self, partitions: Map<Text, Summary>) {
   // Checkpoints are saved only once all that was appended is safely on the disk.
   claim before io.save(_, _) { io.Appender.sync returned _ }
   claim io.Appender.add never called
@@ -166,11 +198,11 @@ pub Folder is Output {
   }
 
   fn record_checkpoints(edit self, partitions: Map<Text, Progress>) -> Output.record_checkpoints {
-    claim before Folder.save(_, saved) { identical(saved, partitions) }
+    claim before Folder.save(_, saved) { summarizes(saved, partitions) }
     claim if result is :done { Folder.save returned _ }
     claim @records.added == old @records.added
 
-    @save(partitions) catch e { return :failed(e) }
+    @save(summarize(partitions)) catch e { return :failed(e) }
     :done
   }
 }

@@ -67,25 +67,28 @@ test "a folder whose files disagree is refused" {
 }
 
 type Name = a | b
-data Row { name: Name, payload: List<u8> }
+type HoleSize = Int where 0 <= it <= 2
+data Row { name: Name, empty_before: HoleSize, payload: List<u8>? }
 
-// Appends a record for each row, and counts it in `partitions`.
+// Appends a record for each row that has a payload, and counts it and the holes in `partitions`.
 fn append_rows(edit partitions: Map<Text, Progress>, rows: [Row]) {
   for row in rows {
     edit progress = partitions.get_or_insert(row.name.name, Progress.new(9, 1_000_000))
-    offset = progress.next
+    offset = progress.next + row.empty_before
+    progress.add_empty(until: offset)
+    payload = row.payload else continue
     progress.add_record(offset)
-    append(concat(["{row.name}\t{offset}\t", row.payload.filter(byte => byte != '\n'), "\n"]))
+    append(concat(["{row.name}\t{offset}\t", payload.filter(byte => byte != '\n'), "\n"]))
   }
 }
 
-// Leaves the folder as a killed run would, and returns the records that it had saved.
-fn run_until_killed(saved: [Row], unsaved: [Row]) -> List<u8> {
+// Leaves the folder as a killed run would, and returns the records and progress that it had saved.
+fn run_until_killed(saved: [Row], unsaved: [Row]) -> (List<u8>, Map<Text, Progress>) {
   var partitions = Map<Text, Progress>()
   with Output = open_folder() {
     append_rows(edit partitions, saved)
     record_checkpoints(partitions)
-    confirmed = io.read("out/records.tsv")
+    confirmed = (io.read("out/records.tsv"), copy partitions)
     append_rows(edit partitions, unsaved)
     confirmed
   }
@@ -96,9 +99,9 @@ test "whatever a killed run wrote, the next keeps just what it had saved" (
   unsaved: List<Row>,
   torn_end: List<u8>,
 ) {
-  confirmed = run_until_killed(saved, unsaved)
+  (confirmed, partitions) = run_until_killed(saved, unsaved)
   io.save("out/records.tsv", io.read("out/records.tsv") + torn_end)
-  _ = open_folder()
+  expect Folder.open("out").1 == partitions
   expect io.read("out/records.tsv") == confirmed
 }
 
@@ -131,7 +134,7 @@ test "however the records are edited, they're left alone or have each counted of
   unsaved: List<Row>,
   edits: List<Edit>,
 ) {
-  _ = run_until_killed(saved, unsaved)
+  (_, confirmed) = run_until_killed(saved, unsaved)
   var edited = io.read("out/records.tsv")
   for change in edits { edited = change.apply(edited) }
   io.save("out/records.tsv", edited)
@@ -143,10 +146,61 @@ test "however the records are edited, they're left alone or have each counted of
 
   kept = io.read("out/records.tsv")
   expect kept.is_empty() or kept.last() == '\n'
-  expect kept.count(byte => byte == '\n') == saved.size
+  expect kept.count(byte => byte == '\n') == saved.count(row => row.payload is not none)
+  expect partitions == confirmed
   for name, progress in partitions {
     for offset in progress.start..progress.next {
-      expect kept.split('\n').list().count(line => line.starts_with("{name}\t{offset}\t")) == 1
+      expect kept.split('\n').list().count(line => line.starts_with("{name}\t{offset}\t"))
+        == if progress.holes.contains(offset) { 0 } else { 1 }
     }
   }
+}
+
+// Saves the offsets 0 to 5 of the partition a, of which 1 and 4 have records.
+fn write_records_among_holes() {
+  var progress = Progress.new(0, 9)
+  for offset in [1, 4] {
+    progress.add_empty(until: offset)
+    progress.add_record(offset)
+    append("a\t{offset}\tlong\n")
+  }
+
+  progress.add_empty(until: 6)
+  record_checkpoints(Map.of_pairs([("a", progress)]))
+}
+
+test "a line at an empty offset is refused, even in place of a record's" {
+  with Output = open_folder() { write_records_among_holes() }
+  Disk.restart(0)
+  (first, second) = (each(0..=9), each(0..=9))
+  io.save("out/records.tsv", "a\t{first}\tlong\na\t{second}\tlong\n")
+  if (first, second) == (1, 4) {
+    expect Folder.open("out").1["a"].holes.count == 4
+  } else {
+    expect Folder.open("out") fails Refusal.records_changed
+  }
+}
+
+test "a line that's removed or added is refused, even if the size is the same" {
+  with Output = open_folder() { write_records_among_holes() }
+  edited = each("a\t1\tlong and wide\n", "a\t1\t\na\t2\t\na\t4\tfit\n")
+  expect edited.size == io.read("out/records.tsv").size
+  io.save("out/records.tsv", edited)
+  expect Folder.open("out") fails Refusal.records_changed
+}
+
+test "a folder from before there were holes resumes, and mustn't have any" {
+  io.make_folders("out")
+  io.save(
+    "out/checkpoints.json",
+    `{"records_size":12,"partitions":{"a":{"start":0,"end":9,"next":2,"checkpoint":1,`
+      + `"is_finished":false}}}`,
+  )
+  io.save("out/records.tsv", "a\t0\tx\na\t1\ty\n")
+  (_, saved) = Folder.open("out")
+  progress = saved["a"]
+  expect (progress.next, progress.checkpoint, progress.holes.count) == (2, 1, 0)
+
+  io.save("out/records.tsv", "a\t1\tlong yy\n")
+  expect Folder.open("out") fails Refusal.records_changed
 }

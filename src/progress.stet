@@ -1,6 +1,7 @@
-// How far a partition's replay has come. Records are written in order, so one number, `next`, says
-// which offsets are in the output, however many there are.
+// How far a partition's replay has come. Offsets are settled in order, so each one before `next` is
+// either in the output or counted as empty.
 import json { Json }
+import ./holes { Holes, Stretch }
 
 // The largest Int is left out, so that there's always a number after a partition's end.
 pub type Offset = Int where 0 <= it <= 9_223_372_036_854_775_806
@@ -8,9 +9,10 @@ pub type Offset = Int where 0 <= it <= 9_223_372_036_854_775_806
 pub type Progress {
   pub readonly start: Offset,
   pub readonly end: Offset,         // the last offset to replay
-  pub readonly next: Int,           // the first offset that isn't written yet
+  pub readonly next: Int,           // the first offset that's neither written nor counted as empty
   pub readonly checkpoint: Offset,  // where the next child resumes
   pub readonly is_finished: Bool = false,
+  pub readonly holes: Holes,
 }
   claim @start <= @next and @next - 1 <= @end
   // A restart skips nothing.
@@ -18,8 +20,25 @@ pub type Progress {
   // A restarted child can always emit the end offset, as it must to finish.
   claim @checkpoint <= @end
   claim if @is_finished { @next > @end }
+  claim @holes.are_within(@start, @next)
 
-pub Progress is Json
+// What's saved of a Progress. The holes are the offsets before `next` that the records leave out,
+// so their count and checksum are enough, and a save takes no longer however many there are.
+pub type Summary {
+  pub readonly start: Offset,
+  pub readonly end: Offset,
+  pub readonly next: Int,
+  pub readonly checkpoint: Offset,
+  pub readonly is_finished: Bool = false,
+  pub readonly empty_count: Int = 0,
+  pub readonly empty_checksum: u64 = 0,
+}
+  claim @start <= @next and @next - 1 <= @end
+  claim @start <= @checkpoint <= @next
+  claim @checkpoint <= @end
+  claim if @is_finished { @next > @end }
+
+pub Summary is Json
 
 pub type Verdict = fresh | duplicate | out_of_range | gap
 
@@ -28,13 +47,22 @@ pub fn Progress.new(start: Offset, end: Offset) -> Progress {
   claim result.start == start and result.end == end
   claim result.next == start and result.checkpoint == start and not result.is_finished
 
-  Progress { start, end, next: start, checkpoint: start }
+  Progress { start, end, next: start, checkpoint: start, holes: Holes.new() }
 }
 
-pub spec fn Progress.has_written(self, offset: Int) -> Bool { @start <= offset < @next }
+pub spec fn Progress.has_written(self, offset: Int) -> Bool {
+  @start <= offset < @next and not @holes.has(offset)
+}
+
+// The offsets that are in the output, in order.
+pub spec fn Progress.written(self) -> [Int] {
+  opaque
+  range_list(@start, @next).filter(offset => not @holes.has(offset))
+}
 
 // Decides what becomes of a record. Only a fresh one may be written.
 pub fn Progress.judge_record(self, offset: Offset) -> Verdict {
+  proved require not @holes.has(offset)
   claim (result is :fresh) == (offset == @next and offset <= @end)
   claim (result is :duplicate) == @has_written(offset)
   claim (result is :gap) == (@next < offset and @next <= @end)
@@ -51,7 +79,7 @@ pub fn Progress.judge_record(self, offset: Offset) -> Verdict {
 
 // Counts a record as written. The caller has to write it.
 pub fn Progress.add_record(edit self, offset: Offset) {
-  proved require @judge_record(offset) is :fresh
+  proved require offset == @next and offset <= @end
   claim identical(self, Progress { ..old self, next: @next })
 
   // No offset counts as written unless it was let through.
@@ -59,7 +87,24 @@ pub fn Progress.add_record(edit self, offset: Offset) {
     @has_written(other) == ((old self).has_written(other) or other == offset)
   }
 
+  claim @written() == (old self).written() + [Int(offset)]
+
   @next += 1
+}
+
+// Counts the offsets from `next` up to `until`, if there are any, as empty. `until` isn't included.
+pub fn Progress.add_empty(edit self, until: Int) {
+  proved require @next <= until <= @end + 1
+  claim identical(self, Progress { ..old self, next: until, holes: @holes })
+  claim every offset: Int {
+    @holes.has(offset) == ((old @holes).has(offset) or old @next <= offset < until)
+  }
+
+  claim @written() == (old self).written()
+
+  if until == @next { return }
+  @holes.add(Stretch { first: @next, last: until - 1 })
+  @next = until
 }
 
 // Returns false if the checkpoint is ahead of the records. That one is ignored and not moved back,
@@ -85,4 +130,34 @@ pub fn Progress.finish(edit self) {
   claim identical(self, Progress { ..old self, is_finished: true })
 
   @is_finished = true
+}
+
+pub fn Progress.summary(self) -> Summary {
+  claim result.start == @start and result.end == @end and result.next == @next
+  claim result.checkpoint == @checkpoint and result.is_finished == @is_finished
+  claim result.empty_count == @holes.count and result.empty_checksum == @holes.checksum
+
+  Summary {
+    start: @start,
+    end: @end,
+    next: @next,
+    checkpoint: @checkpoint,
+    is_finished: @is_finished,
+    empty_count: @holes.count,
+    empty_checksum: @holes.checksum,
+  }
+}
+
+// `found` has counted a partition's saved records, and the holes before each. Returns none unless
+// they're those that the summary was made from.
+pub fn Summary.restore(self, take found: Progress) -> Progress? {
+  claim if result is some(restored) {
+    restored.summary() == self and restored.written() == (old found).written()
+  }
+
+  if found.end != @end or found.next > @next { return none }
+  found.add_empty(until: @next)
+  _ = found.add_checkpoint(@checkpoint)
+  if @is_finished { found.finish() }
+  if found.summary() == self { found } else { none }
 }

@@ -33,3 +33,11 @@ test "a partition can end at the largest offset" {
   progress.add_record(last)
   expect progress.judge_record(last) == :duplicate
 }
+
+test "an offset that's counted as empty is as good as written" {
+  var progress = Progress.new(5, 9)
+  progress.add_empty(until: 8)
+  expect progress.judge_record(8) == :fresh and progress.judge_record(9) == :gap
+  expect progress.add_checkpoint(7) and progress.checkpoint == 7
+  expect not progress.add_checkpoint(9) and progress.holes.count == 3
+}
