@@ -1,6 +1,7 @@
 // One child's try at a partition: what to do with each line that it prints, and whether it finished
 // the job.
 import exec { ExitStatus }
+import ./holes { Stretch }
 import ./progress { Offset, Progress }
 import ./protocol
 
@@ -10,6 +11,7 @@ pub type Failure =
   | ended_early
   | stalled
   | gap(expected: Int, found: Offset)
+  | declared_empty(Offset)
   | other_partition
   | unreadable_line
   | line_too_long(limit: Int)
@@ -27,6 +29,7 @@ pub Failure is Shown {
       :ended_early => "exited without emitting its end offset"
       :stalled => "stalled"
       :gap(expected, found) => "emitted offset {found} before {expected}"
+      :declared_empty(offset) => "emitted offset {offset}, which was declared empty"
       :other_partition => "printed a line for another partition"
       :unreadable_line => "printed a line that isn't a record or a checkpoint"
       :line_too_long(limit) => "printed a line longer than {limit} bytes"
@@ -53,21 +56,47 @@ pub type Attempt {
   // A new record that the child has yet to vouch for. A line feed doesn't show that it's whole,
   // since a later stage of a pipeline may end a line that an earlier one died in.
   pub readonly held: Record? = none,
+  // New offsets that the child has declared empty, and has yet to vouch for. A filter may declare
+  // the rest empty because its exporter died. These come straight after any held record.
+  pub readonly held_empty: Stretch? = none,
 }
 
 pub fn Attempt.new() -> Attempt {
   claim result.highest is none and result.fault is none and result.held is none
+  claim result.held_empty is none
 
   Attempt {}
 }
 
-// A held record is the one that's due, and the child has come no further than that.
+// What's held carries on from the progress, and the child has come no further than that.
 pub spec fn Attempt.is_in_step(self, progress: Progress) -> Bool {
-  if @held is some(record) {
-    record.offset == progress.next and record.offset <= progress.end and @highest == record.offset
-  } else {
-    (@highest else -1) < progress.next
-  }
+  due = @due(progress)
+  (if @held is some(record) { record.offset == progress.next })
+    and (if @held_empty is some(stretch) {
+      stretch.first == progress.next + Int(@held is not none)
+    })
+    and due <= progress.end + 1
+    and if due > progress.next { (@highest else -1) == due - 1 } else { (@highest else -1) < due }
+}
+
+// The first offset that isn't written, held or counted as empty.
+fn Attempt.due(self, progress: Progress) -> Int {
+  if @held_empty is some(stretch) { return stretch.last + 1 }
+  if @held is some(record) { record.offset + 1 } else { progress.next }
+}
+
+spec fn Attempt.holds_as_empty(self, offset: Int) -> Bool {
+  @held_empty is some(stretch) and stretch.first <= offset <= stretch.last
+}
+
+spec fn Attempt.holds(self, offset: Int) -> Bool {
+  @holds_as_empty(offset) or (@held is some(record) and record.offset == offset)
+}
+
+fn Attempt.is_declared_empty(self, progress: Progress, offset: Offset) -> Bool {
+  claim result == (@holds_as_empty(offset) or progress.holes.has(offset))
+
+  (@held_empty is some(stretch) and stretch.has(offset)) or progress.holes.contains(offset)
 }
 
 spec fn checkpoint_named(line: [u8], name: Str) -> Int? {
@@ -79,19 +108,43 @@ spec fn checkpoint_named(line: [u8], name: Str) -> Int? {
   }
 }
 
-spec fn vouches_for(line: [u8], name: Str, offset: Offset) -> Bool {
+spec fn declares_empty(line: [u8], name: Str, offset: Int) -> Bool {
   protocol.parse(line) is some(message)
     and message.partition == name.bytes
-    and (message.kind is :record(_, _) or message.kind == :checkpoint(offset + 1))
+    and message.kind is :empty(stretch)
+    and stretch.first <= offset <= stretch.last
 }
 
-// Whether the line is unreadable, is for another partition, or skips an offset that's still due.
-spec fn is_bad_line(line: [u8], name: Str, progress: Progress) -> Bool {
+// Whether the child is in good standing, and vouches by this line for an offset that it holds.
+spec fn Attempt.vouches_for(self, line: [u8], name: Str, progress: Progress, offset: Int) -> Bool {
+  message = protocol.parse(line) else return false
+  @fault is none and message.partition == name.bytes and match message.kind {
+    :record(named, _) => not @holds_as_empty(named) and not progress.holes.has(named)
+    :checkpoint(named) => offset < named and @holds(named - 1)
+    :empty(_) => false
+  }
+}
+
+// Whether `offset` comes after one of the range that isn't written, held or counted as empty.
+spec fn Attempt.is_skip(self, progress: Progress, offset: Int) -> Bool {
+  before = min(offset - 1, progress.end)
+  before >= progress.next and not @holds(before)
+}
+
+// Whether the line is unreadable, is for another partition, skips an offset that's still due, or
+// has a record at an empty offset.
+spec fn Attempt.is_bad_line(self, line: [u8], name: Str, progress: Progress) -> Bool {
   message = protocol.parse(line) else return true
-  message.partition != name.bytes
-    or (message.kind is :record(offset, _)
-      and progress.next < offset
-      and progress.next <= progress.end)
+  message.partition != name.bytes or match message.kind {
+    :record(offset, _) =>
+      @is_skip(progress, offset) or @holds_as_empty(offset) or progress.holes.has(offset)
+    :checkpoint(_) => false
+    :empty(stretch) => @is_skip(progress, stretch.first)
+  }
+}
+
+pub spec fn offsets_in(vouched: Record?) -> [Int] {
+  if vouched is some(record) { [Int(record.offset)] } else { [] }
 }
 
 // Returns the earlier record that this line vouches for, which the caller has to write, and what to
@@ -106,19 +159,35 @@ pub fn Attempt.read_line(
   claim @is_in_step(progress)
 
   // The offsets that count as written are just those that the caller is told to write.
-  claim if result.0 is some(record) {
-    record.offset == old progress.next and progress.next == record.offset + 1
-  } else {
-    progress.next == old progress.next
-  }
+  claim progress.written() == (old progress).written() + offsets_in(result.0)
+  claim old progress.next <= progress.next
 
   // The held record is written if a child in good standing vouches for it, and nothing else is.
   claim if old @held is some(record)
-      and old @fault is none
-      and vouches_for(line, name, record.offset) {
+      and (old self).vouches_for(line, name, old progress, record.offset) {
     result.0 == record
   } else {
     result.0 is none
+  }
+
+  // The same goes for counting an offset as empty, and none that's counted is ever taken back.
+  claim every offset: Int {
+    progress.holes.has(offset)
+      == ((old progress).holes.has(offset)
+        or ((old self).holds_as_empty(offset)
+          and (old self).vouches_for(line, name, old progress, offset)))
+  }
+
+  // An offset is held as empty from when a child in good standing declares it so, if it's new and
+  // within the range, until it's counted.
+  claim every offset: Int {
+    @holds_as_empty(offset)
+      == (progress.next <= offset <= progress.end
+        and if (old self).holds(offset) {
+          (old self).holds_as_empty(offset)
+        } else {
+          @fault is none and declares_empty(line, name, offset)
+        })
   }
 
   // A record stays held until it's written.
@@ -136,17 +205,23 @@ pub fn Attempt.read_line(
     if message.partition == name.bytes
         and message.kind is :record(offset, _)
         and offset == progress.next
-        and offset <= progress.end {
+        and offset <= progress.end
+        and not (old self).holds_as_empty(offset) {
       @held is not none
     }
   }
 
-  // A child only gets credit for an offset by emitting its record.
+  // A child only gets credit for an offset by emitting its record, or by declaring it empty.
   claim if @highest != old @highest {
     protocol.parse(line) is some(message)
       and message.partition == name.bytes
-      and message.kind is :record(offset, _)
-      and @highest == offset
+      and match message.kind {
+        :record(offset, _) => @highest == offset
+        :checkpoint(_) => false
+        :empty(stretch) => @highest == min(stretch.last, progress.end)
+          and stretch.first <= progress.end
+          and stretch.last >= progress.start
+      }
   }
 
   // The checkpoint moves to the offset that a child in good standing names, unless that's behind
@@ -164,7 +239,8 @@ pub fn Attempt.read_line(
   claim progress.is_finished == old progress.is_finished
 
   // A child loses its standing by a bad line and by no other, and never gets it back.
-  claim (result.1 is :stop_child) == (old @fault is none and is_bad_line(line, name, progress))
+  claim (result.1 is :stop_child)
+    == (old @fault is none and (old self).is_bad_line(line, name, old progress))
   claim if result.1 is :stop_child { @fault is not none } else { @fault == old @fault }
 
   // A child in good standing gets credit for the end offset when it emits it, and keeps that.
@@ -173,6 +249,8 @@ pub fn Attempt.read_line(
     if message.kind is :record(offset, _) and offset == progress.end { @highest == progress.end }
   }
 
+  claim if @fault is none and declares_empty(line, name, progress.end) { @highest == progress.end }
+
   // A child that's being stopped can't vouch for anything.
   if @fault is not none { return (none, :nothing) }
 
@@ -180,19 +258,22 @@ pub fn Attempt.read_line(
   if message.partition != name.bytes { return (none, @give_up(:other_partition)) }
   match message.kind {
     :record(offset, payload) => {
-      vouched = @release(edit progress)
+      if @is_declared_empty(progress, offset) { return (none, @give_up(:declared_empty(offset))) }
+      vouched = @release(edit progress, until: @due(progress))
       (vouched, @read_record(progress, offset, payload))
     }
     :checkpoint(offset) => {
-      is_next = @held is some(record) and offset == record.offset + 1
-      vouched = if is_next { @release(edit progress) } else { none }
+      vouched = if offset <= @due(progress) { @release(edit progress, until: offset) } else { none }
       is_early = not progress.add_checkpoint(offset)
       (vouched, if is_early { :ignore_early_checkpoint(offset) } else { :nothing })
     }
+    :empty(stretch) => (none, @read_empty(progress, stretch))
   }
 }
 
 fn Attempt.read_record(edit self, progress: Progress, offset: Offset, payload: [u8]) -> Action {
+  proved require not progress.holes.has(offset)
+
   action: Action = match progress.judge_record(offset) {
     :fresh => {
       @held = Record { offset, payload }
@@ -207,27 +288,44 @@ fn Attempt.read_record(edit self, progress: Progress, offset: Offset, payload: [
   action
 }
 
-// Returns the end record if the child vouches for it by this exit. The caller has to write it.
+fn Attempt.read_empty(edit self, progress: Progress, declared: Stretch) -> Action {
+  due = @due(progress)
+  if declared.first > due and due <= progress.end { return @give_up(:gap(due, declared.first)) }
+  if declared.first > progress.end or declared.last < progress.start { return :nothing }
+
+  last = min(declared.last, progress.end)
+  if last >= due {
+    @held_empty = Stretch { first: @held_empty?.first else due, last }
+  }
+
+  @highest = max(last, @highest else last)
+  :nothing
+}
+
+// Returns the held record if the child vouches for it by this exit. The caller has to write it.
 pub fn Attempt.read_exit(edit self, edit progress: Progress, status: ExitStatus) -> Record? {
   proved require @is_in_step(progress)
   claim @is_in_step(progress)
 
-  // An exit vouches for the held record just when it finishes the partition.
+  // An exit vouches for what's held just when it finishes the partition.
   claim if @failure(progress, status) is none {
-    result == old @held and @held is none
+    result == old @held and @held is none and @held_empty is none
   } else {
-    result is none and @held == old @held
+    result is none and @held == old @held and @held_empty == old @held_empty
   }
 
-  // A child isn't failed for want of the end record that it printed.
+  claim every offset: Int {
+    progress.holes.has(offset)
+      == ((old progress).holes.has(offset)
+        or ((old self).holds_as_empty(offset) and @failure(progress, status) is none))
+  }
+
+  // A child isn't failed for want of the end offset that it emitted.
   claim (@failure(progress, status) is none)
     == (status is :exited(0) and old @fault is none and old @highest == progress.end)
 
-  claim if result is some(record) {
-    record.offset == old progress.next and progress.next == record.offset + 1
-  } else {
-    progress.next == old progress.next
-  }
+  claim progress.written() == (old progress).written() + offsets_in(result)
+  claim old progress.next <= progress.next
 
   // An exit changes nothing else in the partition.
   claim progress.checkpoint == old progress.checkpoint
@@ -235,15 +333,22 @@ pub fn Attempt.read_exit(edit self, edit progress: Progress, status: ExitStatus)
   claim progress.is_finished == old progress.is_finished
 
   if status is not :exited(0) or @fault is not none or @highest != progress.end { return none }
-  @release(edit progress)
+  @release(edit progress, until: @due(progress))
 }
 
-fn Attempt.release(edit self, edit progress: Progress) -> Record? {
-  proved require @is_in_step(progress)
+// Counts what's held below `until`, and returns the record among that.
+fn Attempt.release(edit self, edit progress: Progress, until: Int) -> Record? {
+  proved require @is_in_step(progress) and until <= @due(progress)
 
-  record = try @held.take()
-  progress.add_record(record.offset)
-  record
+  if until <= progress.next { return none }
+  vouched = @held.take()
+  if vouched is some(record) { progress.add_record(record.offset) }
+  if @held_empty is some(stretch) {
+    @held_empty = if until > stretch.last { none } else { Stretch { ..stretch, first: until } }
+    progress.add_empty(until)
+  }
+
+  vouched
 }
 
 fn Attempt.give_up(edit self, fault: Failure) -> Action {
@@ -267,9 +372,11 @@ pub fn Attempt.failure(self, progress: Progress, status: ExitStatus) -> Failure?
       and @fault is none
       and progress.next > progress.end)
 
-  // A finished partition has no record missing.
+  // Each offset of a finished partition is written or counted as empty, and never both.
   claim if result is none {
-    every offset in progress.start..=progress.end { progress.has_written(offset) }
+    every offset in progress.start..=progress.end {
+      progress.has_written(offset) != progress.holes.has(offset)
+    }
   }
 
   if @fault is some(fault) { return fault }

@@ -68,3 +68,46 @@ test "a checkpoint one past the largest offset vouches for its record" {
   attempt = play(edit progress, ["record a {last}", "checkpoint a {last + 1}"])
   expect attempt.fault is none and progress.next == last + 1 and progress.checkpoint == last
 }
+
+test "an empty line is held along with a record, until a record line vouches for both" {
+  var progress = Progress.new(0, 9)
+  var attempt = play(edit progress, ["record a 0 x", "empty a 0 2", "empty a 2 4"])
+  expect progress.next == 0 and attempt.held_empty == Stretch { first: 1, last: 4 }
+
+  (vouched, _) = attempt.read_line("a", edit progress, "record a {each(0, 5, 7, 99)}\n")
+  expect vouched == Record { offset: 0, payload: "x".bytes }
+  expect progress.next == 5 and progress.holes.count == 4 and attempt.held_empty is none
+}
+
+test "a checkpoint vouches for what's held below it, unless it's past all that's held" {
+  (named, next) = each((0, 0), (1, 1), (3, 3), (10, 10), (11, 0), (100, 0))
+  var progress = Progress.new(0, 9)
+  var attempt = play(edit progress, ["record a 0", "empty a 1 99", "checkpoint a {named}"])
+  expect progress.next == next and progress.holes.count == max(next - 1, 0)
+
+  _ = attempt.read_exit(edit progress, :exited(0))
+  expect attempt.failure(progress, :exited(0)) is none and progress.holes.count == 9
+}
+
+test "a record at an empty offset is a bad line, and vouches for nothing" {
+  var progress = Progress.new(0, 9)
+  _ = play(edit progress, ["empty a 0 1", "checkpoint a 2"])
+  offset = each(0, 1, 3, 4)
+  attempt = play(edit progress, ["record a 2", "empty a 3 4", "record a {offset}"])
+  expect attempt.fault == :declared_empty(offset) and progress.next == 2
+}
+
+test "an empty line that skips an offset fails the child, even past the end" {
+  var progress = Progress.new(0, 9)
+  first = each(4, 20)
+  attempt = play(edit progress, ["record a 0", "empty a 1 2", "empty a {first} 30"])
+  expect attempt.fault == :gap(3, first) and progress.next == 0
+}
+
+test "an empty line is headway as far as its last offset within the range" {
+  var progress = Progress.new(5, 9)
+  _ = play(edit progress, ["record a 5", "empty a 6 9", "checkpoint a 10"])
+  expect play(edit progress, ["empty a 0 4", "empty a 10 12"]).highest is none
+  expect play(edit progress, ["empty a 0 7", "empty a 5 6"]).highest == 7
+  expect play(edit progress, ["empty a 9 12"]).failure(progress, :exited(0)) is none
+}

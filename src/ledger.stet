@@ -27,7 +27,8 @@ pub spec fn offsets_of(entries: [Entry], name: Str) -> [Int] {
   entries.filter(entry => entry.name == name).map(entry => Int(entry.record.offset))
 }
 
-// The entries are the offsets that each partition has gained, each once and in order.
+// The entries are the offsets that each partition has gained and doesn't count as empty, each once
+// and in order.
 pub spec fn accounts_for(
   entries: [Entry],
   initial: Map<Text, Progress>,
@@ -40,7 +41,7 @@ pub spec fn accounts_for(
         and later.start == earlier.start
         and later.end == earlier.end
         and earlier.next <= later.next
-        and offsets_of(entries, name) == range_list(earlier.next, later.next)
+        and earlier.written() + offsets_of(entries, name) == later.written()
     } else {
       not now.has(name) and offsets_of(entries, name).is_empty()
     }

@@ -2,12 +2,14 @@
 //
 //     record PARTITION OFFSET PAYLOAD
 //     checkpoint PARTITION OFFSET
+//     empty PARTITION FIRST LAST
+import ./holes { Stretch }
 import ./progress { Offset }
 
 pub data Message { partition: [u8], kind: Kind }
 
 // A checkpoint may be one past the largest offset, to vouch for the record there.
-pub type Kind = record(offset: Offset, payload: [u8]) | checkpoint(offset: Int)
+pub type Kind = record(offset: Offset, payload: [u8]) | checkpoint(offset: Int) | empty(Stretch)
 
 spec fn is_decimal(digits: [u8], number: Int) -> Bool {
   digits.size > 0
@@ -15,14 +17,18 @@ spec fn is_decimal(digits: [u8], number: Int) -> Bool {
     and value_of_digits(digits, 10) == number
 }
 
-// Whether `line` is how a child prints `message`, when it writes the offset as `digits`.
-pub spec fn spells(line: [u8], message: Message, digits: [u8]) -> Bool {
+// Whether `line` is how a child prints `message`, when it writes the offset as `digits`. Only a
+// stretch has a second offset, which it writes as `last_digits`.
+pub spec fn spells(line: [u8], message: Message, digits: [u8], last_digits: [u8]) -> Bool {
   fields = message.partition + " " + digits
   not message.partition.has(' ') and match message.kind {
     :record(offset, payload) => is_decimal(digits, offset)
       and (line == "record " + fields + " " + payload + "\n"
         or (payload.is_empty() and line == "record " + fields + "\n"))
     :checkpoint(offset) => is_decimal(digits, offset) and line == "checkpoint " + fields + "\n"
+    :empty(stretch) => is_decimal(digits, stretch.first)
+      and is_decimal(last_digits, stretch.last)
+      and line == "empty " + fields + " " + last_digits + "\n"
   }
 }
 
@@ -30,26 +36,35 @@ pub spec fn spells(line: [u8], message: Message, digits: [u8]) -> Bool {
 pub fn parse(line: [u8]) -> Message? {
   claim if result is not none { line.last() == '\n' }
 
-  // The partition, the offset and the payload are those that the line has.
+  // The partition, the offsets and the payload are those that the line has.
   claim if result is some(message) {
-    any digits: List<u8> { spells(line, message, digits) }
+    any digits: List<u8> {
+      any last_digits: List<u8> { spells(line, message, digits, last_digits) }
+    }
   }
 
   (keyword, after_keyword) = (try line.strip_suffix("\n")).cut(' ')
   (partition, after_partition) = (try after_keyword).cut(' ')
-  (digits, payload) = (try after_partition).cut(' ')
+  (digits, rest) = (try after_partition).cut(' ')
   number = try digits.parse_digits(10)
   if keyword == "record" {
-    return Message { partition, kind: :record(try Offset.of(number), payload else []) }
+    return Message { partition, kind: :record(try Offset.of(number), rest else []) }
   }
 
-  if keyword != "checkpoint" or payload is not none { return none }
+  if keyword == "empty" {
+    first = try Offset.of(number)
+    last = try Offset.of(try (try rest).parse_digits(10))
+    if first > last { return none }
+    return Message { partition, kind: :empty(Stretch { first, last }) }
+  }
+
+  if keyword != "checkpoint" or rest is not none { return none }
   Message { partition, kind: :checkpoint(try Int.of(number)) }
 }
 
 // No line of the right form is refused or misread.
-pub proof fn reads_every_message(line: [u8], message: Message, digits: [u8]) {
-  require spells(line, message, digits)
+pub proof fn reads_every_message(line: [u8], message: Message, digits: [u8], last_digits: [u8]) {
+  require spells(line, message, digits, last_digits)
   claim parse(line) == message
 
   match message.kind {
@@ -57,6 +72,7 @@ pub proof fn reads_every_message(line: [u8], message: Message, digits: [u8]) {
       reads_fields(line, "record", message.partition, digits + " " + payload)
     }
     :checkpoint(_) => reads_fields(line, "checkpoint", message.partition, digits)
+    :empty(_) => reads_fields(line, "empty", message.partition, digits + " " + last_digits)
   }
 }
 

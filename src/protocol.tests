@@ -13,8 +13,19 @@ test "a checkpoint has just an offset" {
   expect parse("checkpoint a 70 \n") is none
 }
 
+test "an empty line reads back with its first and last offsets" (stretch: Stretch) {
+  expect parse("empty a {stretch.first} {stretch.last}\n")
+    == Message { partition: "a", kind: :empty(stretch) }
+}
+
+test "an empty line has just two offsets, in order" {
+  rest = each("", " 1", " 1 ", " 2 1", " 1 2 ", " 1 2 x", " 1  2", " -1 2", " 1 +2", " 1 2\r")
+  expect parse("empty a{rest}\n") is none
+  expect parse("empty a 0 9223372036854775807\n") is none
+}
+
 test "a line that was cut short anywhere isn't a message" {
-  line = each("record a 123 some text\n", "checkpoint a 123\n")
+  line = each("record a 123 some text\n", "checkpoint a 123\n", "empty a 1 23\n")
   expect parse(line.bytes[..each(0..line.size)]) is none
 }
 

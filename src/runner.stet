@@ -178,6 +178,7 @@ pub fn run(plan: Plan, take progress: Map<Text, Progress>, options: Options) -> 
 
   // Nothing gets around the claims on reading a child's lines and its exit.
   claim never uses Progress.add_checkpoint except [Attempt.read_line]
+  claim never uses Progress.add_empty except [Attempt.read_line, Attempt.read_exit]
   claim never uses Attempt.read_line except [Runner.read_output]
   claim never uses Attempt.new except [Runner.start_next_child]
   claim never uses exec.start except [Runner.start_next_child]
@@ -337,7 +338,7 @@ fn Runner.stop_stalled(edit self, polled_at: Duration) {
 
 // Returns false if no partition can start now.
 fn Runner.start_next_child(edit self) -> Bool {
-  // A child is never told to begin past an offset that isn't written.
+  // A child is never told to begin past an offset that's neither written nor counted as empty.
   claim before launch.start(partition, resume_at) {
     resume_at == (old @progress)[partition.name].checkpoint
       and resume_at <= (old @progress)[partition.name].next
@@ -414,7 +415,7 @@ fn Runner.read_output(edit self, name: Str, bytes: [u8]) {
       and progress.end == (old @progress)[name].end
     invariant progress.is_finished == (old @progress)[name].is_finished
       and (old @progress)[name].next <= progress.next
-    invariant ledger.offsets_of(@vouched, name) == range_list(@initial[name].next, progress.next)
+    invariant @initial[name].written() + ledger.offsets_of(@vouched, name) == progress.written()
     invariant every other: Text {
       other == name or ledger.offsets_of(@vouched, other) == ledger.offsets_of(old @vouched, other)
     }
@@ -518,6 +519,11 @@ fn Runner.log_all_unvouched(self) {
 fn log_unvouched(name: Str, attempt: Attempt) {
   if attempt.held is some(record) {
     log(:warn, "dropped a record that wasn't vouched for", name, [("offset", record.offset)])
+  }
+
+  if attempt.held_empty is some(stretch) {
+    numbers: List<(LogLine, Int)> = [("first", stretch.first), ("last", stretch.last)]
+    log(:warn, "dropped empty offsets that weren't vouched for", name, numbers)
   }
 }
 
