@@ -394,10 +394,39 @@ test "however long the loop is held up, a child that gets no further is stopped"
   expect Log.lines.has(`warn: the child failed partition="a" reason="stalled"`)
 }
 
-// A generated child prints runs of records, which may repeat, skip or pass the end.
+test "an empty line puts off a stall if it gets further, even over what's counted already" {
+  next_child("a", [:stdout("empty a 0 2\ncheckpoint a 3\n")], code: 1)
+  var steps = List<ScriptStep>()
+  for offset in 0..=3 { steps.extend([:sleep(29s), :stdout("empty a 0 {offset}\n")]) }
+  next_child("a", steps)
+  expect replay(["a"]) is [Outcome { restarts: 1, failure: none, .. }]
+}
+
+test "an empty line that gets no further within the range doesn't put off a stall" {
+  var steps = List<ScriptStep>()
+  for last in 3..13 { steps.extend([:stdout("empty a 0 {last}\n"), :sleep(10s)]) }
+  Exec.register("sh", Script { steps })
+  expect replay(["a"]) is [Outcome { restarts: 2, failure: some(:stalled), .. }]
+}
+
+test "all that's held is dropped and logged when a run is interrupted" {
+  next_child("a", [records("a", 0, 0), :stdout("empty a 1 3\n"), :sleep(1h)])
+  expect tasks.limit_waits(10s, () => replay(["a"]))[0].progress.next == 0
+  expect Log.lines == [
+    `warn: dropped a record that wasn't vouched for partition="a" offset=0`,
+    `warn: dropped empty offsets that weren't vouched for partition="a" first=1 last=3`,
+  ]
+}
+
+// A generated child prints runs of records and holes, which may repeat, skip or pass the end.
 type Near = Int where 0 <= it <= 4
-type Printed = records_from(Near) | line(Line)
-type Line = record(Near) | checkpoint(Near) | bad(BadLine)
+
+type Printed =
+  | records_from(Near)
+  | holes_among_records(from: Near, is_empty: [Bool; 4])
+  | line(Line)
+
+type Line = record(Near) | checkpoint(Near) | empty(first: Near, last: Near) | bad(BadLine)
 type BadLine = unreadable | other_partition | too_long
 type Ending = clean | crash | torn_line | hang
 data Life { printed: List<Printed>, ending: Ending }
@@ -409,6 +438,9 @@ fn Life.lines(self) -> List<Line> {
   for item in @printed {
     match item {
       :records_from(first) => for offset in first..=3 { lines.push(:record(offset)) }
+      :holes_among_records(first, is_empty) => for offset in first..=3 {
+        lines.push(if is_empty[offset] { :empty(offset, offset) } else { :record(offset) })
+      }
       :line(line) => lines.push(line)
     }
   }
@@ -423,6 +455,7 @@ fn Life.register(self, name: Str, child: Int) {
     steps.push(match line {
       :record(offset) => :stdout("record {name} {offset} {child}.{at}\n")
       :checkpoint(offset) => :stdout("checkpoint {name} {offset}\n")
+      :empty(first, last) => :stdout("empty {name} {first} {last}\n")
       :bad(:unreadable) => :stdout("export failed\n")
       :bad(:other_partition) => :stdout("record other 0 v\n")
       :bad(:too_long) => :stdout("record {name} 0 ".pad_end(model_line_limit + 1) + "\n")
@@ -436,53 +469,81 @@ fn Life.register(self, name: Str, child: Int) {
   next_child(name, steps, code: if @ending is :clean { 0 } else { 1 })
 }
 
-// Whether the child goes on to vouch for the record that it printed before the lines `later`.
-fn is_vouched_for(offset: Int, later: [Line], ending: Ending) -> Bool {
-  for line in later {
-    match line {
-      :record(_) => return true
-      :checkpoint(named) => if named == offset + 1 { return true }
-      :bad(_) => return false
-    }
-  }
+type Slot = written(payload: Text) | hole
 
-  offset == 3 and ending is :clean
-}
-
-// What the spec asks for, given the children that a partition would get.
+// What the spec asks for, given the children that a partition would get. It keeps every offset.
 data Model {
-  payloads: List<Text> = [],  // what's written, by offset
+  settled: List<Slot> = [],  // by offset
+  held: List<Slot> = [],     // for the offsets that come next
+  checkpoint: Int = 0,
+  has_emitted_end: Bool = false,
   unvouched: List<Int> = [],
+  unvouched_empty: List<Int> = [],
   duplicates: List<Int> = [],
   resumed_from: List<Text> = [],
   is_finished: Bool = false,
 }
 
-fn model(lives: [Life]) -> Model {
-  var expected = Model {}, checkpoint = 0
-  for child, life in lives {
-    expected.resumed_from.push("{checkpoint}")
-    var has_emitted_end = false, has_misbehaved = false
-    lines = life.lines()
-    for at, line in lines {
-      due = expected.payloads.size
-      has_misbehaved = line is :bad(_) or (line is :record(found) and found > due)
-      if has_misbehaved { break }
-      if line is :checkpoint(named) and named <= min(due, 3) { checkpoint = max(checkpoint, named) }
-      :record(offset) = line else continue
-      if offset == 3 { has_emitted_end = true }
-      if offset > 3 { continue }
-      if offset < due {
-        expected.duplicates.push(offset)
-      } else if is_vouched_for(offset, lines[at + 1..], life.ending) {
-        expected.payloads.push("{child}.{at}")
-      } else {
-        expected.unvouched.push(offset)
+fn Model.vouch_below(edit self, offset: Int) {
+  while not @held.is_empty() and @settled.size < offset { @settled.push(@held.remove(0)) }
+}
+
+// Returns false if it's a bad line.
+fn Model.read(edit self, line: Line, payload: Str) -> Bool {
+  known = @settled + @held
+  match line {
+    :record(offset) => {
+      if known.get(offset) == :hole { return false }
+      @vouch_below(known.size)
+      if offset > known.size { return false }
+      if offset < known.size { @duplicates.push(offset) }
+      if offset == known.size and offset <= 3 { @held.push(:written(payload)) }
+      if offset == 3 { @has_emitted_end = true }
+    }
+    :checkpoint(named) => {
+      if named <= known.size { @vouch_below(named) }
+      if named <= min(@settled.size, 3) { @checkpoint = max(@checkpoint, named) }
+    }
+    :empty(first, last) => {
+      if first > last or first > known.size { return false }
+      for offset in first..=last {
+        if known.size <= offset <= 3 { @held.push(:hole) }
+        if offset == 3 { @has_emitted_end = true }
       }
     }
+    :bad(_) => return false
+  }
 
-    expected.is_finished = has_emitted_end and not has_misbehaved and life.ending is :clean
-    if expected.is_finished { break }
+  true
+}
+
+fn Model.drop_held(edit self) {
+  for at, slot in replace(edit @held, []) {
+    match slot {
+      :written(_) => @unvouched.push(@settled.size + at)
+      :hole => @unvouched_empty.push(@settled.size + at)
+    }
+  }
+}
+
+fn model(lives: [Life]) -> Model {
+  var expected = Model {}
+  for child, life in lives {
+    expected.resumed_from.push("{expected.checkpoint}")
+    expected.has_emitted_end = false
+    var has_behaved = true
+    for at, line in life.lines() {
+      has_behaved = expected.read(line, "{child}.{at}")
+      if not has_behaved { break }
+    }
+
+    expected.is_finished = expected.has_emitted_end and has_behaved and life.ending is :clean
+    if expected.is_finished {
+      expected.vouch_below(4)
+      break
+    }
+
+    expected.drop_held()
   }
 
   expected
@@ -491,6 +552,18 @@ fn model(lives: [Life]) -> Model {
 fn logged_offsets(message: Str, name: Str) -> List<Int> {
   prefix = "{message} partition=\"{name}\" offset="
   Log.lines.filter_map(line => (try line.strip_prefix(prefix)).to_int())
+}
+
+fn logged_empty_offsets(name: Str) -> List<Int> {
+  prefix = "warn: dropped empty offsets that weren't vouched for partition=\"{name}\" first="
+  var offsets = List<Int>()
+  for line in Log.lines {
+    (first, last) = (line.strip_prefix(prefix) else continue).cut_text(" last=")
+    (some(from), some(to)) = (first.to_int(), last?.to_int()) else panic("it logs two numbers")
+    for offset in from..=to { offsets.push(offset) }
+  }
+
+  offsets
 }
 
 test "two partitions side by side match a model, however their children behave" (
@@ -504,10 +577,17 @@ test "two partitions side by side match a model, however their children behave" 
     Outcome { name, progress, restarts, failure } = outcomes[index]
     expect (failure is none) == expected.is_finished and restarts + 1 == expected.resumed_from.size
     expect resumed_from(name) == expected.resumed_from
-    written = expected.payloads
+    var written = List<Text>()
+    for offset, slot in expected.settled {
+      if slot is :written(payload) { written.push("{name}\t{offset}\t{payload}") }
+      expect progress.holes.contains(offset) == (slot is :hole)
+    }
+
     expect Output.text.lines().filter(line => line.starts_with(name)).join("\n")
-      == List.filled_by(written.size, offset => "{name}\t{offset}\t{written[offset]}").join("\n")
-    expect progress.next == written.size
+      == written.join("\n")
+    expect progress.next == expected.settled.size
+    expect progress.holes.count == expected.settled.size - written.size
+    expect logged_empty_offsets(name) == expected.unvouched_empty
     expect logged_offsets("warn: dropped a record that wasn't vouched for", name)
       == expected.unvouched
     expect logged_offsets("info: dropped a duplicate", name) == expected.duplicates
@@ -516,7 +596,8 @@ test "two partitions side by side match a model, however their children behave" 
   expect before Output.record_checkpoints(partitions) {
     every name, progress in partitions {
       every offset in 0..progress.next {
-        any Output.append(lines) returned :done { lines.contains("{name}\t{offset}\t") }
+        progress.holes.contains(offset)
+          != any Output.append(lines) returned :done { lines.contains("{name}\t{offset}\t") }
       }
     }
   }
