@@ -476,3 +476,238 @@ test "the limit counts the bytes of each line of standard output, and a first re
       """
   })
 }
+
+// Each partition is given as its name, its start and its end.
+fn write_ranges(partitions: [(Str, Int, Int)]) {
+  entries = partitions.map(
+    ((
+      name,
+      start,
+      end,
+    )) => "\{\"name\":\"{name}\",\"start\":{start},\"end\":{end},\"command\":\"{name}\"}"
+  )
+  write_file("plan.json", "\{\"partitions\":[{entries.join(",")}]}")
+}
+
+// The child prints these lines, each with its partition's name after the first word.
+fn next_child_prints(name: Str, lines: [Str], code: Int = 0) {
+  printed = lines.map(line => {
+    (keyword, rest) = line.cut(' ')
+    "{keyword} {name} {rest else ""}\n"
+  })
+
+  next_child(name, [:stdout(printed.join(""))], code)
+}
+
+test "partitions with holes complete, and the report counts the holes of any run" {
+  with_tool(() => {
+    largest = 9_223_372_036_854_775_806
+    write_ranges([("holes", 0, 9), ("dense", 0, 1), ("none", 0, largest), ("wide", 10, 19)])
+    next_child_prints("holes", [
+      "empty 0 1", "record 2 b", "record 3 c", "empty 4 6", "record 7 d", "empty 8 9",
+    ])
+    next_child_prints("dense", ["record 0 x", "record 1 y"])
+    next_child_prints("none", ["empty 0 {largest}"])
+    next_child_prints("wide", [
+      "empty 0 11", "record 12 w", "empty 12 14", "empty 13 99", "empty 200 300",
+    ])
+    result = run_command("plan.json --out out --max-restarts 0")
+    expect result.exit_code == 0 and result.stdout == """
+      PARTITION  STATUS    RESTARTS  RECORDS                EMPTY  REASON
+      holes      complete         0      3/3                    7
+      dense      complete         0      2/2                    0
+      none       complete         0      0/0  9223372036854775807
+      wide       complete         0      1/1                    9
+
+      """
+
+    write_ranges([("holes", 0, 9), ("dense", 0, 1)])
+    expect run_command("plan.json --out out").stdout == """
+      PARTITION  STATUS    RESTARTS  RECORDS  EMPTY  REASON
+      holes      complete         0      3/3      7
+      dense      complete         0      2/2      0
+
+      """
+
+    write_ranges([("dense", 0, 1)])
+    expect run_command("plan.json --out out").stdout == """
+      PARTITION  STATUS    RESTARTS  RECORDS  REASON
+      dense      complete         0      2/2
+
+      """
+    expect lines_of("").sorted()
+      == ["dense\t0\tx", "dense\t1\ty", "holes\t2\tb", "holes\t3\tc", "holes\t7\td", "wide\t12\tw"]
+  })
+}
+
+test "empty offsets count only once they're vouched for, and put off a stall as records do" {
+  with_tool(() => {
+    names = ["tail", "next", "after", "inside", "ahead", "short", "slow", "stuck"]
+    write_ranges(names.map(name => (name, 0, if name == "slow" { 6 } else { 9 })))
+    next_child_prints("tail", ["record 0 x", "record 1 x", "empty 2 9"], code: 3)
+    next_child_prints("next", ["record 0 x", "empty 1 4", "record 5 x"], code: 3)
+    next_child_prints("after", ["record 0 x", "empty 1 2", "empty 3 4", "checkpoint 5"], code: 3)
+    next_child_prints("inside", ["record 0 x", "empty 1 4", "checkpoint 3"], code: 3)
+    next_child_prints("ahead", ["record 0 x", "empty 1 4", "checkpoint 6"], code: 3)
+    next_child_prints("short", ["record 0 x", "empty 1 8"])
+    var slow = List<ScriptStep>(), stuck = List<ScriptStep>()
+    for offset in 0..=6 {
+      slow.extend([:sleep(500ms), :stdout("empty slow {offset} {offset}\n")])
+    }
+
+    for _ in 0..50 { stuck.extend([:stdout("empty stuck 0 3\n"), :sleep(200ms)]) }
+    next_child("slow", slow)
+    next_child("stuck", stuck)
+
+    result = run_command("plan.json --out out --max-restarts 0 --stall-timeout 2s --jobs 8")
+    expect result.exit_code == 1 and result.stdout == """
+      PARTITION  STATUS     RESTARTS  RECORDS  EMPTY  REASON
+      tail       abandoned         0     1/10      0  exited with code 3
+      next       abandoned         0      1/6      4  exited with code 3
+      after      abandoned         0      1/6      4  exited with code 3
+      inside     abandoned         0      1/8      2  exited with code 3
+      ahead      abandoned         0     0/10      0  exited with code 3
+      short      abandoned         0     0/10      0  exited without emitting its end offset
+      slow       complete          0      0/0      7
+      stuck      abandoned         0     0/10      0  stalled
+
+      """
+  })
+}
+
+test "a bad empty line, or a record that contradicts one, fails the child" {
+  with_tool(() => {
+    write_ranges(["gap", "back", "extra", "other", "clash"].map(name => (name, 0, 9)))
+    next_child_prints("gap", ["record 0 x", "record 1 x", "empty 3 9"])
+    next_child_prints("back", ["empty 0 4", "empty 5 4", "empty 5 9"])
+    next_child_prints("extra", ["empty 0 9 x"])
+    next_child("other", [:stdout("empty gap 0 9\n")])
+    next_child_prints("clash", ["record 0 x", "empty 1 3", "record 3 x", "empty 4 9"])
+    result = run_command("plan.json --out out --max-restarts 0")
+    expect result.exit_code == 1 and result.stdout == """
+      PARTITION  STATUS     RESTARTS  RECORDS  REASON
+      gap        abandoned         0     1/10  emitted offset 3 before 2
+      back       abandoned         0     0/10  printed a line that isn't a record or a checkpoint
+      extra      abandoned         0     0/10  printed a line that isn't a record or a checkpoint
+      other      abandoned         0     0/10  printed a line for another partition
+      clash      abandoned         0     0/10  emitted offset 3, which was declared empty
+
+      """
+  })
+}
+
+test "a later child may send records at dropped holes, and can't take back what's written" {
+  with_tool(() => {
+    write_ranges([("cut", 0, 5), ("from", 0, 7)])
+    next_child_prints(
+      "cut",
+      ["record 0 amount=5", "record 1 amount=6", "record 2 amount=12", "empty 3 5"],
+      code: 3,
+    )
+    next_child_prints("cut", [
+      "empty 0 1",
+      "record 2 amount=1234",
+      "empty 3 3",
+      "record 4 amount=7",
+      "record 5 amount=8",
+    ])
+    next_child_prints("from", ["record 0 x", "empty 1 6", "checkpoint 4"], code: 3)
+    next_child_prints("from", ["empty 4 5", "record 6 y", "empty 7 7"])
+    result = run_command("plan.json --out out --restart-delay 0s")
+    expect result.exit_code == 0 and result.stdout == """
+      PARTITION  STATUS   RESTARTS  RECORDS  EMPTY  REASON
+      cut        retried         1      5/5      1
+      from       retried         1      2/2      6
+
+      """
+    expect result.stderr.contains(`"msg":"restarting","partition":"from","from":4,`)
+    expect lines_of("from") == ["from\t0\tx", "from\t6\ty"]
+      and lines_of("cut") == [
+        "cut\t0\tamount=5",
+        "cut\t1\tamount=6",
+        "cut\t2\tamount=1234",
+        "cut\t4\tamount=7",
+        "cut\t5\tamount=8",
+      ]
+  })
+}
+
+test "another run carries on from the holes, and refuses a record in one" {
+  with_tool(() => {
+    write_ranges([("a", 0, 5), ("b", 0, 5)])
+    next_child_prints("a", ["record 0 x", "empty 1 2", "record 3 x", "record 4 x"], code: 3)
+    next_child_prints("b", ["record 0 x", "empty 1 2", "record 4 x"])
+    first = run_command("plan.json --out out --max-restarts 0")
+    expect first.exit_code == 1 and first.stdout == """
+      PARTITION  STATUS     RESTARTS  RECORDS  EMPTY  REASON
+      a          abandoned         0      2/4      2  exited with code 3
+      b          abandoned         0      1/4      2  emitted offset 4 before 3
+
+      """
+
+    next_child("a", [records("a", [0, 1, 2, 3, 4, 5])])
+    next_child_prints("b", ["record 0 x", "empty 1 2", "record 3 x", "record 4 x", "empty 5 5"])
+    second = run_command("plan.json --out out --max-restarts 0")
+    expect second.exit_code == 1 and second.stdout == """
+      PARTITION  STATUS     RESTARTS  RECORDS  EMPTY  REASON
+      a          abandoned         0      2/4      2  emitted offset 1, which was declared empty
+      b          complete          0      3/3      3
+
+      """
+  })
+}
+
+// Like `replay_from_checkpoint`, but only 11 and 14 have records.
+fn replay_with_holes() -> u8 {
+  name = Env.get("BACKFILL_PARTITION") else panic("a child is told its partition")
+  from = Env.get("BACKFILL_FROM")?.to_int() else panic("a child is told where to begin")
+  for offset in from..=16 {
+    if offset % 3 == 1 { Console.print("checkpoint {name} {offset}") }
+    _ = tasks.sleep(500ms)
+    Console.print(
+      if offset is 11 | 14 {
+        "record {name} {offset} v{offset}"
+      } else {
+        "empty {name} {offset} {offset}"
+      }
+    )
+  }
+
+  0
+}
+
+fn expect_rerun_to_finish() {
+  result = run_command("plan.json --out out --max-restarts 0")
+  expect result.exit_code == 0 and result.stdout == """
+    PARTITION  STATUS    RESTARTS  RECORDS  EMPTY  REASON
+    a          complete         0      2/2      5
+    b          complete         0      2/2      5
+
+    """
+  scenarios.power_loss()
+  expect lines_of("").sorted() == ["a\t11\tv11", "a\t14\tv14", "b\t11\tv11", "b\t14\tv14"]
+  expect run_command("plan.json --out out").stdout == result.stdout
+}
+
+test "whatever fails, another run leaves each offset written once or counted as empty" {
+  scenarios.run(main, autostart: false, other_programs: _ => replay_with_holes(), () => {
+    write_plan(["a", "b"], end: 16)
+    simulate(() => { _ = run_command("plan.json --out out") })
+    expect_rerun_to_finish()
+  })
+}
+
+test "after a kill or a power cut at any time, each offset is written once or counted as empty" {
+  (stop, after) = (each(Stop.all), 250ms * each(1..=13))
+  scenarios.run(main, autostart: false, other_programs: _ => replay_with_holes(), () => {
+    write_plan(["a", "b"], end: 16)
+    _ = scenarios.start_command("plan.json --out out")
+    scenarios.wait(after)
+    match stop {
+      :kill => scenarios.kill()
+      :power_cut => scenarios.power_loss()
+    }
+
+    expect_rerun_to_finish()
+  })
+}

@@ -13,14 +13,25 @@ fn status(outcome: Outcome) -> Status {
 }
 
 pub fn format(outcomes: [Outcome]) -> Text {
-  var rows: List<List<Text>> = [["PARTITION", "STATUS", "RESTARTS", "RECORDS", "REASON"]]
+  has_holes = outcomes.any(outcome => outcome.progress.holes.count > 0)
+  var header: List<Text> = ["PARTITION", "STATUS", "RESTARTS", "RECORDS"]
+  var alignments: List<unicode.Align> = [:left, :left, :right, :right]
+  if has_holes {
+    header.push("EMPTY")
+    alignments.push(:right)
+  }
+
+  header.push("REASON")
+  var rows: List<List<Text>> = [header]
   for outcome in outcomes {
     progress = outcome.progress
-    records = "{progress.next - progress.start}/{progress.end - progress.start + 1}"
+    empty = progress.holes.count
+    records = "{progress.next - progress.start - empty}/{progress.end - progress.start + 1 - empty}"
     var row: List<Text> = [outcome.name, status(outcome).name, "{outcome.restarts}", records]
+    if has_holes { row.push("{empty}") }
     if outcome.failure is some(failure) { row.push("{failure}") }
     rows.push(row)
   }
 
-  unicode.format_table(rows, [:left, :left, :right, :right])
+  unicode.format_table(rows, alignments)
 }
