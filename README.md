@@ -41,7 +41,7 @@ Each restart, abandoned partition and dropped duplicate is logged to standard er
 | `--jobs N` | 4 | How many children may run at once |
 | `--max-restarts N` | 3 | A partition that fails again after this many restarts is abandoned |
 | `--restart-delay TIME` | 1s | The wait before a restart |
-| `--stall-timeout TIME` | 1m | How long a child may go without emitting a further record, or exiting |
+| `--stall-timeout TIME` | 1m | How long a child may go without emitting a further offset, or exiting |
 | `--max-line-bytes N` | 16777216 | The longest line of a child's standard output, not counting its line feed |
 
 Each child takes five open files. If the hard limit on those (`ulimit -Hn`) has no room for `--jobs`
@@ -57,27 +57,30 @@ To sort or edit them, make a copy: a later run refuses the folder if their lines
 removes anything that was added after them.
 
 ## Writing a replay command
-A command is run by `sh -c`. It has to print every offset from `BACKFILL_FROM` to `BACKFILL_END`
-inclusive, in order, and then exit with 0. Its standard output may only have these lines, each ended
-by a line feed:
+A command is run by `sh -c`. It has to emit every offset from `BACKFILL_FROM` to `BACKFILL_END`
+inclusive, in order, as a record or as empty, and then exit with 0. Its standard output may only have
+these lines, each ended by a line feed:
 
 | Line | Meaning |
 |-|-|
 | `record PARTITION OFFSET PAYLOAD` | A record. The payload is the rest of the line, and may be left out |
-| `checkpoint PARTITION OFFSET` | All records before OFFSET have been printed, and a restart may begin at OFFSET |
+| `empty PARTITION FIRST LAST` | The offsets FIRST to LAST, inclusive, have no record |
+| `checkpoint PARTITION OFFSET` | All offsets before OFFSET have been emitted, and a restart may begin at OFFSET |
 
 A child that goes past `--max-line-bytes` is stopped at once and has failed, whether or not it ever
 ends that line. None of the line is written. Standard error has no such limit.
 
-A line alone can't show that it was cut short, so a new record is written only once the same child
-**vouches** for it, in one of three ways:
-- It prints another whole record line for that partition, at any offset.
-- It prints a checkpoint for that partition at the very next offset, even one past the end.
+A line alone can't show that it was cut short, and a filter may declare the rest empty because its
+exporter died. So a new record or empty offset is held, and is written or counted only once the same
+child **vouches** for it, in one of three ways:
+- It prints another whole record line for that partition, at any offset that isn't empty.
+- It prints a checkpoint for that partition at a higher offset, at most one past the last that's held.
+  That may be one past the end.
 - It finishes the partition, by exiting with 0 after its end offset.
 
-If the child fails or is stopped first, that record isn't written or counted in the report, and is
-logged with its partition and offset. A later child or run has to send it again, and it's then no
-duplicate.
+An `empty` line vouches for nothing. If the child fails or is stopped first, what's held isn't written
+or counted in the report, and is logged with its partition and offsets. A later child or run has to
+emit those offsets again, and may send a record at any of them, which is then no duplicate.
 
 A child's exit counts only once its standard output is closed. If a process that the command didn't
 start holds that open, such as a shared SSH connection, the child counts as stalled, even if it
@@ -103,6 +106,36 @@ sh export.sh "$BACKFILL_FROM" "$BACKFILL_END" | awk -v name="$BACKFILL_PARTITION
 - Leave restarts to backfill. An exporter that the command starts again would vouch for the cut record.
 - If the exporter is slow, have each stage pass on lines at once, or the child will look stalled while
   they sit in a buffer. Call `fflush()` after awk's `print`. mawk also needs `-W interactive`.
+
+### Holes
+Compacted and transactional topics have offsets with no record. A child has to declare those empty,
+since one that skips an offset has failed. This pipeline does that for an `export.sh` that prints only
+the offsets that exist, in order. awk's numbers are exact only for offsets below 2^53.
+
+```bash
+set -o pipefail
+sh export.sh "$BACKFILL_FROM" "$BACKFILL_END" |
+  awk -v name="$BACKFILL_PARTITION" -v due="$BACKFILL_FROM" -v end="$BACKFILL_END" '
+    $1 > due { printf "empty %s %.0f %.0f\n", name, due, $1 - 1 }
+    NR % 1000 == 0 { print "checkpoint", name, $1 }
+    { print "record", name, $0 }
+    $1 >= due { due = $1 + 1 }
+    END { if (due <= end) printf "empty %s %.0f %.0f\n", name, due, end }'
+```
+**The tool takes the command's word for a hole, and one that's wrongly counted needs a new folder.**
+A record at an offset that's counted as empty fails its child, in that run and every later one. So
+keep `pipefail`, and print no checkpoint after the last `empty` line. Otherwise an exporter that dies
+has the rest of its range counted as empty.
+
+Nothing is written to records.tsv for an empty offset, and a record that's been written stays there
+even if a later child declares it empty. In the report, RECORDS is the records written, over the size
+of the range less the offsets counted as empty. If any row has such offsets, a column counts them:
+
+```text
+PARTITION  STATUS    RESTARTS  RECORDS  EMPTY  REASON
+compacted  complete         0      3/3      7
+dense      complete         0      2/2      0
+```
 
 ## What's proved
 Each point says where its proof stops.

@@ -1,0 +1,40 @@
+#!/bin/sh
+# Runs README.md's pipeline for holes, with an exporter that dies once, after any of its bytes.
+set -eu
+
+sed -n '/^### Holes/,$p' "$(dirname "$0")/../README.md" |
+  awk '/^```$/ { exit } is_inside { print } /^```bash$/ { is_inside = 1 }' > replay.sh
+
+# An offset that's cut short may be an earlier record's, an earlier hole or a new one.
+printf '2 a=5\n3 a=1234\n25 a=7\n47 a=89\n480 a=1\n5000000000 a=22\n' > source
+
+# A partition is named for its end, and for the number of bytes that its exporter gets out.
+cat > export.sh <<'END'
+if mkdir "died-$BACKFILL_PARTITION" 2> /dev/null; then
+  head -c "${BACKFILL_PARTITION#*-}" source
+  exit 1
+fi
+awk -v from="$1" '$1 >= from' source
+END
+
+names=$(for end in 5000000000 9000000000; do seq -f "$end-%g" 0 "$(wc -c < source)"; done)
+entries=$(for name in $names; do
+  printf '{"name":"%s","start":0,"end":%s,"command":"bash replay.sh"}\n' "$name" "${name%-*}"
+done | paste -s -d ,)
+echo "{\"partitions\":[$entries]}" > plan.json
+for name in $names; do sed "s/^/$name /" source; done | tr ' ' '\t' | sort -s -k1,1 > expected
+
+check() {
+  "$PROGRAM" plan.json --out "$1" --restart-delay 0s > report 2> log
+  for name in $names; do echo "$name retried 1 6/6 $((${name%-*} - 5))"; done > rows
+  tail -n +2 report | tr -s ' ' | diff rows -
+  sort -s -k1,1 "$1/records.tsv" | diff expected -
+}
+
+check out
+
+# Again, with a checkpoint for each record.
+grep -q 'NR % 1000 == 0' replay.sh
+sed -i 's/NR % 1000 == 0//' replay.sh
+rmdir died-*
+check checkpointed
