@@ -140,26 +140,32 @@ dense      complete         0      2/2      0
 ## What's proved
 Each point says where its proof stops.
 
-- **Reading a line.** A line of either form above is read with the partition, offset and payload that
-  it has, unless the offset is too large. No other line is accepted, such as one without its line
-  feed.
+- **Reading a line.** A line of any form above is read with the partition, offsets and payload that
+  it has, unless an offset is too large or FIRST is above LAST. No other line is accepted, such as one
+  without its line feed.
 - **Splitting lines.** However a line's bytes arrive, it's found to be too long just if it has more
   than `--max-line-bytes`, and otherwise comes out unchanged. No longer line is read, and no more than
   the limit is kept of one that's yet to end. Passing on each line, stopping the child at a long one,
   and the memory that the tool takes in all are only tested.
 - **Vouching.** A record is let through only when the child that printed it vouches for it. A vouched
   record that's due is always let through, unless its child has already misbehaved or stalled. What's
-  read from one child changes nothing for another partition, and a new child inherits no held record.
+  read from one child changes nothing for another partition, and a new child inherits nothing held.
+- **Holes.** In a run, an offset comes to count as empty just when one child has declared it so, while
+  it was in the range and not yet written or held, and has then vouched for it. It stays counted. A
+  record at an offset that's held or counted as empty fails its child, and vouches for nothing. So
+  does an `empty` line that skips an offset.
 - **Writing.** Whenever a run saves checkpoints, starts a child or returns its results, it has
   appended exactly the records that it let through, and no append has failed. For each partition,
-  those are the offsets that it has counted in this run, each once and in order.
+  those are the offsets that it has got past in this run and doesn't count as empty, each once and in
+  order.
 - **Checkpoints.** One moves only to the offset that a checkpoint line names. It always does, unless
-  that's behind it, ahead of the records or past the end, or the child has misbehaved or stalled. It's
-  never past the first offset not yet written, and it's what a new child gets as `BACKFILL_FROM`.
+  that's behind it, past the end or past the first offset that's neither written nor counted as empty,
+  or the child has misbehaved or stalled. It's never past that offset, and it's what a new child gets
+  as `BACKFILL_FROM`.
 - **Finishing.** A run finishes a partition just when one child has emitted the end offset and exited
-  with 0, and hadn't misbehaved or stalled. No offset is then missing. Only such a partition, or one
-  that an earlier run finished, is saved as finished or has the status complete or retried. Printing
-  the table and the exit code are only tested.
+  with 0, and hadn't misbehaved or stalled. Each offset is then written once or counted as empty,
+  and never both. Only such a partition, or one that an earlier run finished, is saved as finished or
+  has the status complete or retried. Printing the table and the exit code are only tested.
 - **Children.** A child is started only while fewer than `--jobs` are running, and only for an
   unfinished partition that has none. One counts as running until its exit is reported. That all its
   processes are gone by then is only tested.
@@ -171,10 +177,13 @@ Each point says where its proof stops.
   and abandons one only after all its restarts, or at a signal. That a run does end, because stalled
   and misbehaving children are stopped, is only tested.
 - **Saving.** The records file is synced before checkpoints are saved, and its size is saved with
-  them. A run that returns its results has saved the progress that they give.
+  them. A run that returns its results has saved the progress that they give, with a count and a
+  64-bit checksum in place of each partition's empty offsets.
 - **Resuming.** A run checks the records file, cuts it back to the saved size, and begins from the
-  saved progress. A new partition begins at its start, and a changed range is refused. That the check
-  refuses a file whose lines aren't the saved records is only tested.
+  saved progress. A new partition begins at its start, and a changed range is refused. The empty
+  offsets are found again as those that the file leaves out, and each run checks them against the saved
+  count and checksum. That the check refuses a file whose lines aren't the saved records is only
+  tested, and an edit that moves records to empty offsets has about one chance in 2^64 of passing.
 
 The proofs are about one run, and the calls that it makes. That the next run reads back what was
 saved, and so repeats and skips nothing after a kill, a power cut or a full disk, is only tested. So
@@ -183,8 +192,9 @@ logging.
 
 The tests compare whole runs with a model, cut a pipeline's input at every byte, and simulate faults
 with children that send everything again and with children that begin at `BACKFILL_FROM`. They also
-run the built tool on 4 million records and on 2,000 partitions, and suspend it while children print.
-They run it with lines that never end, and under each limit on open files from too few for one child
-to enough for five.
+run the built tool on 4 million records, on 2 million holes and on 2,000 partitions, and suspend it
+while children print. They run it with lines that never end, and under each limit on open files from
+too few for one child to enough for five. The pipeline for holes is read from this file, and run with
+an exporter that dies after each of its bytes.
 
 The options, the plan and the saved checkpoints are checked at run time, as they're read.

@@ -60,6 +60,23 @@ pub spec fn Progress.written(self) -> [Int] {
   range_list(@start, @next).filter(offset => not @holes.has(offset))
 }
 
+// The ledger shows that `written` is what reaches the output.
+pub proof fn is_written_once_or_empty(progress: Progress, offset: Offset) {
+  require progress.is_finished and progress.start <= offset <= progress.end
+  claim progress.written().count_of(offset) + Int(progress.holes.has(offset)) == 1
+
+  // The offset is neither among those before it nor among those after it.
+  spec earlier = range_list(progress.start, offset)
+  spec later = range_list(offset + 1, progress.next)
+  prove range_list(progress.start, progress.next) == earlier + [Int(offset)] + later
+  prove not earlier.filter(other => not progress.holes.has(other)).has(offset)
+  prove not later.filter(other => not progress.holes.has(other)).has(offset)
+  prove progress.written()
+    == earlier.filter(other => not progress.holes.has(other))
+      + (if progress.holes.has(offset) { [] } else { [Int(offset)] })
+      + later.filter(other => not progress.holes.has(other))
+}
+
 // Decides what becomes of a record. Only a fresh one may be written.
 pub fn Progress.judge_record(self, offset: Offset) -> Verdict {
   proved require not @holes.has(offset)
@@ -105,6 +122,17 @@ pub fn Progress.add_empty(edit self, until: Int) {
   if until == @next { return }
   @holes.add(Stretch { first: @next, last: until - 1 })
   @next = until
+
+  // The offsets that were settled are as they were, and none of the new ones is written.
+  spec settled = range_list(@start, old @next)
+  spec added = range_list(old @next, until)
+  prove range_list(@start, until) == settled + added
+  proof filter_same(
+    settled,
+    offset => not @holes.has(offset),
+    offset => not (old @holes).has(offset),
+  )
+  proof filter_none(added, offset => not @holes.has(offset))
 }
 
 // Returns false if the checkpoint is ahead of the records. That one is ignored and not moved back,
