@@ -71,10 +71,6 @@ pub proof fn is_written_once_or_empty(progress: Progress, offset: Offset) {
   prove range_list(progress.start, progress.next) == earlier + [Int(offset)] + later
   prove not earlier.filter(other => not progress.holes.has(other)).has(offset)
   prove not later.filter(other => not progress.holes.has(other)).has(offset)
-  prove progress.written()
-    == earlier.filter(other => not progress.holes.has(other))
-      + (if progress.holes.has(offset) { [] } else { [Int(offset)] })
-      + later.filter(other => not progress.holes.has(other))
 }
 
 // Decides what becomes of a record. Only a fresh one may be written.
