@@ -1,7 +1,12 @@
 # Notes
 
 ## Open questions about the spec
-None.
+- **Is it headway to get no further than an earlier child did?** The ticket on headway counts any child
+  that gets past its `BACKFILL_FROM`. But a command that always dies at the same record, a little after
+  its last checkpoint, does that every time, and would be restarted forever. That breaks rule 8, so here
+  it also has to get further than the partition's earlier children in this run, or move the checkpoint.
+  The price is that a flaky command is abandoned if N children in a row die short of an earlier one and
+  of the next checkpoint, even though a later one might have got through.
 
 ## Rules that must always hold
 1. No record counts twice: a partition and offset pair is in the output at most once.
@@ -24,6 +29,9 @@ None.
 11. No partition loses a restart, and no run loses its report, because more children were started
     than there were open files for.
 12. No offset counts as empty unless a child declared it so and then vouched for it.
+13. Unless `--max-restarts` is 0, a partition whose children each get further than the one before, by a
+    record or a checkpoint past their `BACKFILL_FROM`, is never abandoned for want of restarts.
+14. The restarts that are reported are just those that were made.
 
 ## Other rules
 - "Complete" is finished with no restart, "retried" is finished after one or more, and "abandoned" is
@@ -61,6 +69,12 @@ None.
   for at most half a second each time.
 - Stopping a child sends SIGTERM, and SIGKILL 2 s later. Whatever a child leaves running is killed.
 - A child that can't be started has failed, and uses up a restart like any other.
+- A record or a checkpoint can be headway even if it's a duplicate, isn't vouched for or is ignored. A
+  bad line can't, so nor can a record that skips an offset.
+- To tell whether a child got further than the earlier ones, its records, checkpoints and `empty` lines
+  are each compared with their own kind, and any one will do. So a stray checkpoint, or a filter that
+  declares the rest empty, doesn't hide later headway. An `empty` line counts as its last offset, and
+  every offset past the end counts as the same one.
 - The room for children is worked out once, as a run begins, and files that the tool inherited count
   against it. At least 150 have to fit under a limit of 1,024. There's one warning, with the jobs
   asked for and used, and none if all the unfinished partitions fit. So a run that needs no child
@@ -72,8 +86,9 @@ None.
   output back to the last save and replays the rest, so don't follow records.tsv as it grows.
 - SIGINT, SIGTERM and SIGHUP stop the children, save, and report what's unfinished as abandoned. The
   tool then ends by that signal. A run whose output fails prints no report.
-- Restarts are counted for each run. A partition that an earlier run finished is reported as complete
-  with 0 restarts, and isn't run again.
+- Restarts and headway are counted for each run, so it doesn't matter how far an earlier run's children
+  got. A partition that an earlier run finished is reported as complete with 0 restarts, and isn't run
+  again.
 - An output folder is refused if another run has it, if its two files disagree, or if it has one of
   the plan's partitions with another range. A partition's command may change between runs.
 - The two files agree if records.tsv, up to its saved size, has a whole line for each written offset
