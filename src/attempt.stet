@@ -48,8 +48,8 @@ pub type Action =
   | nothing
 
 pub type Attempt {
-  // The highest offset that this child has emitted, up to the end. A child is making headway only
-  // while this rises, so one that repeats itself or runs on past the end will count as stalled.
+  // The highest offset that this child has emitted, up to the end. A stall is put off only while
+  // this rises, so a child that repeats itself or runs on past the end will count as stalled.
   pub readonly highest: Offset? = none,
   // Why the child is being stopped.
   pub readonly fault: Failure? = none,

@@ -56,7 +56,7 @@ test "nothing is taken from a child after its first fault" {
   expect attempt.failure(progress, :exited(0)) == fault and progress.next == 1
 }
 
-test "repeats, checkpoints and records past the end aren't headway" {
+test "repeats, checkpoints and records past the end don't put off a stall" {
   var progress = Progress.new(1, 2)
   expect play(edit progress, ["checkpoint a 1"]).highest is none
   expect play(edit progress, ["record a 1", "record a 2", "record a 1", "record a 3"]).highest == 2
@@ -104,7 +104,7 @@ test "an empty line that skips an offset fails the child, even past the end" {
   expect attempt.fault == :gap(3, first) and progress.next == 0
 }
 
-test "an empty line is headway as far as its last offset within the range" {
+test "an empty line counts as emitting its last offset within the range" {
   var progress = Progress.new(5, 9)
   _ = play(edit progress, ["record a 5", "empty a 6 9", "checkpoint a 10"])
   expect play(edit progress, ["empty a 0 4", "empty a 10 12"]).highest is none

@@ -324,9 +324,9 @@ fn Runner.time_to_wait(self) -> Duration {
   max(waits.min() else forever, shortest_wait)
 }
 
-// A child has stalled only if a poll that began after its deadline found no headway. The timeouts
-// of `Children` would also kill a healthy child that went unread while this loop waited for the
-// disk.
+// A child has stalled only if a poll that began after its deadline found no further offset. The
+// timeouts of `Children` would also kill a healthy child that went unread while this loop waited
+// for the disk.
 fn Runner.stop_stalled(edit self, polled_at: Duration) {
   for name, edit child in @children {
     if child.attempt.fault is none and child.stalls_at <= polled_at {

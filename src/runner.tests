@@ -318,7 +318,7 @@ test "an interrupted run gives its children one grace period between them" {
   expect (Clock.monotonic() - began).seconds() == 12
 }
 
-test "a child that keeps printing without headway has stalled, even after its end offset" {
+test "a child that keeps printing no further offset has stalled, even after its end offset" {
   var steps = List.filled(1, records("a", 0, 3))
   noise = each(records("a", 3, 3), records("a", 4, 4), ScriptStep.stdout("checkpoint a 3\n"))
   for _ in 0..10 { steps.extend([:sleep(10s), noise]) }
