@@ -1,9 +1,10 @@
 // One child's try at a partition: what to do with each line that it prints, and whether it finished
 // the job.
 import exec { ExitStatus }
+import ./headway { Reach }
 import ./holes { Stretch }
 import ./progress { Offset, Progress }
-import ./protocol
+import ./protocol { Kind }
 
 // Why a try didn't finish its partition.
 pub type Failure =
@@ -51,6 +52,8 @@ pub type Attempt {
   // The highest offset that this child has emitted, up to the end. A stall is put off only while
   // this rises, so a child that repeats itself or runs on past the end will count as stalled.
   pub readonly highest: Offset? = none,
+  // How far this child got before any fault.
+  pub readonly reach: Reach = Reach {},
   // Why the child is being stopped.
   pub readonly fault: Failure? = none,
   // A new record that the child has yet to vouch for. A line feed doesn't show that it's whole,
@@ -63,7 +66,7 @@ pub type Attempt {
 
 pub fn Attempt.new() -> Attempt {
   claim result.highest is none and result.fault is none and result.held is none
-  claim result.held_empty is none
+  claim result.held_empty is none and result.reach == Reach {}
 
   Attempt {}
 }
@@ -256,7 +259,15 @@ pub fn Attempt.read_line(
 
   message = protocol.parse(line) else return (none, @give_up(:unreadable_line))
   if message.partition != name.bytes { return (none, @give_up(:other_partition)) }
-  match message.kind {
+  (vouched, action) = @read_message(edit progress, message.kind)
+  if @fault is none { @reach.add(message.kind, progress.end) }
+  (vouched, action)
+}
+
+fn Attempt.read_message(edit self, edit progress: Progress, kind: Kind) -> (Record?, Action) {
+  proved require @is_in_step(progress)
+
+  match kind {
     :record(offset, payload) => {
       if @is_declared_empty(progress, offset) { return (none, @give_up(:declared_empty(offset))) }
       vouched = @release(edit progress, until: @due(progress))
