@@ -13,7 +13,8 @@ pub type Schedule {
   pub readonly policy: Policy,
   pub readonly running: Map<Text, Restarts>,
   unstarted: Deque<Text>,
-  retries: Deque<Retry>,  // All wait equally long, so the first is due first.
+  forgiven: Map<Text, Restarts> = Map(),  // the restarts before each partition's latest headway
+  retries: Deque<Retry>,                  // All wait equally long, so the first is due first.
 
   // For proofs: the partitions that it was given, a name for each start of a child, and the
   // partitions that will get no further child.
@@ -105,6 +106,18 @@ pub fn Schedule.start_next(edit self, now: MonotonicTime) -> Turn? {
   turn
 }
 
+// The restarts that count toward the limit, for a partition whose child is running.
+fn Schedule.restarts_in_a_row(self, name: Str) -> Int {
+  @running[name] - (@forgiven.get(name) else 0)
+}
+
+// Starts a partition's count again, because its running child has made headway.
+pub fn Schedule.note_headway(edit self, name: Str) {
+  require @running.has(name)
+
+  @forgiven[name] = @running[name]
+}
+
 // When to call `start_next` again if no child ends meanwhile.
 pub fn Schedule.next_due(self) -> MonotonicTime? {
   if @has_room() { @retries.first()?.due } else { none }
@@ -113,7 +126,7 @@ pub fn Schedule.next_due(self) -> MonotonicTime? {
 // Frees the slot of a child that has ended. Returns true if its partition will get another.
 pub fn Schedule.end(edit self, name: Str, has_failed: Bool, now: MonotonicTime) -> Bool {
   require @running.has(name)
-  claim result == (has_failed and (old @running)[name] < @policy.max_restarts)
+  claim result == (has_failed and (old self).restarts_in_a_row(name) < @policy.max_restarts)
   claim @running.size == old @running.size - 1 and not @running.has(name)
   claim every other: Text {
     other == name or @running.get(other) == (old @running).get(other)
@@ -122,8 +135,9 @@ pub fn Schedule.end(edit self, name: Str, has_failed: Bool, now: MonotonicTime) 
   claim @starts == old @starts
   claim @retired == if result { old @retired } else { old @retired + [name] }
 
+  in_a_row = @restarts_in_a_row(name)
   restarts = @running.swap_remove(name) else panic("it's running")
-  if not has_failed or restarts >= @policy.max_restarts {
+  if not has_failed or in_a_row >= @policy.max_restarts {
     @retired = proof_only(@retired + [name])
     return false
   }

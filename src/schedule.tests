@@ -19,9 +19,22 @@ test "a restart waits out its delay without a slot, and then goes first" {
 
 type Few = Int where 0 <= it <= 3
 
-// `failures` says how many of each partition's children fail.
+// For each of a partition's children that fails, whether it makes headway.
+type Failures = List<Bool> where it.size <= 12
+
+fn children_needed(failures: [Bool], max_restarts: Int) -> Int {
+  var count = 0
+  for child, has_made_headway in failures {
+    if has_made_headway { count = 0 }
+    if count >= max_restarts { return child + 1 }
+    count += 1
+  }
+
+  failures.size + 1
+}
+
 test "each partition runs until it succeeds or has used its restarts, in any order of exits" (
-  failures: List<Few>,
+  failures: List<Failures>,
   extra_jobs: Few,
   max_restarts: Few,
 ) {
@@ -41,8 +54,10 @@ test "each partition runs until it succeeds or has used its restarts, in any ord
     now += 1s
     if running.is_empty() { continue }
     ended = running.remove(Sim.below(running.size))
-    _ = schedule.end(names[ended], starts[ended] <= failures[ended], now)
+    failure = failures[ended].get(starts[ended] - 1)
+    if failure == true { schedule.note_headway(names[ended]) }
+    _ = schedule.end(names[ended], failure is not none, now)
   }
 
-  expect starts == failures.map(count => 1 + min(count, max_restarts))
+  expect starts == failures.map(own => children_needed(own, max_restarts))
 }
