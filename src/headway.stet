@@ -15,3 +15,22 @@ pub fn Reach.add(edit self, kind: Kind, end: Offset) {
     :empty(stretch) => @empty = max(@empty, min(stretch.last, end + 1))
   }
 }
+
+pub fn Reach.merged(self, other: Reach) -> Reach {
+  Reach {
+    record: max(@record, other.record),
+    checkpoint: max(@checkpoint, other.checkpoint),
+    empty: max(@empty, other.empty),
+  }
+}
+
+// This child began at `from`, and the next would begin at `next_from`. `earlier` is the reach of
+// the partition's earlier children. Getting past `from` isn't enough, since a command that always
+// dies at the same record does that every time, and would be restarted forever.
+pub fn Reach.is_headway(self, earlier: Reach, from: Offset, next_from: Offset) -> Bool {
+  is_further = next_from > from
+    or @record > max(from, earlier.record)
+    or @checkpoint > max(from, earlier.checkpoint)
+    or @empty > max(from, earlier.empty)
+  is_further and (@record > from or @checkpoint > from)
+}

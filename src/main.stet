@@ -21,7 +21,7 @@ data Arguments {
   plan: cli.File,  // the partitions to replay, in JSON
   out: cli.File,  // the folder for records.tsv and checkpoints.json
   jobs: Jobs = 4,  // how many children may run at once
-  max_restarts: Restarts = 3,  // abandon a partition that fails again after this many restarts
+  max_restarts: Restarts = 3,  // how many restarts in a row a partition gets without headway
   restart_delay: Delay = 1s,  // how long to wait before a restart
   stall_timeout: Timeout = 1m,  // stop a child that goes this long without a further offset
   max_line_bytes: lines.Limit = 16_777_216,  // stop a child that prints a longer line than this

@@ -4,12 +4,13 @@ import exec
 import logging
 import tasks
 import ./attempt { Attempt, Failure, Record }
+import ./headway { Reach }
 import ./launch
 import ./ledger { Entry, accounts_for, appended, has_no_failed_append, lines_of }
 import ./lines { Limit, Splitter }
 import ./output { Output }
 import ./plan { Plan }
-import ./progress { Progress }
+import ./progress { Offset, Progress }
 import ./protocol
 import ./schedule { Policy, Schedule }
 import ./stopwatch { Stopwatch, longest_wait }
@@ -30,7 +31,7 @@ const shortest_wait = 50ms
 const stop_options = exec.StopOptions { grace: 2s, after_kill: forever }
 
 // `stalls_at` is a time on the runner's stopwatch.
-type Child { attempt: Attempt, lines: Splitter, stalls_at: Duration }
+type Child { from: Offset, attempt: Attempt, lines: Splitter, stalls_at: Duration }
 
 type Runner {
   plan: Plan,
@@ -42,6 +43,7 @@ type Runner {
   processes: Children<Text> = Children<Text>.new(max_queued_bytes: 0),
   children: Map<Text, Child> = Map(),
   restarts: Map<Text, Int> = Map(),
+  reached: Map<Text, Reach> = Map(),  // by each partition's failed children, taken together
   failures: Map<Text, Failure> = Map(),
   checkpoints_due: MonotonicTime? = none,
 
@@ -374,6 +376,7 @@ fn Runner.start_next_child(edit self) -> Bool {
   started = launch.start(@plan.partitions[name], from)
   if not @processes.add(name, started, stop: stop_options) { panic("a partition has one child") }
   @children[name] = Child {
+    from,
     attempt: Attempt.new(),
     lines: Splitter.new(@max_line_bytes),
     stalls_at: @stopwatch.elapsed(Clock.monotonic()) + @stall_timeout,
@@ -495,7 +498,7 @@ fn Runner.end_child(edit self, name: Str, status: exec.ExitStatus) {
 
   log_unvouched(name, child.attempt)
   failure = child.attempt.failure(progress, status)
-  if failure is none { progress.finish() }
+  if failure is none { progress.finish() } else { @judge_headway(name) }
   _ = @children.swap_remove(name)
   will_restart = @schedule.end(name, failure is not none, Clock.monotonic())
   reason = failure else {
@@ -509,6 +512,17 @@ fn Runner.end_child(edit self, name: Str, status: exec.ExitStatus) {
 
   log_text(:error, "abandoned", name, "reason", "{reason}")
   @failures[name] = reason
+}
+
+// Call this for a child that has failed, before it gives up its slot.
+fn Runner.judge_headway(edit self, name: Str) {
+  child = @children[name]
+  earlier = @reached.get(name) else Reach {}
+  if child.attempt.reach.is_headway(earlier, child.from, @progress[name].checkpoint) {
+    @schedule.note_headway(name)
+  }
+
+  @reached[name] = earlier.merged(child.attempt.reach)
 }
 
 // The run is ending, so the children that are left won't be heard from again.

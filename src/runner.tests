@@ -226,6 +226,64 @@ test "a partition that keeps failing is abandoned, and the others go on" {
   expect Log.lines.has(`info: the child's stderr partition="b" text="warming up"`)
 }
 
+test "a partition is abandoned only when the children after its last headway all make none" {
+  next_child("a", [], code: 1)
+  next_child("a", [], code: 2)
+  next_child("a", [records("a", 0, 1)], code: 3)
+  next_child("a", [], code: 4)
+  next_child("a", [], code: 5)
+  expect replay(["a"]) is [Outcome { restarts: 4, failure: some(:crashed(:exited(5))), .. }]
+  expect Log.lines.filter_map(line => line.strip_prefix(`warn: restarting partition="a" from=0 `))
+    == ["restarts=1", "restarts=2", "restarts=3", "restarts=4"]
+}
+
+test "a command that always dies at the same place is abandoned, though it gets past its start" {
+  printed = each(
+    "record a 0\nrecord a 1\n",
+    "record a 0\ncheckpoint a 1\nrecord a 1\nrecord a 2\n",
+    "record a 0\nrecord a 1\nempty a 2 3\n",
+    "checkpoint a 2\n",
+    "empty a 0 2\ncheckpoint a 3\nrecord a 3\ncheckpoint a 4\n",
+  )
+  Exec.register("sh", Script { steps: [:stdout(printed)], code: 1 })
+  expect replay(["a"]) is [Outcome { restarts: 2, failure: some(_), .. }]
+}
+
+test "getting further than the last child isn't headway if an earlier one got as far" {
+  for _ in 0..10 {
+    for last in [1, 2] { next_child("a", [records("a", 0, last)], code: 1) }
+  }
+
+  expect replay(["a"]) is [Outcome { restarts: 3, failure: some(_), .. }]
+}
+
+test "running ever further past the end isn't headway" {
+  keyword = each("record a", "checkpoint a", "empty a 4")
+  for last in 4..20 {
+    next_child("a", [records("a", 0, 3), :stdout("{keyword} {last}\n")], code: 1)
+  }
+
+  expect replay(["a"]) is [Outcome { restarts: 2, failure: some(_), .. }]
+}
+
+test "a stray checkpoint, or the rest declared empty, doesn't hide the headway of records" {
+  stray = each("checkpoint a 99\n", "empty a 0 3\n")
+  for last in 0..=3 {
+    next_child("a", [records("a", 0, last), :stdout(stray)], code: 1)
+  }
+
+  next_child("a", [records("a", 0, 3)])
+  expect replay(["a"]) is [Outcome { restarts: 4, failure: none, .. }]
+}
+
+test "moving the checkpoint is headway, however far an earlier child got" {
+  next_child("a", [records("a", 0, 3), :stdout("checkpoint a 4\n")], code: 1)
+  for to in 1..=3 { next_child("a", [:stdout("checkpoint a {to}\n")], code: 1) }
+  next_child("a", [records("a", 3, 3)])
+  expect replay(["a"]) is [Outcome { restarts: 4, failure: none, .. }]
+  expect Output.text == whole("a") and resumed_from("a") == ["0", "0", "1", "2", "3"]
+}
+
 test "a shell that can't start counts as a failed child" {
   expect replay(["a"]) is [Outcome { restarts: 2, failure: some(:crashed(:failed(:missing))), .. }]
 }
@@ -471,12 +529,15 @@ fn Life.register(self, name: Str, child: Int) {
 
 type Slot = written(payload: Text) | hole
 
+type Named = record(Int) | checkpoint(Int) | empty(Int)
+
 // What the spec asks for, given the children that a partition would get. It keeps every offset.
 data Model {
   settled: List<Slot> = [],  // by offset
   held: List<Slot> = [],     // for the offsets that come next
   checkpoint: Int = 0,
   has_emitted_end: Bool = false,
+  named: List<Named> = [],  // by the good lines of all the children so far
   unvouched: List<Int> = [],
   unvouched_empty: List<Int> = [],
   duplicates: List<Int> = [],
@@ -526,15 +587,34 @@ fn Model.drop_held(edit self) {
   }
 }
 
+// Notes each offset above `from` that a good line has got as far as.
+fn Model.note_named(edit self, line: Line, from: Int) {
+  for offset in from + 1..=4 {
+    match line {
+      :record(named) if offset <= named => @named.push_unique(:record(offset))
+      :checkpoint(named) if offset <= named => @named.push_unique(:checkpoint(offset))
+      :empty(_, last) if offset <= last => @named.push_unique(:empty(offset))
+      else => {}
+    }
+  }
+}
+
+// Any children after those in `lives` can't start.
 fn model(lives: [Life]) -> Model {
-  var expected = Model {}
-  for child, life in lives {
-    expected.resumed_from.push("{expected.checkpoint}")
+  var expected = Model {}, restarts_in_a_row = 0
+  loop {
+    child = expected.resumed_from.size
+    life = lives.get(child) else Life { printed: [], ending: :crash }
+    from = expected.checkpoint
+    named_before = expected.named.size
+    expected.resumed_from.push("{from}")
     expected.has_emitted_end = false
-    var has_behaved = true
+    var has_behaved = true, has_got_past = false
     for at, line in life.lines() {
       has_behaved = expected.read(line, "{child}.{at}")
       if not has_behaved { break }
+      if line is :record(offset) | :checkpoint(offset) and offset > from { has_got_past = true }
+      expected.note_named(line, from)
     }
 
     expected.is_finished = expected.has_emitted_end and has_behaved and life.ending is :clean
@@ -544,6 +624,10 @@ fn model(lives: [Life]) -> Model {
     }
 
     expected.drop_held()
+    is_further = expected.checkpoint > from or expected.named.size > named_before
+    if has_got_past and is_further { restarts_in_a_row = 0 }
+    if restarts_in_a_row == 2 { break }
+    restarts_in_a_row += 1
   }
 
   expected
@@ -567,8 +651,8 @@ fn logged_empty_offsets(name: Str) -> List<Int> {
 }
 
 test "two partitions side by side match a model, however their children behave" (
-  first: [Life; 3],
-  second: [Life; 3],
+  first: [Life; 5],
+  second: [Life; 5],
 ) {
   for child, life in first { life.register("a", child) }
   for child, life in second { life.register("b", child) }
