@@ -711,3 +711,172 @@ test "after a kill or a power cut at any time, each offset is written once or co
     expect_rerun_to_finish()
   })
 }
+
+// Prints a checkpoint at every hundredth offset, and dies after 105 records.
+fn replay_flakily() -> u8 {
+  name = Env.get("BACKFILL_PARTITION") else panic("a child is told its partition")
+  from = Env.get("BACKFILL_FROM")?.to_int() else panic("a child is told where to begin")
+  if name == "dead" { return 3 }
+  for offset in from..=999 {
+    if offset == from + 105 { return 1 }
+    if offset % 100 == 0 { Console.print("checkpoint {name} {offset}") }
+    Console.print("record {name} {offset} amount={offset}")
+  }
+
+  0
+}
+
+test "a flaky replay finishes, while one that delivers nothing is abandoned as soon as ever" {
+  scenarios.run(main, autostart: false, other_programs: _ => replay_flakily(), () => {
+    write_ranges([("flaky", 0, 999), ("dead", 0, 4)])
+    result = run_command("plan.json --out out --restart-delay 0s")
+    expect result.exit_code == 1 and result.stdout == """
+      PARTITION  STATUS     RESTARTS    RECORDS  REASON
+      flaky      retried           9  1000/1000
+      dead       abandoned         3        0/5  exited with code 3
+
+      """
+    expect result.stderr.contains(`"restarting","partition":"flaky","from":900,"restarts":9}`)
+    expect lines_of("") == List.filled_by(1000, at => "flaky\t{at}\tamount={at}")
+  })
+}
+
+test "with no restarts allowed, headway earns none" {
+  scenarios.run(main, autostart: false, other_programs: _ => replay_flakily(), () => {
+    write_ranges([("flaky", 0, 999)])
+    result = run_command("plan.json --out out --restart-delay 0s --max-restarts 0")
+    expect result.exit_code == 1 and result.stdout == """
+      PARTITION  STATUS     RESTARTS   RECORDS  REASON
+      flaky      abandoned         0  104/1000  exited with code 1
+
+      """
+  })
+}
+
+// Each "ok" is a child that delivers the next two records, and each "no" one that prints nothing.
+fn next_children_step(name: Str, end: Int, steps: Str) {
+  var from = 0
+  for step in steps.words() {
+    if step == "no" {
+      next_child(name, [], code: 4)
+      continue
+    }
+
+    lines = ["record {from} x", "record {from + 1} x", "checkpoint {from + 2}"]
+    next_child_prints(name, lines, code: if from + 1 == end { 0 } else { 3 })
+    from += 2
+  }
+}
+
+test "each partition has its own count of restarts in a row, which begins at 0 in each run" {
+  with_tool(() => {
+    write_ranges([("first", 0, 5), ("third", 0, 3), ("fourth", 0, 5), ("fifth", 0, 1)])
+    next_children_step("first", 5, "ok no no no no ok no no ok")
+    next_children_step("third", 3, "no no ok no no no ok")
+    next_children_step("fourth", 5, "no no no ok no no ok no no ok")
+    next_children_step("fifth", 1, "no no no no ok")
+    first = run_command("plan.json --out out --restart-delay 0s --jobs {each(1, 4)}")
+    expect first.exit_code == 1 and first.stdout == """
+      PARTITION  STATUS     RESTARTS  RECORDS  REASON
+      first      abandoned         3      2/6  exited with code 4
+      third      abandoned         5      2/4  exited with code 4
+      fourth     retried           9      6/6
+      fifth      abandoned         3      0/2  exited with code 4
+
+      """
+
+    second = run_command("plan.json --out out --restart-delay 0s")
+    expect second.exit_code == 0 and second.stdout == """
+      PARTITION  STATUS    RESTARTS  RECORDS  REASON
+      first      retried          4      6/6
+      third      complete         0      4/4
+      fourth     complete         0      6/6
+      fifth      complete         0      2/2
+
+      """
+  })
+}
+
+// Each child prints the records from 0 to one of `lasts`. Only the one that reaches 9 exits with 0.
+fn next_children_begin_again(name: Str, lasts: [Int]) {
+  for last in lasts {
+    next_child(name, [records(name, List.filled_by(last + 1, at => at))], code: Int(last != 9))
+  }
+}
+
+test "headway counts however the child fails, and needs no checkpoint" {
+  with_tool(() => {
+    ways: List<(Str, ScriptStep, Int)> = [
+      ("crash", :sleep(0s), 3),
+      ("stalls", :sleep(30s), 0),
+      ("junk", :stdout("junk\n"), 0),
+      ("early", :sleep(0s), 0),
+    ]
+    write_ranges(ways.map(way => (way.0, 10, 13)) + [("again", 0, 9)])
+    for (name, last_step, code) in ways {
+      for from in 10..13 {
+        checkpoint = ScriptStep.stdout("checkpoint {name} {from + 1}\n")
+        next_child(name, [records(name, [from]), checkpoint, last_step], code)
+      }
+
+      next_child(name, [records(name, [13])])
+    }
+
+    next_children_begin_again("again", [1, 3, 5, 7, 9])
+    result =
+      run_command("plan.json --out out --restart-delay 0s --max-restarts 1 --stall-timeout 1s")
+    expect result.exit_code == 0 and result.stdout == """
+      PARTITION  STATUS   RESTARTS  RECORDS  REASON
+      crash      retried         3      4/4
+      stalls     retried         3      4/4
+      junk       retried         3      4/4
+      early      retried         3      4/4
+      again      retried         4    10/10
+
+      """
+  })
+}
+
+test "headway takes a record or a checkpoint past the child's start, before any bad line" {
+  with_tool(() => {
+    write_ranges([("holes", 0, 59), ("tail", 5, 9), ("one", 5, 9), ("after", 5, 9)])
+    for from in 0..60 by 10 {
+      lines = ["empty {from} {from + 9}", "checkpoint {from + 10}"]
+      next_child_prints("holes", lines, code: Int(from != 50))
+    }
+
+    // After a child that prints nothing, headway would earn another restart.
+    for name in ["tail", "one", "after"] {
+      if each(false, true) { next_child(name, [], code: 3) }
+    }
+
+    for _ in 0..4 {
+      next_child_prints("tail", ["empty 5 9"], code: 3)
+      next_child_prints("one", ["checkpoint 5", "record 5 x"], code: 3)
+      next_child("after", [:stdout("junk\n"), records("after", [5, 6])])
+    }
+
+    result = run_command("plan.json --out out --restart-delay 0s --max-restarts 2")
+    expect result.exit_code == 1 and result.stdout == """
+      PARTITION  STATUS     RESTARTS  RECORDS  EMPTY  REASON
+      holes      retried           5      0/0     60
+      tail       abandoned         2      0/5      0  exited with code 3
+      one        abandoned         2      0/5      0  exited with code 3
+      after      abandoned         2      0/5      0  printed a line that isn't a record or a checkpoint
+
+      """
+  })
+}
+
+test "it doesn't matter to headway how far an earlier run got" {
+  with_tool(() => {
+    write_ranges([("a", 0, 9)])
+    next_children_begin_again("a", [8, 1, 3, 5, 7, 9])
+    expect run_command("plan.json --out out --max-restarts 0").exit_code == 1
+    expect run_command("plan.json --out out --max-restarts 1").stdout == """
+      PARTITION  STATUS   RESTARTS  RECORDS  REASON
+      a          retried         4    10/10
+
+      """
+  })
+}
