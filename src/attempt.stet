@@ -79,6 +79,7 @@ pub spec fn Attempt.is_in_step(self, progress: Progress) -> Bool {
       stretch.first == progress.next + Int(@held is not none)
     })
     and due <= progress.end + 1
+    and @reach.is_within(progress.end)
     and if due > progress.next { (@highest else -1) == due - 1 } else { (@highest else -1) < due }
 }
 
@@ -227,6 +228,22 @@ pub fn Attempt.read_line(
       }
   }
 
+  // A child's reach is the highest offset that it named in good standing, for each kind of line.
+  claim if @fault is none and protocol.parse(line) is some(message) {
+    before = old @reach
+    limit = progress.end + 1
+    match message.kind {
+      :record(offset, _) => @reach
+        == Reach { ..before, record: max(before.record, min(offset, limit)) }
+      :checkpoint(offset) => @reach
+        == Reach { ..before, checkpoint: max(before.checkpoint, min(offset, limit)) }
+      :empty(stretch) => @reach
+        == Reach { ..before, empty: max(before.empty, min(stretch.last, limit)) }
+    }
+  } else {
+    @reach == old @reach
+  }
+
   // The checkpoint moves to the offset that a child in good standing names, unless that's behind
   // it, ahead of the records or past the end. No other line moves it.
   claim if old @fault is none
@@ -338,7 +355,8 @@ pub fn Attempt.read_exit(edit self, edit progress: Progress, status: ExitStatus)
   claim progress.written() == (old progress).written() + offsets_in(result)
   claim old progress.next <= progress.next
 
-  // An exit changes nothing else in the partition.
+  // An exit changes nothing else.
+  claim @reach == old @reach
   claim progress.checkpoint == old progress.checkpoint
   claim progress.start == old progress.start and progress.end == old progress.end
   claim progress.is_finished == old progress.is_finished

@@ -7,6 +7,18 @@ import ./protocol { Kind }
 // records have yet to reach.
 pub data Reach { record: Int = 0, checkpoint: Int = 0, empty: Int = 0 }
 
+pub spec fn Reach.is_within(self, end: Offset) -> Bool {
+  @record <= end + 1 and @checkpoint <= end + 1 and @empty <= end + 1
+}
+
+// An `empty` line alone gets a child nowhere.
+pub spec fn Reach.furthest(self) -> Int { max(@record, @checkpoint) }
+
+// How far a partition's children have come. Each headway adds to this, and the range limits it.
+pub spec fn Reach.distance(self, start: Offset, from: Offset) -> Int {
+  from - start + max(@record - start, 0) + max(@checkpoint - start, 0) + max(@empty - start, 0)
+}
+
 // Offsets past the end all count as the same one, or a child could get further forever.
 pub fn Reach.add(edit self, kind: Kind, end: Offset) {
   match kind {
@@ -17,6 +29,8 @@ pub fn Reach.add(edit self, kind: Kind, end: Offset) {
 }
 
 pub fn Reach.merged(self, other: Reach) -> Reach {
+  claim result.furthest() == max(@furthest(), other.furthest())
+
   Reach {
     record: max(@record, other.record),
     checkpoint: max(@checkpoint, other.checkpoint),
@@ -28,6 +42,15 @@ pub fn Reach.merged(self, other: Reach) -> Reach {
 // the partition's earlier children. Getting past `from` isn't enough, since a command that always
 // dies at the same record does that every time, and would be restarted forever.
 pub fn Reach.is_headway(self, earlier: Reach, from: Offset, next_from: Offset) -> Bool {
+  // It takes a record or a checkpoint past the child's start.
+  claim if result { @furthest() > from }
+
+  // That's enough if the child moved the checkpoint, or got further than all the earlier ones.
+  claim if @furthest() > from and (next_from > from or @furthest() > earlier.furthest()) { result }
+
+  // Headway can't be made twice by the same lines.
+  claim if result and next_from <= from { earlier.merged(self) != earlier }
+
   is_further = next_from > from
     or @record > max(from, earlier.record)
     or @checkpoint > max(from, earlier.checkpoint)

@@ -9,7 +9,7 @@ import ./launch
 import ./ledger { Entry, accounts_for, appended, has_no_failed_append, lines_of }
 import ./lines { Limit, Splitter }
 import ./output { Output }
-import ./plan { Plan }
+import ./plan { Partition, Plan }
 import ./progress { Offset, Progress }
 import ./protocol
 import ./schedule { Policy, Schedule }
@@ -52,9 +52,12 @@ type Runner {
   vouched: ProofOnly<List<Entry>> = proof_only([]),
 }
   claim accounts_for(@vouched, @initial, @progress)
-  claim every method except [run_round, read_output, end_child] { @vouched == old @vouched }
+  claim has_ranges_of(@plan, @progress)
+  claim every method except [run_round, handle_events, read_output, end_child] {
+    @vouched == old @vouched
+  }
   // Only a child's exit finishes a partition.
-  claim every method except [run_round, end_child] {
+  claim every method except [run_round, handle_events, end_child] {
     every name, progress in @progress { progress.is_finished == (old @progress)[name].is_finished }
   }
   claim every name, child in @children {
@@ -73,7 +76,23 @@ type Runner {
     }
   }
   claim every name, _ in @failures {
-    @schedule.starts.count_of(name) == 1 + @schedule.policy.max_restarts
+    @schedule.starts.count_of(name) == 1 + @schedule.allowed_restarts(name)
+  }
+  claim every method except [run_round, handle_events, end_child] {
+    every name, child in old @children { @children.get(name)?.from == child.from }
+  }
+  // Only a child's failure starts a count again, or changes what later children have to beat.
+  claim every method except [run_round, handle_events, end_child, judge_headway] {
+    identical(@reached, old @reached) and identical(@schedule.forgiven, old @schedule.forgiven)
+  }
+  // A count only starts again for ground that's gained, and there's only so much of that.
+  claim every name, progress in @progress {
+    @reach_of(name).is_within(progress.end) and @has_earned_resets(name, progress.checkpoint)
+  }
+  claim every name, child in @children {
+    @progress[name].start <= child.from <= @progress[name].checkpoint
+      and (@schedule.forgiven_restarts(name) == @schedule.running[name]
+        or @has_earned_resets(name, child.from))
   }
   claim every name: Text {
     (@restarts.get(name) else 0) == max(@schedule.starts.count_of(name) - 1, 0)
@@ -91,6 +110,31 @@ type Runner {
       @schedule.names.has(name) or @progress.get(name) == (old @progress).get(name)
     }
   }
+
+spec fn has_ranges_of(plan: Plan, progress: Map<Text, Progress>) -> Bool {
+  every name, partition in plan.partitions {
+    progress.get(name) is some(own) and own.start == partition.start and own.end == partition.end
+  }
+}
+
+spec fn Runner.reach_of(self, name: Str) -> Reach { @reached.get(name) else Reach {} }
+
+spec fn Runner.has_earned_resets(self, name: Str, from: Offset) -> Bool {
+  @progress.get(name) is some(progress)
+    and @schedule.resets.count_of(name) <= @reach_of(name).distance(progress.start, from)
+}
+
+// Whether the partition's running child would have made headway if it failed now.
+spec fn Runner.has_made_headway(self, name: Str) -> Bool {
+  @children.get(name) is some(child)
+    and @progress.get(name) is some(progress)
+    and child.attempt.reach.is_headway(@reach_of(name), child.from, progress.checkpoint)
+}
+
+// The checkpoint and each kind of line can gain ground just once for each offset of the range.
+spec fn most_restarts(policy: Policy, partition: Partition) -> Int {
+  policy.max_restarts * (4 * (partition.end - partition.start + 1))
+}
 
 // The schedule has counted just the children that were started since its starts were `earlier`.
 spec fn Runner.has_counted_starts(self, earlier: [Text]) -> Bool {
@@ -118,22 +162,26 @@ spec fn finished_only_by_exit(earlier: Map<Text, Progress>, now: Map<Text, Progr
 spec fn Runner.has_left_alone(self, name: Str, earlier: Runner) -> Bool {
   @progress.get(name) == earlier.progress.get(name)
     and @children.get(name)?.attempt == earlier.children.get(name)?.attempt
+    and @reach_of(name) == earlier.reach_of(name)
+    and @schedule.forgiven_restarts(name) == earlier.schedule.forgiven_restarts(name)
 }
 
 // Replays what isn't finished yet, unless the task is canceled first. `progress` has every
 // partition of the plan, and the result has an outcome for each, in the plan's order.
 pub fn run(plan: Plan, take progress: Map<Text, Progress>, options: Options) -> List<Outcome> {
-  proved require every name, _ in plan.partitions { progress.has(name) }
+  proved require has_ranges_of(plan, progress)
   claim if succeeds {
     result.map(outcome => outcome.name) == plan.partitions.keys()
   }
 
-  // A partition is abandoned only when it has had all its restarts, or the run is interrupted.
+  // A partition is abandoned only when it has had all its restarts since its latest headway, or the
+  // run is interrupted.
   claim if succeeds {
-    every outcome in result {
-      outcome.restarts <= options.policy.max_restarts
+    last Runner.save(runner) returned _ and every outcome in result {
+      in_a_row = outcome.restarts - runner.schedule.forgiven_restarts(outcome.name)
+      in_a_row <= options.policy.max_restarts
         and (outcome.failure is none
-          or outcome.restarts == options.policy.max_restarts
+          or in_a_row == options.policy.max_restarts
           or is_interrupted returned true)
     }
   }
@@ -147,9 +195,9 @@ pub fn run(plan: Plan, take progress: Map<Text, Progress>, options: Options) -> 
     }
   }
 
-  // No partition gets more children than its first and its restarts.
+  // Whatever its children print, no partition is restarted forever.
   claim before launch.start(partition, _) {
-    launch.start(partition).calls.size <= options.policy.max_restarts
+    launch.start(partition).calls.size <= most_restarts(options.policy, partition)
   }
 
   // Whenever checkpoints are saved or a child is started, the output has taken each vouched record
@@ -182,7 +230,10 @@ pub fn run(plan: Plan, take progress: Map<Text, Progress>, options: Options) -> 
   claim never uses Progress.add_checkpoint except [Attempt.read_line]
   claim never uses Progress.add_empty except [Attempt.read_line, Attempt.read_exit]
   claim never uses Attempt.read_line except [Runner.read_output]
+  claim never uses Runner.read_output except [Runner.handle_events]
+  claim never uses Runner.end_child except [Runner.handle_events]
   claim never uses Attempt.new except [Runner.start_next_child]
+  claim never uses Schedule.note_headway except [Runner.end_child]
   claim never uses exec.start except [Runner.start_next_child]
 
   unfinished = plan.partitions.keys().filter(name => not progress[name].is_finished)
@@ -212,6 +263,7 @@ pub fn run(plan: Plan, take progress: Map<Text, Progress>, options: Options) -> 
   }
 
   runner.log_all_unvouched()
+  prove runner.has_appended([])
   runner.save()
   runner.stop_children()
   prove every name, _ in plan.partitions {
@@ -276,6 +328,27 @@ fn Runner.run_round(edit self) {
   claim if succeeds { finished_only_by_exit(old @progress, @progress) }
   claim before Runner.save(runner) { finished_only_by_exit(old @progress, runner.progress) }
 
+  while not is_interrupted() and @start_next_child() {
+    invariant identical(@plan, old @plan) and @schedule.policy == old @schedule.policy
+    invariant @has_counted_starts(old @schedule.starts) and @vouched == old @vouched
+  }
+
+  @stopwatch.begin_round(Clock.monotonic())
+  polled_at = @stopwatch.elapsed(Clock.monotonic())
+  tasks.limit_waits(@time_to_wait(), () => @processes.wait())
+  @handle_events()
+  @stop_stalled(polled_at)
+  if @checkpoints_due is some(due) and due <= Clock.monotonic() {
+    @save()
+    @checkpoints_due = none
+  }
+}
+
+fn Runner.handle_events(edit self) {
+  claim @schedule.starts == old @schedule.starts
+  claim if succeeds { @has_appended(old @vouched) }
+  claim if succeeds { finished_only_by_exit(old @progress, @progress) }
+
   // Each child's output and exit go to its own partition.
   claim before Runner.read_output(_, name, bytes) {
     last Children<Text>.next returned some(:output(sender, sent))
@@ -289,14 +362,6 @@ fn Runner.run_round(edit self) {
       and ended.status == status
   }
 
-  while not is_interrupted() and @start_next_child() {
-    invariant identical(@plan, old @plan) and @schedule.policy == old @schedule.policy
-    invariant @has_counted_starts(old @schedule.starts) and @vouched == old @vouched
-  }
-
-  @stopwatch.begin_round(Clock.monotonic())
-  polled_at = @stopwatch.elapsed(Clock.monotonic())
-  tasks.limit_waits(@time_to_wait(), () => @processes.wait())
   while @processes.next() is some(event) {
     invariant @has_appended(old @vouched) and finished_only_by_exit(old @progress, @progress)
 
@@ -306,12 +371,6 @@ fn Runner.run_round(edit self) {
       :exited(name, ended) => @end_child(name, ended.status)
       :writable(_) => panic("children get no input")
     }
-  }
-
-  @stop_stalled(polled_at)
-  if @checkpoints_due is some(due) and due <= Clock.monotonic() {
-    @save()
-    @checkpoints_due = none
   }
 }
 
@@ -352,7 +411,18 @@ fn Runner.start_next_child(edit self) -> Bool {
       and (old @plan).partitions.get(partition.name) == partition
       and not (old @children).has(partition.name)
       and not (old @progress)[partition.name].is_finished
-      and (old @schedule.starts).count_of(partition.name) <= old @schedule.policy.max_restarts
+      and (old @schedule.starts).count_of(partition.name)
+        <= (old @schedule).allowed_restarts(partition.name)
+  }
+
+  claim before launch.start(partition, _) {
+    (old @schedule.starts).count_of(partition.name)
+      <= most_restarts(old @schedule.policy, partition)
+  }
+
+  // Its headway is measured from where it was told to begin.
+  claim every launch.start(partition, resume_at) returned _ {
+    @children.get(partition.name)?.from == resume_at
   }
 
   claim @has_counted_starts(old @schedule.starts)
@@ -475,6 +545,30 @@ fn Runner.end_child(edit self, name: Str, status: exec.ExitStatus) {
   claim every other: Text { other == name or @has_left_alone(other, old self) }
   claim if succeeds { not @children.has(name) }
 
+  // Headway starts the count again, however the child failed. The partition is then abandoned just
+  // if the count is at the limit.
+  claim if succeeds and not @progress[name].is_finished {
+    restarts = (old @schedule).running[name]
+    @schedule.forgiven_restarts(name)
+        == (if (old self).has_made_headway(name) {
+          restarts
+        } else {
+          (old @schedule).forgiven_restarts(name)
+        })
+      and @failures.has(name) == (restarts >= @schedule.allowed_restarts(name))
+      and @reach_of(name) == (old self).reach_of(name).merged((old @children)[name].attempt.reach)
+  }
+
+  // A child that got further than the earlier ones is never the last, unless there are no restarts
+  // at all. The next then only has to get further than this one.
+  claim if succeeds and not @progress[name].is_finished and @schedule.policy.max_restarts > 0 {
+    child = (old @children)[name]
+    furthest = child.attempt.reach.furthest()
+    if furthest > child.from and furthest > (old self).reach_of(name).furthest() {
+      not @schedule.retired.has(name) and @reach_of(name).furthest() == furthest
+    }
+  }
+
   // All that's appended is the record that this child's exit vouches for.
   claim before Attempt.read_exit(attempt, _, judged) {
     attempt == (old @children)[name].attempt and judged == status
@@ -516,6 +610,8 @@ fn Runner.end_child(edit self, name: Str, status: exec.ExitStatus) {
 
 // Call this for a child that has failed, before it gives up its slot.
 fn Runner.judge_headway(edit self, name: Str) {
+  proved require @children.has(name)
+
   child = @children[name]
   earlier = @reached.get(name) else Reach {}
   if child.attempt.reach.is_headway(earlier, child.from, @progress[name].checkpoint) {

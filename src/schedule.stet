@@ -12,14 +12,16 @@ data Retry { turn: Turn, due: MonotonicTime }
 pub type Schedule {
   pub readonly policy: Policy,
   pub readonly running: Map<Text, Restarts>,
+  // The restarts that came before each partition's latest headway, and so no longer count.
+  pub readonly forgiven: Map<Text, Restarts> = Map(),
   unstarted: Deque<Text>,
-  forgiven: Map<Text, Restarts> = Map(),  // the restarts before each partition's latest headway
-  retries: Deque<Retry>,                  // All wait equally long, so the first is due first.
+  retries: Deque<Retry>,  // All wait equally long, so the first is due first.
 
-  // For proofs: the partitions that it was given, a name for each start of a child, and the
-  // partitions that will get no further child.
+  // For proofs: the partitions that it was given, a name for each start of a child and for each
+  // time that a count fell back to 0, and the partitions that will get no further child.
   pub readonly names: ProofOnly<List<Text>>,
   pub readonly starts: ProofOnly<List<Text>> = proof_only([]),
+  pub readonly resets: ProofOnly<List<Text>> = proof_only([]),
   pub readonly retired: ProofOnly<List<Text>> = proof_only([]),
 }
   claim @running.size <= @policy.jobs
@@ -31,21 +33,38 @@ pub type Schedule {
         + @retired.count_of(name)
       == Int(@names.has(name))
   }
-  // Over a whole run, no partition is restarted more often than the policy allows.
-  claim every name: Text { @starts.count_of(name) <= 1 + @policy.max_restarts }
+  // Since its latest headway, no partition is restarted more often than the policy allows.
+  claim every name: Text { @starts.count_of(name) <= 1 + @allowed_restarts(name) }
+  claim every name: Text {
+    @forgiven_restarts(name) <= max(@starts.count_of(name) - 1, 0)
+  }
+  claim every name: Text {
+    @forgiven_restarts(name) <= @policy.max_restarts * @resets.count_of(name)
+  }
   // Wherever a partition is, its count of restarts is true.
   claim every name in @unstarted.items() { @starts.count_of(name) == 0 }
   claim every name, restarts in @running { @starts.count_of(name) == restarts + 1 }
   claim every retry in @retries.items() {
     @starts.count_of(retry.turn.name) == retry.turn.restarts
-      and retry.turn.restarts <= @policy.max_restarts
+      and retry.turn.restarts <= @allowed_restarts(retry.turn.name)
   }
   claim every method { @policy == old @policy and @names == old @names }
+  claim every method except [note_headway] {
+    identical(@forgiven, old @forgiven) and @resets == old @resets
+  }
+
+pub spec fn Schedule.forgiven_restarts(self, name: Str) -> Int { @forgiven.get(name) else 0 }
+
+// How many restarts the partition may have had in all, unless it makes more headway.
+pub spec fn Schedule.allowed_restarts(self, name: Str) -> Int {
+  @forgiven_restarts(name) + @policy.max_restarts
+}
 
 pub fn Schedule.new(names: [Text], policy: Policy) -> Schedule {
   proved require every name in names { names.count_of(name) == 1 }
   claim result.policy == policy and result.running.is_empty()
   claim result.names == names and result.starts.is_empty() and result.retired.is_empty()
+  claim result.forgiven.is_empty() and result.resets.is_empty()
 
   var unstarted = Deque<Text>()
   for name in names { unstarted.push_back(name) }
@@ -114,7 +133,21 @@ fn Schedule.restarts_in_a_row(self, name: Str) -> Int {
 // Starts a partition's count again, because its running child has made headway.
 pub fn Schedule.note_headway(edit self, name: Str) {
   require @running.has(name)
+  claim identical(self, Schedule { ..old self, forgiven: @forgiven, resets: @resets })
+  claim every other: Text {
+    @forgiven_restarts(other)
+      == if other == name { @running[name] } else { (old self).forgiven_restarts(other) }
+  }
 
+  claim @resets
+    == if @running[name] > (old self).forgiven_restarts(name) {
+      old @resets + [name]
+    } else {
+      old @resets
+    }
+
+  if @restarts_in_a_row(name) == 0 { return }
+  @resets = proof_only(@resets + [name])
   @forgiven[name] = @running[name]
 }
 
@@ -126,7 +159,7 @@ pub fn Schedule.next_due(self) -> MonotonicTime? {
 // Frees the slot of a child that has ended. Returns true if its partition will get another.
 pub fn Schedule.end(edit self, name: Str, has_failed: Bool, now: MonotonicTime) -> Bool {
   require @running.has(name)
-  claim result == (has_failed and (old self).restarts_in_a_row(name) < @policy.max_restarts)
+  claim result == (has_failed and (old @running)[name] < @allowed_restarts(name))
   claim @running.size == old @running.size - 1 and not @running.has(name)
   claim every other: Text {
     other == name or @running.get(other) == (old @running).get(other)
