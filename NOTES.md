@@ -30,7 +30,8 @@
     than there were open files for.
 12. No offset counts as empty unless a child declared it so and then vouched for it.
 13. Unless `--max-restarts` is 0, a partition whose children each get further than the one before, by a
-    record or a checkpoint past their `BACKFILL_FROM`, is never abandoned for want of restarts.
+    record or a checkpoint past their `BACKFILL_FROM`, is never abandoned for want of restarts. Running
+    ever further past the end doesn't count, because of rule 8.
 14. The restarts that are reported are just those that were made.
 
 ## Other rules

@@ -39,10 +39,20 @@ Each restart, abandoned partition and dropped duplicate is logged to standard er
 | Option | Default | |
 |-|-|-|
 | `--jobs N` | 4 | How many children may run at once |
-| `--max-restarts N` | 3 | A partition that fails again after this many restarts is abandoned |
+| `--max-restarts N` | 3 | How many restarts in a row a partition gets. Headway starts the count again |
 | `--restart-delay TIME` | 1s | The wait before a restart |
 | `--stall-timeout TIME` | 1m | How long a child may go without emitting a further offset, or exiting |
 | `--max-line-bytes N` | 16777216 | The longest line of a child's standard output, not counting its line feed |
+
+A child has made **headway** if it printed a record or a checkpoint for a higher offset than its
+`BACKFILL_FROM`, before any bad line or stall. An `empty` line alone isn't headway. It also has to move
+the checkpoint, or get further than the partition's earlier children in this run, so a command that
+always dies at the same record isn't restarted forever.
+
+When a child that made headway fails, its partition's count goes back to 0. So by default a partition
+is abandoned when the three children after its last headway all make none, or after 3 restarts if it
+never makes any. With `--max-restarts 0`, nothing is restarted. RESTARTS in the report, and `restarts`
+in the log, are all of the partition's restarts in this run, so they may be more than the limit.
 
 Each child takes five open files. If the hard limit on those (`ulimit -Hn`) has no room for `--jobs`
 children, the tool runs fewer at once and logs a warning. A limit of 1,024 holds about 200. If it has
@@ -172,10 +182,16 @@ Each point says where its proof stops.
 - **Open files.** A run gets fewer jobs than `--jobs` just when the room that was found for children
   is less than the plan could use, and then it gets all of that room. That so many children really
   fit under the limit is only tested.
-- **Restarts.** In one run, no partition is restarted more than `--max-restarts` times, and the count
-  in its result is true. The schedule loses no partition: a run that returns has a result for each,
-  and abandons one only after all its restarts, or at a signal. That a run does end, because stalled
-  and misbehaving children are stopped, is only tested.
+- **Restarts.** In one run, no partition is restarted more than `--max-restarts` times since its latest
+  headway, and the total in its result is true. The schedule loses no partition: a run that returns has
+  a result for each, and abandons one only after all those restarts, or at a signal. Whatever its
+  children print, a partition's total is at most 4 × `--max-restarts` for each offset of its range.
+  That a run does end, because stalled and misbehaving children are stopped, is only tested.
+- **Headway.** It takes a record or a checkpoint past the child's `BACKFILL_FROM`, before any bad line
+  or stall. Unless the limit is 0, a partition is never abandoned for the failure of such a child if it
+  moved the checkpoint, or got further than all the earlier ones in the run. Here, all offsets past
+  the end count as one. Which other children make headway, such as one whose records got further
+  after a stray checkpoint, is only tested.
 - **Saving.** The records file is synced before checkpoints are saved, and its size is saved with
   them. A run that returns its results has saved the progress that they give, with a count and a
   64-bit checksum in place of each partition's empty offsets.
@@ -192,9 +208,9 @@ logging.
 
 The tests compare whole runs with a model, cut a pipeline's input at every byte, and simulate faults
 with children that send everything again and with children that begin at `BACKFILL_FROM`. They also
-run the built tool on 4 million records, on 2 million holes and on 2,000 partitions, and suspend it
-while children print. They run it with lines that never end, and under each limit on open files from
-too few for one child to enough for five. The pipeline for holes is read from this file, and run with
-an exporter that dies after each of its bytes.
+run the built tool on 4 million records, on 2 million holes, on 2,000 partitions and through 999
+restarts, and suspend it while children print. They run it with lines that never end, and under each
+limit on open files from too few for one child to enough for five. The pipeline for holes is read from
+this file, and run with an exporter that dies after each of its bytes.
 
 The options, the plan and the saved checkpoints are checked at run time, as they're read.
