@@ -70,6 +70,8 @@ pub proof fn is_written_once_or_empty(progress: Progress, offset: Offset) {
   spec later = range_list(offset + 1, progress.next)
   prove range_list(progress.start, progress.next) == earlier + [Int(offset)] + later
   prove not earlier.filter(other => not progress.holes.has(other)).has(offset)
+
+  // The prover finds this half by itself, but the argument needs both.
   prove not later.filter(other => not progress.holes.has(other)).has(offset)
 }
 
