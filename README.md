@@ -63,8 +63,9 @@ start, and 3 if it couldn't write its output.
 
 **To carry on** after a partition was abandoned or the run was killed, run the same command again.
 It resumes from `replayed/checkpoints.json`. Use the records only once a run has printed its report.
-To sort or edit them, make a copy: a later run refuses the folder if their lines have changed, and
-removes anything that was added after them.
+To sort or edit them, make a copy. A later run refuses the folder if a partition's lines are missing or
+out of order, or the saved records have changed in size, and it removes anything that was added after
+them. It doesn't notice an edit to a payload that keeps the size.
 
 ## Writing a replay command
 A command is run by `sh -c`. It has to emit every offset from `BACKFILL_FROM` to `BACKFILL_END`
@@ -148,63 +149,64 @@ dense      complete         0      2/2      0
 ```
 
 ## What's proved
-Each point says where its proof stops.
+Each point says where its proof stops. A **bad line** is one that has none of the forms above, is too
+long, names another partition, skips an offset, or has a record at an empty offset. Nothing that a child
+prints after a bad line or a stall is used.
 
 - **Reading a line.** A line of any form above is read with the partition, offsets and payload that
   it has, unless an offset is too large or FIRST is above LAST. No other line is accepted, such as one
   without its line feed.
-- **Splitting lines.** However a line's bytes arrive, it's found to be too long just if it has more
-  than `--max-line-bytes`, and otherwise comes out unchanged. No longer line is read, and no more than
-  the limit is kept of one that's yet to end. Passing on each line, stopping the child at a long one,
-  and the memory that the tool takes in all are only tested.
-- **Vouching.** A record is let through only when the child that printed it vouches for it. A vouched
-  record that's due is always let through, unless its child has already misbehaved or stalled. What's
-  read from one child changes nothing for another partition, and a new child inherits nothing held.
-- **Holes.** In a run, an offset comes to count as empty just when one child has declared it so, while
-  it was in the range and not yet written or held, and has then vouched for it. It stays counted. A
-  record at an offset that's held or counted as empty fails its child, and vouches for nothing. So
-  does an `empty` line that skips an offset.
-- **Writing.** Whenever a run saves checkpoints, starts a child or returns its results, it has
-  appended exactly the records that it let through, and no append has failed. For each partition,
-  those are the offsets that it has got past in this run and doesn't count as empty, each once and in
-  order.
-- **Checkpoints.** One moves only to the offset that a checkpoint line names. It always does, unless
-  that's behind it, past the end or past the first offset that's neither written nor counted as empty,
-  or the child has misbehaved or stalled. It's never past that offset, and it's what a new child gets
-  as `BACKFILL_FROM`.
+- **Splitting lines.** However a line's bytes arrive, it's too long just if it has more than
+  `--max-line-bytes`, and otherwise comes out unchanged. No longer line is used, and no more than the
+  limit is kept of one that's yet to end. Passing on each line, stopping the child at a long one, and
+  the memory that the tool takes in all are only tested.
+- **Vouching.** The record at a partition's next offset is accepted just when the child that printed it
+  vouches for it. One child's lines never change what's held or counted for another partition, and a
+  new child inherits nothing held.
+- **Holes.** An offset is counted as empty just when one child has declared it so and then vouched for
+  it. It has to be in the range, and not already written or held as a record. It then stays counted.
+  A record at an empty offset, whether that's counted or still held, fails its child and vouches for
+  nothing. So does an `empty` line that skips an offset.
+- **Writing.** Whenever a run saves checkpoints, starts a child or reports, it has written exactly the
+  records that it accepted, and no write has failed. For each partition, those are the offsets that it
+  has got past in this run and doesn't count as empty, each once and in order.
+- **Checkpoints.** A new child gets its partition's checkpoint as `BACKFILL_FROM`, and that's never past
+  the first offset that's neither written nor counted as empty. A checkpoint line moves it to the offset
+  named, unless that's backward, past that first offset or past the end. No other line moves it.
 - **Finishing.** A run finishes a partition just when one child has emitted the end offset and exited
-  with 0, and hadn't misbehaved or stalled. Each offset is then written once or counted as empty,
-  and never both. Only such a partition, or one that an earlier run finished, is saved as finished or
-  has the status complete or retried. Printing the table and the exit code are only tested.
+  with 0, with no bad line or stall. Each offset is then written once or counted as empty, and never
+  both. Only such a partition, or one that an earlier run finished, is saved as finished or has the
+  status complete or retried. Printing the table and the exit code are only tested.
 - **Children.** A child is started only while fewer than `--jobs` are running, and only for an
   unfinished partition that has none. One counts as running until its exit is reported. That all its
   processes are gone by then is only tested.
-- **Open files.** A run gets fewer jobs than `--jobs` just when the room that was found for children
-  is less than the plan could use, and then it gets all of that room. That so many children really
-  fit under the limit is only tested.
-- **Restarts.** In one run, no partition is restarted more than `--max-restarts` times since its latest
-  headway, and the total in its result is true. The schedule loses no partition: a run that returns has
-  a result for each, and abandons one only after all those restarts, or at a signal. Whatever its
-  children print, a partition's total is at most 4 × `--max-restarts` for each offset of its range.
-  That a run does end, because stalled and misbehaving children are stopped, is only tested.
-- **Headway.** It takes a record or a checkpoint past the child's `BACKFILL_FROM`, before any bad line
-  or stall. Unless the limit is 0, a partition is never abandoned for the failure of such a child if it
-  moved the checkpoint, or got further than all the earlier ones in the run. Here, all offsets past
-  the end count as one. Which other children make headway, such as one whose records got further
+- **Open files.** `--jobs` is lowered only if the tool finds room for fewer children than the plan could
+  run at once, and then only to that number. That so many really fit under the limit is only tested.
+- **Restarts.** The report has each partition of the plan, with the restarts that were really made.
+  None is restarted more than `--max-restarts` times since its latest headway, and none is abandoned
+  sooner, except at a signal. Nor is one restarted forever, but that bound is loose: 4 ×
+  `--max-restarts` for each offset of its range. That a run ends, because children are stopped at a
+  stall or a bad line, is only tested.
+- **Headway.** A child makes headway only by a record or a checkpoint past its `BACKFILL_FROM`. Such a
+  child's failure never abandons its partition if it moved the checkpoint, or if its records or
+  checkpoints got further than any in the run before, unless `--max-restarts` is 0. Here, all offsets
+  past the end count as one. Which other children make headway, such as one whose records got further
   after a stray checkpoint, is only tested.
-- **Saving.** The records file is synced before checkpoints are saved, and its size is saved with
-  them. A run that returns its results has saved the progress that they give, with a count and a
-  64-bit checksum in place of each partition's empty offsets.
+- **Saving.** The records are synced to the disk before checkpoints are saved, and their size is saved
+  too. A run that reports has saved the progress in its report, with a count and a 64-bit checksum in
+  place of each partition's empty offsets.
 - **Resuming.** A run checks the records file, cuts it back to the saved size, and begins from the
-  saved progress. A new partition begins at its start, and a changed range is refused. The empty
-  offsets are found again as those that the file leaves out, and each run checks them against the saved
-  count and checksum. That the check refuses a file whose lines aren't the saved records is only
-  tested, and an edit that moves records to empty offsets has about one chance in 2^64 of passing.
+  saved progress. A new partition begins at its start, and a changed range is refused. The offsets that
+  the file leaves out are taken as empty, and checked against the saved count and checksum, which a
+  wrong set has about one chance in 2^64 of passing. That the check refuses missing, repeated or
+  reordered lines is only tested, and it doesn't look at payloads.
 
-The proofs are about one run, and the calls that it makes. That the next run reads back what was
-saved, and so repeats and skips nothing after a kill, a power cut or a full disk, is only tested. So
-are deciding that a child has stalled, reading the plan, the lock on the folder, signals, delays and
-logging.
+The proofs are about one run. That the next run reads back what was saved, and so repeats and skips
+nothing after a kill, a power cut or a full disk, is only tested. So are reading the plan, the lock on
+the folder, signals, delays and logging.
+
+Deciding that a child has stalled isn't proved either, so no point above rules out stopping a healthy
+child. That can happen to one that prints a very long line while many others are busy (see REVIEWS.md).
 
 The tests compare whole runs with a model, cut a pipeline's input at every byte, and simulate faults
 with children that send everything again and with children that begin at `BACKFILL_FROM`. They also
