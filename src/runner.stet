@@ -1,5 +1,4 @@
 // The event loop, which starts children, reads them and restarts them.
-import children { Children }
 import exec
 import logging
 import tasks
@@ -10,6 +9,7 @@ import ./ledger { Entry, accounts_for, appended, has_no_failed_append, lines_of 
 import ./lines { Limit, Splitter }
 import ./output { Output }
 import ./plan { Partition, Plan }
+import ./pool { Pool }
 import ./progress { Offset, Progress }
 import ./protocol
 import ./schedule { Policy, Schedule }
@@ -23,12 +23,8 @@ pub data Outcome { name: Text, progress: Progress, restarts: Int, failure: Failu
 // Recording checkpoints waits for the disk, so it's done for many at once.
 const checkpoint_interval = 1s
 
-// A wait with no time at all can end before it has read what's ready, which would look like a
-// stall.
+// A wait that runs out has to try every child, so they mustn't come too often.
 const shortest_wait = 50ms
-
-// A child keeps its slot until it's really gone, however long that takes after the kill.
-const stop_options = exec.StopOptions { grace: 2s, after_kill: forever }
 
 // `stalls_at` is a time on the runner's stopwatch.
 type Child { from: Offset, attempt: Attempt, lines: Splitter, stalls_at: Duration }
@@ -40,7 +36,7 @@ type Runner {
   stopwatch: Stopwatch,
   schedule: Schedule,
   progress: Map<Text, Progress>,
-  processes: Children<Text> = Children<Text>.new(max_queued_bytes: 0),
+  processes: Pool = Pool.new(),
   children: Map<Text, Child> = Map(),
   restarts: Map<Text, Int> = Map(),
   reached: Map<Text, Reach> = Map(),  // by each partition's failed children, taken together
@@ -283,11 +279,7 @@ fn Runner.save(self) {
   output.record_checkpoints(@progress)
 }
 
-fn Runner.stop_children(edit self) {
-  // Signaling them all first lets their grace periods overlap.
-  for name, _ in @children { @processes.stop(name) }
-  @processes.stop_all()
-}
+fn Runner.stop_children(edit self) { @processes.stop_all() }
 
 fn Runner.outcomes(self) -> List<Outcome> {
   claim result.map(outcome => outcome.name) == @plan.partitions.keys()
@@ -335,7 +327,7 @@ fn Runner.run_round(edit self) {
 
   @stopwatch.begin_round(Clock.monotonic())
   polled_at = @stopwatch.elapsed(Clock.monotonic())
-  tasks.limit_waits(@time_to_wait(), () => @processes.wait())
+  @processes.wait(@time_to_wait())
   @handle_events()
   @stop_stalled(polled_at)
   if @checkpoints_due is some(due) and due <= Clock.monotonic() {
@@ -351,15 +343,11 @@ fn Runner.handle_events(edit self) {
 
   // Each child's output and exit go to its own partition.
   claim before Runner.read_output(_, name, bytes) {
-    last Children<Text>.next returned some(:output(sender, sent))
-      and sender == name
-      and sent == bytes
+    last Pool.next returned some(:output(sender, sent)) and sender == name and sent == bytes
   }
 
   claim before Runner.end_child(_, name, status) {
-    last Children<Text>.next returned some(:exited(sender, ended))
-      and sender == name
-      and ended.status == status
+    last Pool.next returned some(:exited(sender, ended)) and sender == name and ended == status
   }
 
   while @processes.next() is some(event) {
@@ -367,9 +355,8 @@ fn Runner.handle_events(edit self) {
 
     match take event {
       :output(name, bytes) => @read_output(name, bytes)
-      :error(name, bytes) => log_errors(name, bytes)
-      :exited(name, ended) => @end_child(name, ended.status)
-      :writable(_) => panic("children get no input")
+      :errors(name, bytes) => log_errors(name, bytes)
+      :exited(name, status) => @end_child(name, status)
     }
   }
 }
@@ -385,9 +372,7 @@ fn Runner.time_to_wait(self) -> Duration {
   max(waits.min() else forever, shortest_wait)
 }
 
-// A child has stalled only if a poll that began after its deadline found no further offset. The
-// timeouts of `Children` would also kill a healthy child that went unread while this loop waited
-// for the disk.
+// A child has stalled only if a poll that began after its deadline found no further offset.
 fn Runner.stop_stalled(edit self, polled_at: Duration) {
   for name, edit child in @children {
     if child.attempt.fault is none and child.stalls_at <= polled_at {
@@ -443,8 +428,7 @@ fn Runner.start_next_child(edit self) -> Bool {
     log(:warn, "restarting", name, [("from", from), ("restarts", turn.restarts)])
   }
 
-  started = launch.start(@plan.partitions[name], from)
-  if not @processes.add(name, started, stop: stop_options) { panic("a partition has one child") }
+  @processes.add(name, launch.start(@plan.partitions[name], from))
   @children[name] = Child {
     from,
     attempt: Attempt.new(),
