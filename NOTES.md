@@ -33,6 +33,7 @@
     record or a checkpoint past their `BACKFILL_FROM`, is never abandoned for want of restarts. Running
     ever further past the end doesn't count, because of rule 8.
 14. The restarts that are reported are just those that were made.
+15. No offset is counted as empty, and no cut record is written, because the tool ended part of a child.
 
 ## Other rules
 - "Complete" is finished with no restart, "retried" is finished after one or more, and "abandoned" is
@@ -68,7 +69,9 @@
   one that's wholly outside the range doesn't put it off. Nor do checkpoints.
 - Time in which the tool itself is held up, by its disk, an unread log or Ctrl-Z, counts toward a stall
   for at most half a second each time.
-- Stopping a child sends SIGTERM, and SIGKILL 2 s later. Whatever a child leaves running is killed.
+- Stopping a child sends SIGTERM to all its processes, and SIGKILL 2 s later. What's left once a command
+  has failed, or has exited with 0 and its standard output has closed, gets just SIGKILL.
+- A command that closes its standard output isn't killed for that. Its exit is still waited for.
 - A child that can't be started has failed, and uses up a restart like any other.
 - A record or a checkpoint can be headway even if it's a duplicate, isn't vouched for or is ignored. A
   bad line can't, so nor can a record that skips an offset.

@@ -93,9 +93,17 @@ An `empty` line vouches for nothing. If the child fails or is stopped first, wha
 or counted in the report, and is logged with its partition and offsets. A later child or run has to
 emit those offsets again, and may send a record at any of them, which is then no duplicate.
 
-A child's exit counts only once its standard output is closed. If a process that the command didn't
-start holds that open, such as a shared SSH connection, the child counts as stalled, even if it
-printed every record.
+### Processes that outlive the command
+What a command starts may go on printing after it exits with 0, as a filter in bash's `> >(…)` does. The
+exit counts once the standard output has closed, and whatever is still running is then killed.
+
+**A process that holds the standard output open in silence counts as a stall,** even if every record
+was printed. So start a helper with `> /dev/null`. The same goes for a process that the command didn't
+start, such as a shared SSH connection.
+
+If the command fails, what it left running is killed within about a quarter of a second. Nothing is
+used that's printed once the tool has begun to stop or kill any of a child's processes. The tool reads
+Linux's /proc to see that a command has exited. Without that, any process that's left counts as a stall.
 
 ### Pipelines
 **A cut record still passes if the command vouches for it.** A pipeline exits as its last stage does,
@@ -111,7 +119,8 @@ sh export.sh "$BACKFILL_FROM" "$BACKFILL_END" | awk -v name="$BACKFILL_PARTITION
   NR % 1000 == 0 { print "checkpoint", name, $1 }
   { print "record", name, $0 }'
 ```
-- Keep the pipeline last in the file, so that its status is the command's.
+- Keep the pipeline last in the file, so that its status is the command's. The status of a stage in
+  `>(…)` or in the background isn't, so the tool can't tell if that one dies.
 - Have a filter print a checkpoint just before the record that it names, as here. One that's printed
   straight after a record would vouch for it even if it was cut.
 - Leave restarts to backfill. An exporter that the command starts again would vouch for the cut record.

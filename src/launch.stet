@@ -21,8 +21,9 @@ pub fn start(partition: Partition, from: Offset) -> exec.StartResult {
     output: :pipe,
     error: :pipe,
     // A child only counts as ended once all that it started is gone, so none of it runs on beside
-    // the child that takes its slot.
-    group: :tree(0s),
+    // the child that takes its slot. The runtime mustn't kill any of that by itself, since what the
+    // rest then printed would be believed.
+    group: :tree(forever),
     env: [
       exec.Variable { name: "BACKFILL_PARTITION", value: partition.name },
       exec.Variable { name: "BACKFILL_FROM", value: "{from}" },

@@ -39,8 +39,8 @@ fn Pool.poll(edit self) {
     }
   }
 
-  due = @trees.filter_map(tree => tree.due()).min()
-  limit = due.map(time => time - Clock.monotonic()) else forever
+  began = Clock.monotonic()
+  limit = @trees.filter_map(tree => (try tree.due(began)) - began).min() else forever
   answer = tasks.limit_waits(limit, () => Exec.wait_for_any(targets))
   if answer is :unknown { _ = tasks.sleep(1ms) }
   if answer is :ready(indexes) {

@@ -7,6 +7,7 @@ import exec { Awaited, Exec, ExitStatus }
 import net { ConnId, Net }
 import tasks
 import unix { SignalKind }
+import ./command { Ending }
 
 // `exited` is a child's last event, and comes once all its processes are gone.
 pub type Event = output(Text, List<u8>) | errors(Text, List<u8>) | exited(Text, ExitStatus)
@@ -22,6 +23,14 @@ const turn_bytes = 65_536
 // The most that a pipe holds, if the child has made it as large as Linux normally allows.
 const largest_pipe_bytes = 1_048_576
 
+// Nothing says when a command exits and leaves processes behind, so that has to be looked up. The
+// pause between looks doubles each time.
+const longest_pause = 250ms
+
+// The first pause, and the least time that's waited for a look while the output is still open. So
+// one wake serves many children.
+const usual_pause = 50ms
+
 type Phase = running | stopping(kill_at: MonotonicTime) | killed
 
 pub type ProcessTree {
@@ -32,12 +41,15 @@ pub type ProcessTree {
   phase: Phase = :running,
   status: ExitStatus? = none,  // the command's, once all the processes are gone
   has_used_terminal: Bool = false,
+  ending: Ending = :unknown,
+  looked_at: MonotonicTime,
+  pause: Duration = usual_pause,
 }
 
 pub fn ProcessTree.new(name: Str, take child: exec.Child) -> ProcessTree {
   output = Exec.stream(child, :output)
   errors = Exec.stream(child, :error)
-  ProcessTree { name, child, output, errors }
+  ProcessTree { name, child, output, errors, looked_at: Clock.monotonic() }
 }
 
 // What to wait for before `read`, or none if the source has nothing more to give.
@@ -66,7 +78,9 @@ pub fn ProcessTree.read_any(edit self, edit events: Deque<Event>) {
 
 // A tree that's being stopped is still read, so that it isn't held up as it cleans up.
 fn ProcessTree.read_output(edit self, limit: Size, edit events: Deque<Event>) {
+  if @output is none { return }
   bytes = read_stream(edit @output, limit)
+  if @output is none { @pause = 0s }  // Most commands exit as their output closes.
   if @phase is :running and not bytes.is_empty() { events.push_back(:output(@name, bytes)) }
 }
 
@@ -117,26 +131,56 @@ pub fn ProcessTree.stop(edit self) {
 
 fn ProcessTree.kill(edit self) {
   @phase = :killed
-  @signal(:kill)
+  if @status is none { @signal(:kill) }
 }
 
 // This fails only if the processes are gone already.
 fn ProcessTree.signal(self, kind: SignalKind) { _ = Exec.signal(@child, kind, true) }
 
 // When to call `advance` again, if nothing is read meanwhile.
-pub fn ProcessTree.due(self) -> MonotonicTime? {
-  if @phase is :stopping(kill_at) { kill_at } else { none }
+pub fn ProcessTree.due(self, now: MonotonicTime) -> MonotonicTime? {
+  match @phase {
+    :running if @ending is :unknown =>
+      max(@looked_at + @pause, if @output is none { now } else { now + usual_pause })
+    :stopping(kill_at) => kill_at
+    :running | :killed => none
+  }
 }
 
 // Does what's due. Returns false once the child has had its last event.
 pub fn ProcessTree.advance(edit self, now: MonotonicTime, edit events: Deque<Event>) -> Bool {
-  if @phase is :stopping(kill_at) and kill_at <= now { @kill() }
+  match @phase {
+    :running => @kill_leftovers_when_done(now, edit events)
+    :stopping(kill_at) => if kill_at <= now { @kill() }
+    :killed => {}
+  }
 
   // A process from outside the tree may still hold the standard output.
   status = @status else return true
-  if @phase is :running and @output is not none { return true }
+  if @phase is :running { return true }
 
   @read_errors(largest_pipe_bytes, edit events)
   events.push_back(:exited(@name, if @has_used_terminal { :needs_terminal } else { status }))
   false
+}
+
+// What a command starts may go on printing after it succeeds, but not after it fails.
+fn ProcessTree.kill_leftovers_when_done(edit self, now: MonotonicTime, edit events: Deque<Event>) {
+  if @status is some(status) {
+    @ending = if status is :exited(0) { :succeeded } else { :failed }
+  } else if @ending is :unknown and @looked_at + @pause <= now {
+    @ending = command.ending(Exec.pid(@child))
+    @looked_at = now
+    @pause = min(@pause * 2 + 1ms, longest_pause)
+  }
+
+  match @ending {
+    :unknown => {}
+    :succeeded => if @output is none { @kill() }
+    :failed => {
+      // What the command printed before it failed may still be in the pipe.
+      @read_output(largest_pipe_bytes, edit events)
+      @kill()
+    }
+  }
 }

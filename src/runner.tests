@@ -3,7 +3,7 @@
 import exec { FakeExec, FakeStreams, Script, ScriptStep, Scripts }
 import net
 import sim
-import system { FakeLog }
+import system { FakeDisk, FakeLog }
 import ./output { Output }
 
 shared type FakeOutput { text: Text = "", delay_ms: Int = 0 }
@@ -22,6 +22,7 @@ FakeOutput is Output {
 
 with Exec, Scripts = FakeExec.new(),
   Net = FakeStreams.new(),
+  Fs, Disk, FileInfo, FileControl = FakeDisk.new(),
   Log = FakeLog.new(),
   Output = FakeOutput {}
 

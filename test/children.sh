@@ -16,7 +16,7 @@ for offset in $(seq "$BACKFILL_FROM" "$BACKFILL_END"); do
     "crashes true 17") printf 'record %s 17 to' "$name"; kill -9 $$ ;;
     "stalls true 17") trap '' TERM; setsid sleep 100 & sleep 100 ;;
     "broken "*" 17") echo "no such segment" >&2; exit 4 ;;
-    "litters true 17") setsid sleep 100 & ;;
+    "litters true 17") setsid sleep 100 > /dev/null & ;;
   esac
   if [ $((offset % 5)) = 0 ]; then echo "checkpoint $name $offset"; fi
   echo "record $name $offset total of $offset"

@@ -12,7 +12,7 @@ if mkdir "tried-$name" 2> /dev/null; then
   case $name in
     crashes) exit 1 ;;
     misbehaves) echo junk; sleep 30 ;;
-    litters) setsid sleep 30 & ;;
+    litters) setsid sleep 30 > /dev/null & ;;
   esac
 fi
 END
