@@ -1,0 +1,37 @@
+#!/bin/bash
+# Runs each pipeline in README.md on payloads with every byte, and checks that they arrive unchanged.
+set -eu
+
+readme=$(dirname "$0")/../README.md
+awk '/^```$/ { file = "" } file { print > file } /^```bash$/ { file = "recipe-" ++count }' "$readme"
+if grep -q 'mawk also needs `-W interactive`' "$readme"; then
+  for recipe in recipe-*; do sed 's/awk -v/mawk -W interactive -v/' "$recipe" > "$recipe-slow"; done
+fi
+
+# Each byte comes alone, and at the start, middle and end of a payload. One is longer than a pipe.
+{
+  printf 'a\nb\0c\nd\n\n\xc3\xa9\n%0200000d\n' 0
+  for byte in $(seq 0 9) $(seq 11 255); do
+    escape=$(printf '\\x%02x' "$byte")
+    printf "$escape\n${escape}x${escape}x$escape\n"
+  done
+} > payloads
+count=$(wc -l < payloads)
+seq 0 $((count - 1)) | paste -d ' ' - payloads > source
+seq 0 $((count - 1)) | sed 's/^/a\t/' | paste - payloads > expected
+echo 'cat source' > export.sh
+
+# Takes a recipe, and any options.
+check() {
+  echo "checking $1"
+  printf '{"partitions":[{"name":"a","start":0,"end":%s,"command":"bash %s"}]}' \
+    $((count - 1)) "$1" > plan.json
+  rm -rf out
+  "$PROGRAM" plan.json --out out --max-restarts 0 "${@:2}" > report 2> log
+  echo "a complete 0 $count/$count" | diff - <(tail -n +2 report | tr -s ' ')
+  cmp expected out/records.tsv
+}
+
+for locale in C C.UTF-8; do
+  for recipe in recipe-*; do LC_ALL=$locale check "$recipe"; done
+done
