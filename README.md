@@ -124,8 +124,8 @@ sh export.sh "$BACKFILL_FROM" "$BACKFILL_END" | awk -v name="$BACKFILL_PARTITION
 - Have a filter print a checkpoint just before the record that it names, as here. One that's printed
   straight after a record would vouch for it even if it was cut.
 - Leave restarts to backfill. An exporter that the command starts again would vouch for the cut record.
-- If the exporter is slow, have each stage pass on lines at once, or the child will look stalled while
-  they sit in a buffer. Call `fflush()` after awk's `print`. mawk also needs `-W interactive`.
+- A filter has to keep every byte of a payload. Some awks cut a line at a NUL, so if yours may have one,
+  try that first, or use the Perl filter below.
 
 ### Holes
 Compacted and transactional topics have offsets with no record. A child has to declare those empty,
@@ -156,6 +156,26 @@ PARTITION  STATUS    RESTARTS  RECORDS  EMPTY  REASON
 compacted  complete         0      3/3      7
 dense      complete         0      2/2      0
 ```
+
+### Slow exporters
+If the exporter is slow, have each stage pass on lines at once, or the child will look stalled while they
+sit in a buffer. This pipeline does, and keeps every byte. Like the one above, it declares holes, so if
+your topic has none, leave out the two lines that print `empty`.
+
+```bash
+set -o pipefail
+sh export.sh "$BACKFILL_FROM" "$BACKFILL_END" | perl -C0 -lne '
+  BEGIN { $| = 1; ($name, $due, $end) = @ENV{qw(BACKFILL_PARTITION BACKFILL_FROM BACKFILL_END)} }
+  ($offset) = split / /, $_, 2;
+  print "empty $name $due ", $offset - 1 if $offset > $due;
+  print "checkpoint $name $offset" if $. % 1000 == 0;
+  print "record $name $_";
+  $due = $offset + 1 if $offset >= $due;
+  END { print "empty $name $due $end" if $due <= $end }
+'
+```
+**Don't use mawk's `-W interactive` for this.** It joins a line that has a NUL to the next one. The first
+record is then written garbled, the second may be counted as empty, and the tool can't tell.
 
 ## What's proved
 Each point says where its proof stops. A **bad line** is one that has none of the forms above, is too
@@ -221,7 +241,8 @@ The tests compare whole runs with a model, cut a pipeline's input at every byte,
 with children that send everything again and with children that begin at `BACKFILL_FROM`. They also
 run the built tool on 4 million records, on 2 million holes, on 2,000 partitions and through 999
 restarts, and suspend it while children print. They run it with lines that never end, and under each
-limit on open files from too few for one child to enough for five. The pipeline for holes is read from
-this file, and run with an exporter that dies after each of its bytes.
+limit on open files from too few for one child to enough for five. The pipelines are read from
+this file, and run on payloads with every byte. Those for holes are also run with an exporter that dies
+after each of its bytes.
 
 The options, the plan and the saved checkpoints are checked at run time, as they're read.

@@ -1,9 +1,12 @@
 #!/bin/sh
-# Runs README.md's pipeline for holes, with an exporter that dies once, after any of its bytes.
+# Runs README.md's pipelines for holes, with an exporter that dies once, after any of its bytes.
 set -eu
 
-sed -n '/^### Holes/,$p' "$(dirname "$0")/../README.md" |
-  awk '/^```$/ { exit } is_inside { print } /^```bash$/ { is_inside = 1 }' > replay.sh
+readme=$(dirname "$0")/../README.md
+recipe_under() {
+  sed -n "/^### $1/,\$p" "$readme" |
+    awk '/^```$/ { exit } is_inside { print } /^```bash$/ { is_inside = 1 }'
+}
 
 # An offset that's cut short may be an earlier record's, an earlier hole or a new one.
 printf '2 a=5\n3 a=1234\n25 a=7\n47 a=89\n480 a=1\n5000000000 a=22\n' > source
@@ -25,16 +28,19 @@ echo "{\"partitions\":[$entries]}" > plan.json
 for name in $names; do sed "s/^/$name /" source; done | tr ' ' '\t' | sort -s -k1,1 > expected
 
 check() {
+  rm -rf died-* "$1"
   "$PROGRAM" plan.json --out "$1" --restart-delay 0s > report 2> log
   for name in $names; do echo "$name retried 1 6/6 $((${name%-*} - 5))"; done > rows
   tail -n +2 report | tr -s ' ' | diff rows -
   sort -s -k1,1 "$1/records.tsv" | diff expected -
 }
 
-check out
+for heading in Holes 'Slow exporters'; do
+  recipe_under "$heading" > replay.sh
+  check out
 
-# Again, with a checkpoint for each record.
-grep -q 'NR % 1000 == 0' replay.sh
-sed -i 's/NR % 1000 == 0//' replay.sh
-rmdir died-*
-check checkpointed
+  # Again, with a checkpoint for each record.
+  grep -q '% 1000 == 0' replay.sh
+  sed -i 's/% 1000 == 0//' replay.sh
+  check checkpointed
+done

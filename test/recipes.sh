@@ -4,9 +4,10 @@ set -eu
 
 readme=$(dirname "$0")/../README.md
 awk '/^```$/ { file = "" } file { print > file } /^```bash$/ { file = "recipe-" ++count }' "$readme"
-if grep -q 'mawk also needs `-W interactive`' "$readme"; then
-  for recipe in recipe-*; do sed 's/awk -v/mawk -W interactive -v/' "$recipe" > "$recipe-slow"; done
-fi
+
+# The one for slow exporters may also be used without its lines for holes.
+slow=$(grep -l perl recipe-*)
+grep -v 'print "empty' "$slow" > recipe-dense
 
 # Each byte comes alone, and at the start, middle and end of a payload. One is longer than a pipe.
 {
@@ -35,3 +36,7 @@ check() {
 for locale in C C.UTF-8; do
   for recipe in recipe-*; do LC_ALL=$locale check "$recipe"; done
 done
+
+# This exporter stalls unless the filter passes on its first two lines at once.
+echo 'head -n 2 source; until [ -s out/records.tsv ]; do sleep 0.1; done; tail -n +3 source' > export.sh
+for recipe in "$slow" recipe-dense; do check "$recipe" --stall-timeout 10s; done
