@@ -6,10 +6,11 @@ import sim
 import system { FakeDisk, FakeLog }
 import ./output { Output }
 
-shared type FakeOutput { text: Text = "", delay_ms: Int = 0 }
+shared type FakeOutput { text: Text = "", delay_ms: Int = 0, append_ms: Int = 0 }
 
 FakeOutput is Output {
   fn append(edit self, lines: [u8]) -> Output.append {
+    if @append_ms > 0 { Sim.delay(@append_ms) }
     @text.add(lines.utf8_lossy())
     :done
   }
@@ -451,6 +452,77 @@ test "however long the loop is held up, a child that gets no further is stopped"
   next_child("a", [records("a", 0, 3)])
   expect replay(["a"]) is [Outcome { restarts: 1, failure: none, .. }]
   expect Log.lines.has(`warn: the child failed partition="a" reason="stalled"`)
+}
+
+// Other children that each print a record ten times a second, and how long each append takes.
+data Load { others: Few, append_ms: u8 }
+type Few = Int where 0 <= it <= 4
+type Pipefuls = Int where 0 <= it <= 20
+
+fn pipefuls(count: Pipefuls) -> Text { "x".repeat(count * 65_536) }
+
+// Replays offsets 0 and 1 of `a`, with a stall timeout of 2 s, and returns how that failed.
+fn replay_under(load: Load, steps: List<ScriptStep>) -> Failure? {
+  Output.append_ms = load.append_ms
+  next_child("a", steps)
+  var entries: List<Text> = [`{"name":"a","start":0,"end":1,"command":"a"}`]
+  for other in 0..load.others {
+    name = "b{other}"
+    entries.push("\{\"name\":\"{name}\",\"start\":0,\"end\":199,\"command\":\"{name}\"}")
+    var busy = List<ScriptStep>()
+    for offset in 0..200 { busy.extend([records(name, offset, offset), :sleep(100ms)]) }
+    next_child(name, busy)
+  }
+
+  listed = plan.parse("\{\"partitions\":[{entries.join(",")}]}")
+  outcomes = run(listed, listed.resume(Map()), Options {
+    policy: Policy { jobs: 5, max_restarts: 0, restart_delay: 0s },
+    stall_timeout: 2s,
+    max_line_bytes: 16 << 20,
+  })
+
+  expect outcomes[1..].all(outcome => outcome.failure is none)
+  outcomes[0].failure
+}
+
+// The last record is past the end, and so gets no further.
+test "however busy the others are, a child that prints as fast as it's read hasn't stalled" (
+  load: Load,
+  sizes: [Pipefuls; 3],
+) {
+  var steps = List<ScriptStep>()
+  for offset, size in sizes {
+    steps.push(:stdout("checkpoint a {offset}\nrecord a {offset} {pipefuls(size)}\n"))
+  }
+
+  expect replay_under(load, steps) is none
+}
+
+type Dawdle = trickles(piece: u8) | repeats(Pipefuls) | floods_checkpoints
+
+// Each child would finish if it were left to dawdle for long enough.
+test "however busy the others are, a child that trickles or gets no further has stalled" (
+  load: Load,
+  dawdle: Dawdle,
+) {
+  (piece, count) = match dawdle {
+    :trickles(size) => ("x".repeat(size), 100)
+    :repeats(size) => ("\nrecord a 0 {pipefuls(size)}", 100 / (size + 1) + 5)
+    :floods_checkpoints => ("\ncheckpoint a 0".repeat(500), 100)
+  }
+
+  var steps = List.filled(1, ScriptStep.stdout("record a 0 "))
+  for _ in 0..count { steps.extend([:stdout(piece), :sleep(20s / count)]) }
+  steps.push(:stdout("\nrecord a 1\n"))
+  expect replay_under(load, steps) == :stalled
+}
+
+test "a line that comes in large pieces has stalled if it's the tool that waits for them" {
+  var steps = List.filled(1, ScriptStep.stdout("record a 0 "))
+  (piece, pause) = (pipefuls(each(1, 2)), each(50ms, 300ms))
+  for _ in 0..100 { steps.extend([:stdout(piece), :sleep(pause)]) }
+  steps.push(:stdout("\nrecord a 1\n"))
+  expect replay_under(Load { others: each(0, 1), append_ms: 0 }, steps) == :stalled
 }
 
 test "an empty line puts off a stall if it gets further, even over what's counted already" {
