@@ -34,6 +34,8 @@
     ever further past the end doesn't count, because of rule 8.
 14. The restarts that are reported are just those that were made.
 15. No offset is counted as empty, and no cut record is written, because the tool ended part of a child.
+16. A child that prints a record within the line limit as fast as the tool reads it hasn't stalled,
+    however busy the others are.
 
 ## Other rules
 - "Complete" is finished with no restart, "retried" is finished after one or more, and "abandoned" is
@@ -69,6 +71,9 @@
   one that's wholly outside the range doesn't put it off. Nor do checkpoints.
 - Time in which the tool itself is held up, by its disk, an unread log or Ctrl-Z, counts toward a stall
   for at most half a second each time.
+- Time in which the tool is busy doesn't count toward a stall for a child that then has 4 KB or more
+  waiting to be read, as its pipe may have been full. That holds for the line that it's printing, and for
+  just one line since its last further offset that got no further. Standard error earns no such time.
 - Stopping a child sends SIGTERM to all its processes, and SIGKILL 2 s later. What's left once a command
   has failed, or has exited with 0 and its standard output has closed, gets just SIGKILL.
 - A command that closes its standard output isn't killed for that. Its exit is still waited for.

@@ -44,6 +44,9 @@ Each restart, abandoned partition and dropped duplicate is logged to standard er
 | `--stall-timeout TIME` | 1m | How long a child may go without emitting a further offset, or exiting |
 | `--max-line-bytes N` | 16777216 | The longest line of a child's standard output, not counting its line feed |
 
+The time that a long record spends waiting for the tool to read it doesn't count toward a stall. A child
+that trickles a line, or floods lines that get no further, still stalls.
+
 A child has made **headway** if it printed a record or a checkpoint for a higher offset than its
 `BACKFILL_FROM`, before any bad line or stall. An `empty` line alone isn't headway. It also has to move
 the checkpoint, or get further than the partition's earlier children in this run, so a command that
@@ -235,7 +238,7 @@ nothing after a kill, a power cut or a full disk, is only tested. So are reading
 the folder, signals, delays and logging.
 
 Deciding that a child has stalled isn't proved either, so no point above rules out stopping a healthy
-child. That can happen to one that prints a very long line while many others are busy (see REVIEWS.md).
+child. It's tested with long records, trickles and floods, both alone and beside busy children.
 
 The tests compare whole runs with a model, cut a pipeline's input at every byte, and simulate faults
 with children that send everything again and with children that begin at `BACKFILL_FROM`. They also

@@ -20,17 +20,21 @@ pub fn Pool.add(edit self, name: Str, take started: exec.StartResult) {
 pub fn Pool.next(edit self) -> Event? { @events.pop_front() }
 
 // Waits until there's an event, for at most `limit`, or until the task is canceled. However it
-// ends, each child that had printed something by the time of the call has been read.
-pub fn Pool.wait(edit self, limit: Duration) {
+// ends, each child that had printed something by the time of the call has been read. Returns how
+// long it was idle.
+pub fn Pool.wait(edit self, limit: Duration) -> Duration {
+  var idle = 0s
   tasks.limit_waits(if @events.is_empty() { limit } else { 0s }, () => {
     loop {
-      @poll()
+      idle += @poll()
       if tasks.is_canceled() or not @events.is_empty() { break }
     }
   })
+
+  idle
 }
 
-fn Pool.poll(edit self) {
+fn Pool.poll(edit self) -> Duration {
   var targets = List<Awaited>(), sources = List<(Size, Source)>()
   for at, tree in @trees {
     for source in Source.all {
@@ -43,6 +47,7 @@ fn Pool.poll(edit self) {
   limit = @trees.filter_map(tree => (try tree.due(began)) - began).min() else forever
   answer = tasks.limit_waits(limit, () => Exec.wait_for_any(targets))
   if answer is :unknown { _ = tasks.sleep(1ms) }
+  idle = Clock.monotonic() - began
   if answer is :ready(indexes) {
     for index in indexes {
       (at, source) = sources[index]
@@ -56,6 +61,8 @@ fn Pool.poll(edit self) {
   for at in reverse 0..@trees.size {
     if not @trees[at].advance(now, edit @events) { _ = @trees.remove(at) }
   }
+
+  idle
 }
 
 // Begins to stop a child, unless it has had its last event.
@@ -71,7 +78,7 @@ pub fn Pool.stop_all(edit self) {
   for edit tree in @trees { tree.stop() }
   tasks.uncanceled(forever, () => {
     while not @trees.is_empty() {
-      @poll()
+      _ = @poll()
       @events.clear()
     }
   })

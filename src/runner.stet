@@ -13,6 +13,7 @@ import ./pool { Pool }
 import ./progress { Offset, Progress }
 import ./protocol
 import ./schedule { Policy, Schedule }
+import ./stall { StallTimer }
 import ./stopwatch { Stopwatch, longest_wait }
 
 pub data Options { policy: Policy, stall_timeout: Duration, max_line_bytes: Limit }
@@ -26,8 +27,7 @@ const checkpoint_interval = 1s
 // A wait that runs out has to try every child, so they mustn't come too often.
 const shortest_wait = 50ms
 
-// `stalls_at` is a time on the runner's stopwatch.
-type Child { from: Offset, attempt: Attempt, lines: Splitter, stalls_at: Duration }
+type Child { from: Offset, attempt: Attempt, lines: Splitter, timer: StallTimer }
 
 type Runner {
   plan: Plan,
@@ -327,7 +327,7 @@ fn Runner.run_round(edit self) {
 
   @stopwatch.begin_round(Clock.monotonic())
   polled_at = @stopwatch.elapsed(Clock.monotonic())
-  @processes.wait(@time_to_wait())
+  @stopwatch.note_idle(@processes.wait(@time_to_wait()))
   @handle_events()
   @stop_stalled(polled_at)
   if @checkpoints_due is some(due) and due <= Clock.monotonic() {
@@ -366,7 +366,9 @@ fn Runner.time_to_wait(self) -> Duration {
   elapsed = @stopwatch.elapsed(now)
   var waits = [@schedule.next_due(), @checkpoints_due].filter_map(due => (try due) - now)
   for _, child in @children {
-    if child.attempt.fault is none { waits.push(min(child.stalls_at - elapsed, longest_wait)) }
+    if child.attempt.fault is none {
+      waits.push(min(child.timer.stalls_at() - elapsed, longest_wait))
+    }
   }
 
   max(waits.min() else forever, shortest_wait)
@@ -375,7 +377,7 @@ fn Runner.time_to_wait(self) -> Duration {
 // A child has stalled only if a poll that began after its deadline found no further offset.
 fn Runner.stop_stalled(edit self, polled_at: Duration) {
   for name, edit child in @children {
-    if child.attempt.fault is none and child.stalls_at <= polled_at {
+    if child.attempt.fault is none and child.timer.stalls_at() <= polled_at {
       child.attempt.mark_stalled()
       @processes.stop(name)
     }
@@ -433,7 +435,7 @@ fn Runner.start_next_child(edit self) -> Bool {
     from,
     attempt: Attempt.new(),
     lines: Splitter.new(@max_line_bytes),
-    stalls_at: @stopwatch.elapsed(Clock.monotonic()) + @stall_timeout,
+    timer: StallTimer.new(@stopwatch.elapsed(Clock.monotonic()) + @stall_timeout),
   }
 
   true
@@ -507,7 +509,9 @@ fn Runner.read_output(edit self, name: Str, bytes: [u8]) {
 
   if not fresh.is_empty() { output.append(fresh) }
   if child.attempt.highest != highest_before {
-    child.stalls_at = @stopwatch.elapsed(Clock.monotonic()) + @stall_timeout
+    child.timer = StallTimer.new(@stopwatch.elapsed(Clock.monotonic()) + @stall_timeout)
+  } else {
+    child.timer.note_read(bytes, @stopwatch.last_round_busy)
   }
 
   @note_progress()

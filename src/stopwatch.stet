@@ -8,7 +8,12 @@ const longest_round = 500ms
 // The loop mustn't wait for longer than this at a time, or that would look like a hold-up.
 pub const longest_wait = 250ms
 
-pub type Stopwatch { earlier_rounds: Duration, round_began: MonotonicTime }
+pub type Stopwatch {
+  earlier_rounds: Duration,
+  round_began: MonotonicTime,
+  idle: Duration = 0s,  // the part of this round in which no child had anything to read
+  pub readonly last_round_busy: Duration = 0s,  // the rest of the round before
+}
 
 pub fn Stopwatch.new(now: MonotonicTime) -> Stopwatch {
   Stopwatch { earlier_rounds: 0s, round_began: now }
@@ -19,5 +24,9 @@ pub fn Stopwatch.elapsed(self, now: MonotonicTime) -> Duration {
 }
 
 pub fn Stopwatch.begin_round(edit self, now: MonotonicTime) {
-  self = Stopwatch { earlier_rounds: @elapsed(now), round_began: now }
+  elapsed = @elapsed(now)
+  last_round_busy = max(elapsed - @earlier_rounds - @idle, 0s)
+  self = Stopwatch { earlier_rounds: elapsed, round_began: now, last_round_busy }
 }
+
+pub fn Stopwatch.note_idle(edit self, time: Duration) { @idle += time }

@@ -7,3 +7,14 @@ test "ordinary rounds count in full, and one that's held up counts as half a sec
     expect watch.elapsed(now) == elapsed
   }
 }
+
+test "a round was busy for the part that counts, less the time that it was idle" {
+  (round, idle, busy) = each((300ms, 100ms, 200ms), (1h, 100ms, 400ms), (1h, 59m, 0s))
+  began = Clock.monotonic()
+  var watch = Stopwatch.new(began)
+  watch.note_idle(idle)
+  watch.begin_round(began + round)
+  expect watch.last_round_busy == busy
+  watch.begin_round(began + round + 10ms)
+  expect watch.last_round_busy == 10ms
+}
