@@ -880,3 +880,35 @@ test "it doesn't matter to headway how far an earlier run got" {
       """
   })
 }
+
+test "a rising checkpoint that's ignored, or a growing hole that isn't vouched for, isn't headway" {
+  with_tool(() => {
+    write_ranges([
+      ("ahead", 0, 99),
+      ("unvouched", 0, 99),
+      ("both", 0, 99),
+      ("further", 0, 9),
+      ("moves", 0, 9),
+    ])
+    for child in 1..=110 {
+      next_child_prints("ahead", ["checkpoint {child}"], code: 1)
+      next_child_prints("unvouched", ["record 0 x", "record 1 x", "empty 2 {child + 1}"], code: 1)
+      next_child_prints("both", ["record 0 x", "record 1 x", "checkpoint {child + 10}"], code: 1)
+      further = records("further", List.filled_by(child + 1, at => at))
+      next_child("further", [:stdout("checkpoint further 9\n"), further], code: Int(child != 9))
+      moves = ["empty {child - 1} {child - 1}", "checkpoint {child}"]
+      next_child_prints("moves", moves, code: Int(child != 10))
+    }
+
+    result = run_command("plan.json --out out --restart-delay 0s")
+    expect result.exit_code == 1 and result.stdout == """
+      PARTITION  STATUS     RESTARTS  RECORDS  EMPTY  REASON
+      ahead      abandoned         3    0/100      0  exited with code 1
+      unvouched  abandoned         3    1/100      0  exited with code 1
+      both       abandoned         3    1/100      0  exited with code 1
+      further    retried           8    10/10      0
+      moves      retried           9      0/0     10
+
+      """
+  })
+}
