@@ -407,6 +407,14 @@ fn Runner.start_next_child(edit self) -> Bool {
       <= most_restarts(old @schedule.policy, partition)
   }
 
+  // Only offsets that are written or counted as empty can earn restarts. So whatever its children
+  // print, a partition with none of those gets just the usual number.
+  claim before launch.start(partition, _) {
+    progress = (old @progress)[partition.name]
+    (old @schedule.starts).count_of(partition.name)
+      <= old @schedule.policy.max_restarts * (1 + 2 * (progress.next - progress.start))
+  }
+
   // Its headway is measured from where it was told to begin.
   claim every launch.start(partition, resume_at) returned _ {
     @children.get(partition.name)?.from == resume_at

@@ -602,15 +602,13 @@ fn Life.register(self, name: Str, child: Int) {
 
 type Slot = written(payload: Text) | hole
 
-type Named = record(Int) | checkpoint(Int) | empty(Int)
-
 // What the spec asks for, given the children that a partition would get. It keeps every offset.
 data Model {
   settled: List<Slot> = [],  // by offset
   held: List<Slot> = [],     // for the offsets that come next
   checkpoint: Int = 0,
   has_emitted_end: Bool = false,
-  named: List<Named> = [],  // by the good lines of all the children so far
+  printed: List<Int> = [],  // the offsets of the good record lines of all the children so far
   unvouched: List<Int> = [],
   unvouched_empty: List<Int> = [],
   duplicates: List<Int> = [],
@@ -660,18 +658,6 @@ fn Model.drop_held(edit self) {
   }
 }
 
-// Notes each offset above `from` that a good line has got as far as.
-fn Model.note_named(edit self, line: Line, from: Int) {
-  for offset in from + 1..=4 {
-    match line {
-      :record(named) if offset <= named => @named.push_unique(:record(offset))
-      :checkpoint(named) if offset <= named => @named.push_unique(:checkpoint(offset))
-      :empty(_, last) if offset <= last => @named.push_unique(:empty(offset))
-      else => {}
-    }
-  }
-}
-
 // Any children after those in `lives` can't start.
 fn model(lives: [Life]) -> Model {
   var expected = Model {}, restarts_in_a_row = 0
@@ -679,15 +665,16 @@ fn model(lives: [Life]) -> Model {
     child = expected.resumed_from.size
     life = lives.get(child) else Life { printed: [], ending: :crash }
     from = expected.checkpoint
-    named_before = expected.named.size
+    earlier = copy expected.printed
     expected.resumed_from.push("{from}")
     expected.has_emitted_end = false
-    var has_behaved = true, has_got_past = false
+    var has_behaved = true, has_new_record = false
     for at, line in life.lines() {
       has_behaved = expected.read(line, "{child}.{at}")
       if not has_behaved { break }
-      if line is :record(offset) | :checkpoint(offset) and offset > from { has_got_past = true }
-      expected.note_named(line, from)
+      :record(offset) = line else continue
+      if offset > from and earlier.all(other => offset > other) { has_new_record = true }
+      expected.printed.push(offset)
     }
 
     expected.is_finished = expected.has_emitted_end and has_behaved and life.ending is :clean
@@ -697,8 +684,7 @@ fn model(lives: [Life]) -> Model {
     }
 
     expected.drop_held()
-    is_further = expected.checkpoint > from or expected.named.size > named_before
-    if has_got_past and is_further { restarts_in_a_row = 0 }
+    if expected.checkpoint != from or has_new_record { restarts_in_a_row = 0 }
     if restarts_in_a_row == 2 { break }
     restarts_in_a_row += 1
   }
