@@ -1,12 +1,7 @@
 # Notes
 
 ## Open questions about the spec
-- **Is it headway to get no further than an earlier child did?** The ticket on headway counts any child
-  that gets past its `BACKFILL_FROM`. But a command that always dies at the same record, a little after
-  its last checkpoint, does that every time, and would be restarted forever. That breaks rule 8, so here
-  it also has to get further than the partition's earlier children in this run, or move the checkpoint.
-  The price is that a flaky command is abandoned if N children in a row die short of an earlier one and
-  of the next checkpoint, even though a later one might have got through.
+None.
 
 ## Rules that must always hold
 1. No record counts twice: a partition and offset pair is in the output at most once.
@@ -29,13 +24,14 @@
 11. No partition loses a restart, and no run loses its report, because more children were started
     than there were open files for.
 12. No offset counts as empty unless a child declared it so and then vouched for it.
-13. Unless `--max-restarts` is 0, a partition whose children each get further than the one before, by a
-    record or a checkpoint past their `BACKFILL_FROM`, is never abandoned for want of restarts. Running
-    ever further past the end doesn't count, because of rule 8.
+13. Unless `--max-restarts` is 0, a partition whose children each move its checkpoint, or print a record
+    past their `BACKFILL_FROM` and past all earlier ones, is never abandoned for want of restarts.
+    Running ever further past the end doesn't count, because of rule 8.
 14. The restarts that are reported are just those that were made.
 15. No offset is counted as empty, and no cut record is written, because the tool ended part of a child.
 16. A child that prints a record within the line limit as fast as the tool reads it hasn't stalled,
     however busy the others are.
+17. An ignored checkpoint, or an `empty` line that isn't vouched for, never earns more restarts.
 
 ## Other rules
 - "Complete" is finished with no restart, "retried" is finished after one or more, and "abandoned" is
@@ -78,12 +74,8 @@
   has failed, or has exited with 0 and its standard output has closed, gets just SIGKILL.
 - A command that closes its standard output isn't killed for that. Its exit is still waited for.
 - A child that can't be started has failed, and uses up a restart like any other.
-- A record or a checkpoint can be headway even if it's a duplicate, isn't vouched for or is ignored. A
-  bad line can't, so nor can a record that skips an offset.
-- To tell whether a child got further than the earlier ones, its records, checkpoints and `empty` lines
-  are each compared with their own kind, and any one will do. So a stray checkpoint, or a filter that
-  declares the rest empty, doesn't hide later headway. An `empty` line counts as its last offset, and
-  every offset past the end counts as the same one.
+- A record can be headway even if it's a duplicate or isn't vouched for. A bad line can't, so nor can a
+  record that skips an offset, and later children don't have to get past one.
 - The room for children is worked out once, as a run begins, and files that the tool inherited count
   against it. At least 150 have to fit under a limit of 1,024. There's one warning, with the jobs
   asked for and used, and none if all the unfinished partitions fit. So a run that needs no child

@@ -47,10 +47,14 @@ Each restart, abandoned partition and dropped duplicate is logged to standard er
 The time that a long record spends waiting for the tool to read it doesn't count toward a stall. A child
 that trickles a line, or floods lines that get no further, still stalls.
 
-A child has made **headway** if it printed a record or a checkpoint for a higher offset than its
-`BACKFILL_FROM`, before any bad line or stall. An `empty` line alone isn't headway. It also has to move
-the checkpoint, or get further than the partition's earlier children in this run, so a command that
-always dies at the same record isn't restarted forever.
+A child has made **headway** just if, before any bad line or stall, it did either of these:
+- It moved its partition's checkpoint.
+- It printed a record for an offset past its `BACKFILL_FROM`, and past every record of the partition's
+  earlier children in this run. All offsets past the end count as one.
+
+Ignored checkpoints and `empty` lines count for nothing here. Nor does a child that delivers records but
+gets no further than an earlier one, so a command that always dies at the same record isn't restarted
+forever.
 
 When a child that made headway fails, its partition's count goes back to 0. So by default a partition
 is abandoned when the three children after its last headway all make none, or after 3 restarts if it
@@ -216,14 +220,11 @@ prints after a bad line or a stall is used.
   run at once, and then only to that number. That so many really fit under the limit is only tested.
 - **Restarts.** The report has each partition of the plan, with the restarts that were really made.
   None is restarted more than `--max-restarts` times since its latest headway, and none is abandoned
-  sooner, except at a signal. Nor is one restarted forever, but that bound is loose: 4 ×
-  `--max-restarts` for each offset of its range. That a run ends, because children are stopped at a
+  sooner, except at a signal. Whatever its children print, a partition has at most `--max-restarts`
+  restarts, and twice that many more for each offset that's written or counted as empty. That a run ends, because children are stopped at a
   stall or a bad line, is only tested.
-- **Headway.** A child makes headway only by a record or a checkpoint past its `BACKFILL_FROM`. Such a
-  child's failure never abandons its partition if it moved the checkpoint, or if its records or
-  checkpoints got further than any in the run before, unless `--max-restarts` is 0. Here, all offsets
-  past the end count as one. Which other children make headway, such as one whose records got further
-  after a stray checkpoint, is only tested.
+- **Headway.** A failed child starts its partition's count again just if it made headway, as that's
+  defined above. Its failure then never abandons the partition, unless `--max-restarts` is 0.
 - **Saving.** The records are synced to the disk before checkpoints are saved, and their size is saved
   too. A run that reports has saved the progress in its report, with a count and a 64-bit checksum in
   place of each partition's empty offsets.

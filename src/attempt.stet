@@ -1,7 +1,6 @@
 // One child's try at a partition: what to do with each line that it prints, and whether it finished
 // the job.
 import exec { ExitStatus }
-import ./headway { Reach }
 import ./holes { Stretch }
 import ./progress { Offset, Progress }
 import ./protocol { Kind }
@@ -52,8 +51,8 @@ pub type Attempt {
   // The highest offset that this child has emitted, up to the end. A stall is put off only while
   // this rises, so a child that repeats itself or runs on past the end will count as stalled.
   pub readonly highest: Offset? = none,
-  // How far this child got before any fault.
-  pub readonly reach: Reach = Reach {},
+  // How far this child's records got before any fault, as src/headway.stet counts that.
+  pub readonly reach: Int = 0,
   // Why the child is being stopped.
   pub readonly fault: Failure? = none,
   // A new record that the child has yet to vouch for. A line feed doesn't show that it's whole,
@@ -66,7 +65,7 @@ pub type Attempt {
 
 pub fn Attempt.new() -> Attempt {
   claim result.highest is none and result.fault is none and result.held is none
-  claim result.held_empty is none and result.reach == Reach {}
+  claim result.held_empty is none and result.reach == 0
 
   Attempt {}
 }
@@ -79,7 +78,7 @@ pub spec fn Attempt.is_in_step(self, progress: Progress) -> Bool {
       stretch.first == progress.next + Int(@held is not none)
     })
     and due <= progress.end + 1
-    and @reach.is_within(progress.end)
+    and @reach <= progress.next
     and if due > progress.next { (@highest else -1) == due - 1 } else { (@highest else -1) < due }
 }
 
@@ -228,18 +227,11 @@ pub fn Attempt.read_line(
       }
   }
 
-  // A child's reach is the highest offset that it named in good standing, for each kind of line.
-  claim if @fault is none and protocol.parse(line) is some(message) {
-    before = old @reach
-    limit = progress.end + 1
-    match message.kind {
-      :record(offset, _) => @reach
-        == Reach { ..before, record: max(before.record, min(offset, limit)) }
-      :checkpoint(offset) => @reach
-        == Reach { ..before, checkpoint: max(before.checkpoint, min(offset, limit)) }
-      :empty(stretch) => @reach
-        == Reach { ..before, empty: max(before.empty, min(stretch.last, limit)) }
-    }
+  // A child's reach is the highest offset that it printed a record for in good standing.
+  claim if @fault is none
+      and protocol.parse(line) is some(message)
+      and message.kind is :record(offset, _) {
+    @reach == max(old @reach, min(offset, progress.end + 1))
   } else {
     @reach == old @reach
   }
@@ -276,9 +268,7 @@ pub fn Attempt.read_line(
 
   message = protocol.parse(line) else return (none, @give_up(:unreadable_line))
   if message.partition != name.bytes { return (none, @give_up(:other_partition)) }
-  (vouched, action) = @read_message(edit progress, message.kind)
-  if @fault is none { @reach.add(message.kind, progress.end) }
-  (vouched, action)
+  @read_message(edit progress, message.kind)
 }
 
 fn Attempt.read_message(edit self, edit progress: Progress, kind: Kind) -> (Record?, Action) {
@@ -313,6 +303,7 @@ fn Attempt.read_record(edit self, progress: Progress, offset: Offset, payload: [
   }
 
   if offset <= progress.end { @highest = max(offset, @highest else offset) }
+  @reach = max(@reach, min(offset, progress.end + 1))
   action
 }
 

@@ -112,30 +112,28 @@ test "an empty line counts as emitting its last offset within the range" {
   expect play(edit progress, ["empty a 9 12"]).failure(progress, :exited(0)) is none
 }
 
-test "each kind of line has its own reach, whether or not the line is used" {
+test "only a record has a reach, whether or not it's used" {
   var progress = Progress.new(1, 9)
   expect play(edit progress, ["record a 1", "checkpoint a 8", "record a 2", "empty a 3 5"]).reach
-    == Reach { record: 2, checkpoint: 8, empty: 5 }
+    == 2
   expect play(edit progress, ["record a 1", "record a 0", "checkpoint a 2", "checkpoint a 1"]).reach
-    == Reach { record: 1, checkpoint: 2 }
+    == 1
 }
 
 test "every offset past the end has the same reach" {
   var progress = Progress.new(1, 1)
   past = each(2, 3, 9_223_372_036_854_775_806)
   lines: List<Text> = ["record a {past}", "checkpoint a {past}", "empty a 1 {past}"]
-  expect play(edit progress, ["record a 1", lines[0], lines[1], lines[2]]).reach
-    == Reach { record: 2, checkpoint: 2, empty: 2 }
+  expect play(edit progress, ["record a 1", lines[0], lines[1], lines[2]]).reach == 2
 }
 
 test "a bad line has no reach, and nor does a line after one or after a stall" {
   var progress = Progress.new(1, 9)
   bad = each("record a 5", "record a 3", "empty a 5 6", "record b 4", "junk")
-  expect play(edit progress, ["record a 1", "empty a 2 3", bad, "checkpoint a 4"]).reach
-    == Reach { record: 1, empty: 3 }
+  expect play(edit progress, ["record a 1", "empty a 2 3", bad, "record a 4"]).reach == 1
 
   var attempt = Attempt.new()
   attempt.mark_stalled()
-  _ = attempt.read_line("a", edit progress, "checkpoint a 4\n")
-  expect attempt.reach == Reach {}
+  _ = attempt.read_line("a", edit progress, "record a 1\n")
+  expect attempt.reach == 0
 }

@@ -837,7 +837,7 @@ test "headway counts however the child fails, and needs no checkpoint" {
   })
 }
 
-test "headway takes a record or a checkpoint past the child's start, before any bad line" {
+test "headway takes a checkpoint that's used or a record past the start, before any bad line" {
   with_tool(() => {
     write_ranges([("holes", 0, 59), ("tail", 5, 9), ("one", 5, 9), ("after", 5, 9)])
     for from in 0..60 by 10 {

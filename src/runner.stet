@@ -3,7 +3,7 @@ import exec
 import logging
 import tasks
 import ./attempt { Attempt, Failure, Record }
-import ./headway { Reach }
+import ./headway
 import ./launch
 import ./ledger { Entry, accounts_for, appended, has_no_failed_append, lines_of }
 import ./lines { Limit, Splitter }
@@ -39,7 +39,7 @@ type Runner {
   processes: Pool = Pool.new(),
   children: Map<Text, Child> = Map(),
   restarts: Map<Text, Int> = Map(),
-  reached: Map<Text, Reach> = Map(),  // by each partition's failed children, taken together
+  reached: Map<Text, Int> = Map(),  // the furthest reach of each partition's failed children
   failures: Map<Text, Failure> = Map(),
   checkpoints_due: MonotonicTime? = none,
 
@@ -83,7 +83,7 @@ type Runner {
   }
   // A count only starts again for ground that's gained, and there's only so much of that.
   claim every name, progress in @progress {
-    @reach_of(name).is_within(progress.end) and @has_earned_resets(name, progress.checkpoint)
+    @reach_of(name) <= progress.next and @has_earned_resets(name, progress.checkpoint)
   }
   claim every name, child in @children {
     @progress[name].start <= child.from <= @progress[name].checkpoint
@@ -113,23 +113,25 @@ spec fn has_ranges_of(plan: Plan, progress: Map<Text, Progress>) -> Bool {
   }
 }
 
-spec fn Runner.reach_of(self, name: Str) -> Reach { @reached.get(name) else Reach {} }
+spec fn Runner.reach_of(self, name: Str) -> Int { @reached.get(name) else 0 }
 
 spec fn Runner.has_earned_resets(self, name: Str, from: Offset) -> Bool {
   @progress.get(name) is some(progress)
-    and @schedule.resets.count_of(name) <= @reach_of(name).distance(progress.start, from)
+    and @schedule.resets.count_of(name) <= headway.distance(progress.start, from, @reach_of(name))
 }
 
-// Whether the partition's running child would have made headway if it failed now.
+// Whether the partition's running child would have made headway if it failed now: it has moved the
+// checkpoint, or printed a record past its start and past every record of the earlier children.
 spec fn Runner.has_made_headway(self, name: Str) -> Bool {
   @children.get(name) is some(child)
     and @progress.get(name) is some(progress)
-    and child.attempt.reach.is_headway(@reach_of(name), child.from, progress.checkpoint)
+    and (progress.checkpoint != child.from
+      or (child.attempt.reach > child.from and child.attempt.reach > @reach_of(name)))
 }
 
-// The checkpoint and each kind of line can gain ground just once for each offset of the range.
+// The checkpoint and the records can each gain ground just once for each offset of the range.
 spec fn most_restarts(policy: Policy, partition: Partition) -> Int {
-  policy.max_restarts * (4 * (partition.end - partition.start + 1))
+  policy.max_restarts * (2 * (partition.end - partition.start + 1))
 }
 
 // The schedule has counted just the children that were started since its starts were `earlier`.
@@ -552,17 +554,12 @@ fn Runner.end_child(edit self, name: Str, status: exec.ExitStatus) {
           (old @schedule).forgiven_restarts(name)
         })
       and @failures.has(name) == (restarts >= @schedule.allowed_restarts(name))
-      and @reach_of(name) == (old self).reach_of(name).merged((old @children)[name].attempt.reach)
+      and @reach_of(name) == max((old self).reach_of(name), (old @children)[name].attempt.reach)
   }
 
-  // A child that got further than the earlier ones is never the last, unless there are no restarts
-  // at all. The next then only has to get further than this one.
+  // A child that made headway is never the last, unless there are no restarts at all.
   claim if succeeds and not @progress[name].is_finished and @schedule.policy.max_restarts > 0 {
-    child = (old @children)[name]
-    furthest = child.attempt.reach.furthest()
-    if furthest > child.from and furthest > (old self).reach_of(name).furthest() {
-      not @schedule.retired.has(name) and @reach_of(name).furthest() == furthest
-    }
+    if (old self).has_made_headway(name) { not @schedule.retired.has(name) }
   }
 
   // All that's appended is the record that this child's exit vouches for.
@@ -609,12 +606,12 @@ fn Runner.judge_headway(edit self, name: Str) {
   proved require @children.has(name)
 
   child = @children[name]
-  earlier = @reached.get(name) else Reach {}
-  if child.attempt.reach.is_headway(earlier, child.from, @progress[name].checkpoint) {
+  earlier = @reached.get(name) else 0
+  if headway.is_headway(child.attempt.reach, earlier, child.from, @progress[name].checkpoint) {
     @schedule.note_headway(name)
   }
 
-  @reached[name] = earlier.merged(child.attempt.reach)
+  @reached[name] = max(earlier, child.attempt.reach)
 }
 
 // The run is ending, so the children that are left won't be heard from again.
