@@ -290,6 +290,50 @@ test "a signal stops the children, and still gets a report and checkpoints" {
   })
 }
 
+// In this test, `b` has a record to append after 5 s, and `c` has a checkpoint to save after 7 s.
+test "however a run ends early, each child gets SIGTERM, and SIGKILL 2 s later" {
+  (signals, fills_at, ends_at, exit_code): (List<SignalKind>, Duration?, Duration, Int) = each(
+    ([], 4s, 5s, 3),
+    ([], 6500ms, 8s, 3),
+    ([:term], none, 3s, 143),
+    ([:int], none, 3s, 130),
+    ([:hup], none, 3s, 129),
+    ([:quit], none, 3s, 131),
+    ([:xcpu], none, 3s, 152),
+    ([:int, :int], none, 3s, 130),
+    ([:term], 2s, 3s, 143),
+  )
+  with_tool(() => {
+    write_plan(["a", "b", "c"])
+    children: List<(Str, List<ScriptStep>)> = [
+      ("a", []),
+      ("b", [:sleep(5s), records("b", [10, 11])]),
+      ("c", [:sleep(7s), :stdout("checkpoint c 10\n")]),
+    ]
+    for (name, steps) in children {
+      Exec.register("sh", Script { steps: steps + [:sleep(1h)], ignores_signals: true }, [name])
+    }
+
+    ending = Clock.monotonic() + ends_at
+    process = scenarios.start_command("plan.json --out out")
+    if fills_at is some(time) {
+      scenarios.wait(time)
+      set_disk_fault(:full)
+    }
+
+    scenarios.wait(ending - Clock.monotonic())
+    for signal in signals {
+      process.signal(signal)
+      scenarios.wait(500ms)
+    }
+
+    scenarios.wait(ending + 1900ms - Clock.monotonic())
+    expect Exec.signals.count(it => it is :term) == 3 and not Exec.signals.has(:kill)
+    expect process.wait_for_exit(500ms) == exit_code and Exec.signals.count(it => it is :kill) == 3
+    expect (process.stdout() == "") == (fills_at is not none)
+  })
+}
+
 test "records that are read as a signal arrives are written, and counted just once" {
   signaled_at = 1ms * each(995..=1005)
   with_tool(() => {
