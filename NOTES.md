@@ -32,6 +32,8 @@ None.
 16. A child that prints a record within the line limit as fast as the tool reads it hasn't stalled,
     however busy the others are.
 17. An ignored checkpoint, or an `empty` line that isn't vouched for, never earns more restarts.
+18. However a run ends, short of the tool being killed outright, each running child gets SIGTERM and its
+    2 s before SIGKILL.
 
 ## Other rules
 - "Complete" is finished with no restart, "retried" is finished after one or more, and "abandoned" is
@@ -85,8 +87,11 @@ None.
 - An abandoned partition's records stay in the output.
 - Checkpoints are saved about once a second, and at the end. After a kill, the next run cuts the
   output back to the last save and replays the rest, so don't follow records.tsv as it grows.
-- SIGINT, SIGTERM and SIGHUP stop the children, save, and report what's unfinished as abandoned. The
-  tool then ends by that signal. A run whose output fails prints no report.
+- SIGINT, SIGTERM, SIGHUP, SIGQUIT and SIGXCPU stop the children, save, and report what's unfinished as
+  abandoned. The tool then ends by that signal. A run whose output fails stops the children in the same
+  way, and prints no report.
+- Ctrl-C is ignored while the children are being stopped at the end of a run. At other times a second one
+  kills the tool outright. So does any other fatal signal, or being held up for 30 s after the first.
 - Restarts and headway are counted for each run, so it doesn't matter how far an earlier run's children
   got. A partition that an earlier run finished is reported as complete with 0 restarts, and isn't run
   again.

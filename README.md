@@ -66,7 +66,8 @@ children, the tool runs fewer at once and logs a warning. A limit of 1,024 holds
 no room for even one, the tool doesn't start.
 
 It exits with 0 if every partition is complete or retried, 1 if any was abandoned, 2 if it couldn't
-start, and 3 if it couldn't write its output.
+start, and 3 if it couldn't write its output. If that or a signal ends a run, each child gets SIGTERM, and
+SIGKILL 2 s later.
 
 **To carry on** after a partition was abandoned or the run was killed, run the same command again.
 It resumes from `replayed/checkpoints.json`. Use the records only once a run has printed its report.

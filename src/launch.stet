@@ -1,5 +1,6 @@
 // Starts a partition's replay command.
 import exec
+import tasks
 import ./plan { Partition }
 import ./progress { Offset }
 
@@ -31,5 +32,7 @@ pub fn start(partition: Partition, from: Offset) -> exec.StartResult {
     ],
   }
 
-  exec.start(exec.any_program("sh", ["-c", partition.command]), options)
+  // A start that a signal cut short would kill the child with no SIGTERM.
+  command = exec.any_program("sh", ["-c", partition.command])
+  tasks.uncanceled(forever, () => exec.start(command, options))
 }

@@ -136,7 +136,8 @@ fn replay_and_report(arguments: Arguments) -> Exit {
       and (result is :finished) == every outcome in outcomes { outcome.failure is none }
   }
 
-  (outcomes, received) = sockets.until_signal([:int, :term, :hup], 30s, () => replay(arguments))
+  (outcomes, received) =
+    sockets.until_signal([:int, :term, :hup, :quit, :xcpu], 30s, () => replay(arguments))
   io.write_stdout(report.format(outcomes)) catch e {
     fail Fatal { exit: :output_failed, message: "the report was lost: {e}" }
   }

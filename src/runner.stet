@@ -1,6 +1,7 @@
 // The event loop, which starts children, reads them and restarts them.
 import exec
 import logging
+import sockets
 import tasks
 import ./attempt { Attempt, Failure, Record }
 import ./headway
@@ -255,15 +256,14 @@ pub fn run(plan: Plan, take progress: Map<Text, Progress>, options: Options) -> 
     }
 
     runner.run_round() catch e {
-      runner.log_all_unvouched()
+      runner.stop_children()
       fail e
     }
   }
 
-  runner.log_all_unvouched()
+  runner.stop_children()
   prove runner.has_appended([])
   runner.save()
-  runner.stop_children()
   prove every name, _ in plan.partitions {
     unfinished.has(name) or runner.progress[name].is_finished
   }
@@ -281,7 +281,12 @@ fn Runner.save(self) {
   output.record_checkpoints(@progress)
 }
 
-fn Runner.stop_children(edit self) { @processes.stop_all() }
+// The run is ending, so the children that are left won't be heard from again.
+fn Runner.stop_children(edit self) {
+  // A second Ctrl-C would cut their grace period short.
+  sockets.ignore_signals([:int], () => @processes.stop_all())
+  for name, child in @children { log_unvouched(name, child.attempt) }
+}
 
 fn Runner.outcomes(self) -> List<Outcome> {
   claim result.map(outcome => outcome.name) == @plan.partitions.keys()
@@ -612,11 +617,6 @@ fn Runner.judge_headway(edit self, name: Str) {
   }
 
   @reached[name] = max(earlier, child.attempt.reach)
-}
-
-// The run is ending, so the children that are left won't be heard from again.
-fn Runner.log_all_unvouched(self) {
-  for name, child in @children { log_unvouched(name, child.attempt) }
 }
 
 fn log_unvouched(name: Str, attempt: Attempt) {

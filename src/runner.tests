@@ -3,6 +3,7 @@
 import exec { FakeExec, FakeStreams, Script, ScriptStep, Scripts }
 import net
 import sim
+import sockets { FakeSignals }
 import system { FakeDisk, FakeLog }
 import ./output { Output }
 
@@ -24,6 +25,7 @@ FakeOutput is Output {
 with Exec, Scripts = FakeExec.new(),
   Net = FakeStreams.new(),
   Fs, Disk, FileInfo, FileControl = FakeDisk.new(),
+  Signals = FakeSignals.new(),
   Log = FakeLog.new(),
   Output = FakeOutput {}
 
