@@ -217,6 +217,11 @@ prints after a bad line or a stall is used.
 - **Children.** A child is started only while fewer than `--jobs` are running, and only for an
   unfinished partition that has none. One counts as running until its exit is reported. That all its
   processes are gone by then is only tested.
+- **Ending a child.** Once a child has been sent a signal, nothing more that's read from its standard
+  output is passed on. It gets SIGKILL only when its grace period is over, when its command is seen to
+  have failed, or when that's seen to have succeeded and the output has closed. A run stops its children
+  even if its output fails. Seeing how a command ended, and that stopping takes SIGTERM and 2 s, are
+  only tested.
 - **Open files.** `--jobs` is lowered only if the tool finds room for fewer children than the plan could
   run at once, and then only to that number. That so many really fit under the limit is only tested.
 - **Restarts.** The report has each partition of the plan, with the restarts that were really made.
@@ -245,7 +250,8 @@ child. It's tested with long records, trickles and floods, both alone and beside
 The tests compare whole runs with a model, cut a pipeline's input at every byte, and simulate faults
 with children that send everything again and with children that begin at `BACKFILL_FROM`. They also
 run the built tool on 4 million records, on 2 million holes, on 2,000 partitions and through 999
-restarts, and suspend it while children print. They run it with lines that never end, and under each
+restarts, and suspend it while children print. They start a filter in six ways, and end its command in
+eight. They run it with lines that never end, and under each
 limit on open files from too few for one child to enough for five. The pipelines are read from
 this file, and run on payloads with every byte. Those for holes are also run with an exporter that dies
 after each of its bytes.

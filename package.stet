@@ -6,3 +6,4 @@ limits src/main.stet
   may edit $--out
   may run sh -c *
   only src/launch may use exec.any_program
+  only src/process_tree may use Exec.signal

@@ -45,6 +45,9 @@ pub type ProcessTree {
   looked_at: MonotonicTime,
   pause: Duration = usual_pause,
 }
+  claim every method {
+    if old @phase is not :running { @phase is not :running }
+  }
 
 pub fn ProcessTree.new(name: Str, take child: exec.Child) -> ProcessTree {
   output = Exec.stream(child, :output)
@@ -78,6 +81,8 @@ pub fn ProcessTree.read_any(edit self, edit events: Deque<Event>) {
 
 // A tree that's being stopped is still read, so that it isn't held up as it cleans up.
 fn ProcessTree.read_output(edit self, limit: Size, edit events: Deque<Event>) {
+  claim if old @phase is not :running { identical(events, old events) }
+
   if @output is none { return }
   bytes = read_stream(edit @output, limit)
   if @output is none { @pause = 0s }  // Most commands exit as their output closes.
@@ -135,7 +140,11 @@ fn ProcessTree.kill(edit self) {
 }
 
 // This fails only if the processes are gone already.
-fn ProcessTree.signal(self, kind: SignalKind) { _ = Exec.signal(@child, kind, true) }
+fn ProcessTree.signal(self, kind: SignalKind) {
+  proved require @phase is not :running
+
+  _ = Exec.signal(@child, kind, true)
+}
 
 // When to call `advance` again, if nothing is read meanwhile.
 pub fn ProcessTree.due(self, now: MonotonicTime) -> MonotonicTime? {
@@ -149,6 +158,15 @@ pub fn ProcessTree.due(self, now: MonotonicTime) -> MonotonicTime? {
 
 // Does what's due. Returns false once the child has had its last event.
 pub fn ProcessTree.advance(edit self, now: MonotonicTime, edit events: Deque<Event>) -> Bool {
+  // Nothing is killed that's within its grace period, or that may still print after a success.
+  claim before ProcessTree.kill(tree) {
+    match tree.phase {
+      :running => tree.ending is :failed or (tree.ending is :succeeded and tree.output is none)
+      :stopping(kill_at) => kill_at <= now
+      :killed => false
+    }
+  }
+
   match @phase {
     :running => @kill_leftovers_when_done(now, edit events)
     :stopping(kill_at) => if kill_at <= now { @kill() }

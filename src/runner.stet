@@ -222,6 +222,9 @@ pub fn run(plan: Plan, take progress: Map<Text, Progress>, options: Options) -> 
     every outcome in result { (outcome.failure is none) == outcome.progress.is_finished }
   }
 
+  // However the run ends, its children are stopped.
+  claim Pool.stop_all.calls.size == 1
+
   // Each child's lines have the limit that was asked for.
   claim before Splitter.new(limit) { limit == options.max_line_bytes }
 
@@ -261,9 +264,11 @@ pub fn run(plan: Plan, take progress: Map<Text, Progress>, options: Options) -> 
     }
   }
 
+  prove runner.has_appended([])
   runner.stop_children()
   prove runner.has_appended([])
   runner.save()
+  prove runner.has_appended([])
   prove every name, _ in plan.partitions {
     unfinished.has(name) or runner.progress[name].is_finished
   }
@@ -361,7 +366,11 @@ fn Runner.handle_events(edit self) {
     invariant @has_appended(old @vouched) and finished_only_by_exit(old @progress, @progress)
 
     match take event {
-      :output(name, bytes) => @read_output(name, bytes)
+      :output(name, bytes) => {
+        highest_before = @children[name].attempt.highest
+        @read_output(name, bytes)
+        @review_child(name, bytes, highest_before)
+      }
       :errors(name, bytes) => log_errors(name, bytes)
       :exited(name, status) => @end_child(name, status)
     }
@@ -477,7 +486,6 @@ fn Runner.read_output(edit self, name: Str, bytes: [u8]) {
 
   edit child = @children[name]
   edit progress = @progress[name]
-  highest_before = child.attempt.highest
   var fresh = List<u8>(), at: Size = 0
 
   // What a child prints while it's being stopped is thrown away.
@@ -498,7 +506,6 @@ fn Runner.read_output(edit self, name: Str, bytes: [u8]) {
     if found is :too_long {
       child.attempt.mark_line_too_long(@max_line_bytes)
       log(:warn, "stopping the child at a long line", name, [("limit", @max_line_bytes)])
-      @processes.stop(name)
     }
 
     line = found.line() else break
@@ -514,22 +521,26 @@ fn Runner.read_output(edit self, name: Str, bytes: [u8]) {
         log(:debug, "dropped a record outside the range", name, [("offset", offset)])
       :ignore_early_checkpoint(offset) =>
         log(:warn, "ignored a checkpoint that's ahead of its records", name, [("offset", offset)])
-      :stop_child => {
+      :stop_child =>
         log_text(:warn, "stopping the child at a bad line", name, "line", excerpt(line))
-        @processes.stop(name)
-      }
       :nothing => {}
     }
   }
 
   if not fresh.is_empty() { output.append(fresh) }
-  if child.attempt.highest != highest_before {
+  @note_progress()
+}
+
+// Stops a child that has misbehaved in the `bytes` that were just read, or else keeps its time.
+fn Runner.review_child(edit self, name: Str, bytes: [u8], highest_before: Offset?) {
+  edit child = @children[name]
+  if child.attempt.fault is not none {
+    @processes.stop(name)
+  } else if child.attempt.highest != highest_before {
     child.timer = StallTimer.new(@stopwatch.elapsed(Clock.monotonic()) + @stall_timeout)
   } else {
     child.timer.note_read(bytes, @stopwatch.last_round_busy)
   }
-
-  @note_progress()
 }
 
 fn Runner.note_progress(edit self) {
