@@ -52,8 +52,8 @@ A child has made **headway** just if, before any bad line or stall, it did eithe
 - It printed a record for an offset past its `BACKFILL_FROM`, and past every record of the partition's
   earlier children in this run. All offsets past the end count as one.
 
-Ignored checkpoints and `empty` lines count for nothing here. Nor does a child that delivers records but
-gets no further than an earlier one, so a command that always dies at the same record isn't restarted
+Ignored checkpoints and `empty` lines count for nothing here. A child that does neither has made no
+headway even if it delivered records, so a command that always dies at the same one isn't restarted
 forever.
 
 When a child that made headway fails, its partition's count goes back to 0. So by default a partition
@@ -227,8 +227,8 @@ prints after a bad line or a stall is used.
 - **Restarts.** The report has each partition of the plan, with the restarts that were really made.
   None is restarted more than `--max-restarts` times since its latest headway, and none is abandoned
   sooner, except at a signal. Whatever its children print, a partition has at most `--max-restarts`
-  restarts, and twice that many more for each offset that's written or counted as empty. That a run ends, because children are stopped at a
-  stall or a bad line, is only tested.
+  restarts, and twice that many more for each offset that's written or counted as empty. That a run ends,
+  because children are stopped at a stall or a bad line, is only tested.
 - **Headway.** A failed child starts its partition's count again just if it made headway, as that's
   defined above. Its failure then never abandons the partition, unless `--max-restarts` is 0.
 - **Saving.** The records are synced to the disk before checkpoints are saved, and their size is saved
@@ -251,9 +251,8 @@ The tests compare whole runs with a model, cut a pipeline's input at every byte,
 with children that send everything again and with children that begin at `BACKFILL_FROM`. They also
 run the built tool on 4 million records, on 2 million holes, on 2,000 partitions and through 999
 restarts, and suspend it while children print. They start a filter in six ways, and end its command in
-eight. They run it with lines that never end, and under each
-limit on open files from too few for one child to enough for five. The pipelines are read from
-this file, and run on payloads with every byte. Those for holes are also run with an exporter that dies
-after each of its bytes.
+eight. They run it with lines that never end, and under each limit on open files from too few for one
+child to enough for five. The pipelines are read from this file, and run on payloads with every byte.
+Those for holes are also run with an exporter that dies after each of its bytes.
 
 The options, the plan and the saved checkpoints are checked at run time, as they're read.

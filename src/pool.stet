@@ -53,7 +53,9 @@ fn Pool.poll(edit self) -> Duration {
       (at, source) = sources[index]
       @trees[at].read(source, edit @events)
     }
-  } else if answer is :unknown or tasks.is_canceled() {
+  } else {
+    // A wait with little time can end before it has seen what's ready, which would look like a
+    // stall.
     for edit tree in @trees { tree.read_any(edit @events) }
   }
 
