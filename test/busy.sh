@@ -1,6 +1,7 @@
 #!/bin/sh
 # Reads a 15 MB record beside 63 busy partitions, and then children that trickle or flood.
-set -eu
+. "$(dirname "$0")/helpers.sh"
+time_limit=300
 
 printf 'record big 0 %015000000d\n' 0 > long_record
 
@@ -25,29 +26,26 @@ case $BACKFILL_PARTITION in
 esac
 END
 
-entry() { printf '{"name":"%s","start":%s,"end":%s,"command":"exec sh %s"}\n' "$1" "$2" "$2" "$3"; }
-
-# Takes the partitions that run beside the busy ones, and compares their rows with the input.
-replay() {
+# Takes the exit code and the partitions that run beside the busy ones, and reads their expected rows.
+replay_beside_busy() {
+  exit_code=$1
+  shift
   rm -rf out running
   mkdir running
-  entries=$({
-    for name in "$@"; do touch "running/$name"; entry "$name" 0 other.sh; done
-    for name in $(seq -f p%g 63); do entry "$name" 999999999 busy.sh; done
-  } | paste -s -d ,)
-  echo "{\"partitions\":[$entries]}" > plan.json
-  timeout 300 "$PROGRAM" plan.json --out out --jobs $((63 + $#)) --stall-timeout 5s --max-restarts 0 \
-    > report 2> log || test $? = 1
-  { cat; seq -f 'p%g complete 0 1/1' 63; } > rows
-  tail -n +2 report | tr -s ' ' | diff rows -
+  {
+    for name in "$@"; do touch "running/$name"; partition "$name" 0 0 'exec sh other.sh'; done
+    for name in $(seq -f p%g 63); do partition "$name" 999999999 999999999 'exec sh busy.sh'; done
+  } | write_plan
+  expect_exit "$exit_code" backfill --out out --jobs $((63 + $#)) --stall-timeout 5s --max-restarts 0
+  { cat; seq -f 'p%g complete 0 1/1' 63; } | expect_rows
 }
 
-replay big <<'END'
+replay_beside_busy 0 big <<'END'
 big complete 0 1/1
 END
 grep ^big out/records.tsv | tr '\t' ' ' | sed 's/^/record /' | cmp long_record -
 
-replay trickles floods repeats <<'END'
+replay_beside_busy 1 trickles floods repeats <<'END'
 trickles abandoned 0 0/1 stalled
 floods abandoned 0 0/1 stalled
 repeats abandoned 0 1/1 stalled

@@ -1,6 +1,6 @@
 #!/bin/sh
 # Runs real children that crash, stall and leave processes behind.
-set -eu
+. "$(dirname "$0")/helpers.sh"
 
 cat > replay.sh <<'END'
 name=$BACKFILL_PARTITION
@@ -24,15 +24,12 @@ done
 sleep 0.2
 END
 
-entry() { printf '{"name":"%s","start":10,"end":29,"command":"exec sh replay.sh"}' "$1"; }
-echo "{\"partitions\":[$(entry stalls),$(entry litters),$(entry crashes),$(entry broken),$(entry fine)]}" > plan.json
+for name in stalls litters crashes broken fine; do
+  partition $name 10 29 'exec sh replay.sh'
+done | write_plan
 
-code=0
-"$PROGRAM" plan.json --out out --jobs 2 --max-restarts 2 --restart-delay 0s --stall-timeout 5s \
-  > report 2> log || code=$?
-test "$code" = 1
-
-diff - report <<'END'
+expect_exit 1 backfill --out out --jobs 2 --max-restarts 2 --restart-delay 0s --stall-timeout 5s
+expect_report <<'END'
 PARTITION  STATUS     RESTARTS  RECORDS  REASON
 stalls     retried           1    20/20
 litters    complete          0    20/20
@@ -41,9 +38,9 @@ broken     abandoned         2     6/20  exited with code 4
 fine       complete          0    20/20
 END
 
-expected() { seq 10 "$2" | awk -v name="$1" '{ print name "\t" $1 "\ttotal of " $1 }'; }
-{ expected broken 15; for name in crashes fine litters stalls; do expected $name 29; done; } > all
-sort -s -k1,1 out/records.tsv | diff all -
+written() { seq 10 "$2" | awk -v name="$1" '{ print name "\t" $1 "\ttotal of " $1 }'; }
+{ written broken 15; for name in crashes fine litters stalls; do written $name 29; done; } |
+  expect_records out
 
 test "$(grep -c ' 15$' starts)" = 4
 test "$(grep -c 'dropped a duplicate' log)" = 4

@@ -1,6 +1,6 @@
 #!/bin/bash
 # Ends a run while its children have cleaning up to do.
-set -eu
+. "$(dirname "$0")/helpers.sh"
 
 cat > tidy.sh <<'END'
 trap 'sleep 0.3; touch cleaned; exit 1' TERM
@@ -16,16 +16,9 @@ echo record spoils 1 b
 echo checkpoint spoils 2
 sleep 30
 END
-cat > plan.json <<'END'
-{"partitions": [
-  {"name": "tidy", "start": 0, "end": 0, "command": "exec sh tidy.sh"},
-  {"name": "spoils", "start": 0, "end": 9, "command": "exec sh spoils.sh"}
-]}
-END
+{ partition tidy 0 0 'exec sh tidy.sh'; partition spoils 0 9 'exec sh spoils.sh'; } | write_plan
 
-code=0
-"$PROGRAM" plan.json --out out > report 2> log || code=$?
-test "$code" = 3
+expect_exit 3 backfill --out out
 test ! -s report
 grep -q 'the output is incomplete' log
 test -e cleaned

@@ -2,7 +2,7 @@
 # Runs a pipeline that's started in each of several ways, by a command that ends in each of several
 # ways. The tool has to use all that the pipeline prints by itself, and nothing that it prints
 # because the tool ended part of it.
-set -eu
+. "$(dirname "$0")/helpers.sh"
 
 # A partition is named START-ENDING. The exporter pauses within its third record.
 cat > export.sh <<'END'
@@ -51,25 +51,19 @@ esac
 END
 
 starts='background daemon relay session substitution timeout'
+options='--out out --jobs 30 --max-restarts 0'
 
-# Takes the endings, and starts the tool. Every process of a child inherits a lock on `alive`.
-start() {
-  names=$(for start in $starts; do for ending in $1; do echo "$start-$ending"; done; done)
-  shift
-  command='exec 8> alive; flock -s 8; exec bash replay.sh'
-  entries=$(for name in $names; do
-    printf '{"name":"%s","start":0,"end":3,"command":"%s"}\n' "$name" "$command"
-  done | paste -s -d ,)
-  echo "{\"partitions\":[$entries]}" > plan.json
+# Takes the endings, and plans each with each start. Every process of a child inherits a lock on `alive`.
+plan_endings() {
+  names=$(for start in $starts; do for ending in "$@"; do echo "$start-$ending"; done; done)
+  for name in $names; do
+    partition "$name" 0 3 'exec 8> alive; flock -s 8; exec bash replay.sh'
+  done | write_plan
   rm -rf out paused-* ended-*
-  timeout 100 "$PROGRAM" plan.json --out out --jobs 30 --max-restarts 0 "$@" > report 2> log &
-  tool=$!
 }
 
-# Takes the exit code, and the reason for a child that only the tool ends.
-check() {
-  code=0
-  wait $tool || code=$?
+# Takes the reason for a child that only the tool ends, if there's one of those.
+check_endings() {
   for name in $names; do
     case ${name#*-} in
       finishes) count=4 row='complete 0 4/4' ;;
@@ -77,26 +71,28 @@ check() {
       fails) count=1 row='abandoned 0 1/4 exited with code 137' ;;
       dies) count=1 row='abandoned 0 1/4 killed by signal 9' ;;
       misbehaves) count=1 row="abandoned 0 1/4 printed a line that isn't a record or a checkpoint" ;;
-      leaves | waits) count=1 row="abandoned 0 1/4 $2" ;;
+      leaves | waits) count=1 row="abandoned 0 1/4 $1" ;;
     esac
     echo "$name $row" >&3
     printf "$name\t%s\t%s\n" 0 a=1 1 a=22 2 a=333 3 a=4444 | head -n $count
-  done 3> rows | sort > expected
-  tail -n +2 report | tr -s ' ' | diff rows -
-  sort out/records.tsv | diff expected -
-  test "$code" = "$1"
+  done 3> expected_rows | expect_records out
+  expect_rows < expected_rows
   flock -n alive true
 }
 
 # None of these waits for a stall.
-start 'finishes closes fails dies misbehaves' --stall-timeout 1h
-check 1
+plan_endings finishes closes fails dies misbehaves
+expect_exit 1 backfill $options --stall-timeout 1h
+check_endings
 
-start 'leaves waits' --stall-timeout 6s
-check 1 stalled
+plan_endings leaves waits
+expect_exit 1 backfill $options --stall-timeout 6s
+check_endings stalled
 
-start 'leaves waits'
-for name in $names; do timeout 30 sh -c "until [ -e paused-$name ]; do sleep 0.1; done"; done
+plan_endings leaves waits
+start_backfill $options
+for name in $names; do wait_until test -e "paused-$name"; done
 sleep 2
 kill $tool
-check 143 'the run was interrupted'
+expect_exit 143 wait $tool
+check_endings 'the run was interrupted'

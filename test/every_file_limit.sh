@@ -1,7 +1,7 @@
 #!/bin/bash
 # Runs one plan under each limit on open files, from too few for one child to enough for all five.
 # A run has to be refused before it starts a child, or else report just what it would with no limit.
-set -eu
+. "$(dirname "$0")/helpers.sh"
 
 # Each child lasts through a save of the checkpoints, and those that fail do so once.
 cat > replay.sh <<'END'
@@ -17,10 +17,9 @@ if mkdir "tried-$name" 2> /dev/null; then
 fi
 END
 
-entries=$(for name in crashes misbehaves litters fine last; do
-  printf '{"name":"%s","start":0,"end":0,"command":"touch began; exec sh ../replay.sh"}\n' $name
-done | paste -s -d ,)
-echo "{\"partitions\":[$entries]}" > plan.json
+for name in crashes misbehaves litters fine last; do
+  partition $name 0 0 'touch began; exec sh ../replay.sh'
+done | write_plan
 
 cat > expected <<'END'
 PARTITION   STATUS    RESTARTS  RECORDS  REASON
@@ -32,7 +31,7 @@ last        complete         0      1/1
 END
 
 # Takes how many descriptors are free, and how many the tool inherits besides its three streams.
-replay() {
+backfill_with_files() {
   free=$1 inherited=$2
   (
     for path in /proc/$BASHPID/fd/*; do
@@ -43,13 +42,14 @@ replay() {
     ulimit -n $((3 + inherited + free))
     exec "$PROGRAM" ../plan.json --out out --jobs 9 --restart-delay 0s
   ) 2>&1 > report | cat > log
-  code=${PIPESTATUS[0]}
+  return "${PIPESTATUS[0]}"
 }
 
 check() {
   mkdir "$1-$2"
   cd "$1-$2"
-  replay "$1" "$2"
+  code=0
+  backfill_with_files "$1" "$2" || code=$?
   if [ "$code" = 2 ]; then
     test "$free" -lt 20
     test ! -e began
@@ -57,7 +57,7 @@ check() {
     grep -q 'open files\|files are open' log
   else
     test "$code" = 0
-    diff ../expected report
+    expect_report < ../expected
     test "$(grep -c 'open files' log)" -le $((free < 40 ? 1 : 0))
   fi
 }
@@ -79,6 +79,5 @@ test $status = 0
 # A limit with no room for a child is refused for that reason, unless every partition is finished.
 grep -q 'no room for even one child' 14-0/log
 cd 41-0
-replay 14 0
-test "$code" = 0
+backfill_with_files 14 0
 test ! -s log

@@ -1,6 +1,6 @@
 #!/bin/sh
 # Holds the tool up for longer than the stall timeout, while its children wait on full pipes.
-set -eu
+. "$(dirname "$0")/helpers.sh"
 
 cat > replay.sh <<'END'
 name=$BACKFILL_PARTITION
@@ -13,8 +13,7 @@ case $name in
 esac
 END
 
-entry() { printf '{"name":"%s","start":0,"end":1,"command":"sh replay.sh"}' "$1"; }
-echo "{\"partitions\":[$(entry wide),$(entry noisy)]}" > plan.json
+for name in wide noisy; do partition $name 0 1 'sh replay.sh'; done | write_plan
 
 cat > expected <<'END'
 PARTITION  STATUS    RESTARTS  RECORDS  REASON
@@ -23,20 +22,16 @@ noisy      complete         0      2/2
 END
 
 # It's suspended, as by Ctrl-Z.
-"$PROGRAM" plan.json --out suspended --stall-timeout 4s > report 2> log &
-pid=$!
-for _ in $(seq 300); do
-  if [ -e began-wide ] && [ -e began-noisy ]; then break; fi
-  sleep 0.1
-done
+start_backfill --out suspended --stall-timeout 4s
+for name in wide noisy; do wait_until test -e began-$name; done
 sleep 0.3
-kill -STOP $pid
+kill -STOP $tool
 touch go
 sleep 5
-kill -CONT $pid
-wait $pid
-diff expected report
+kill -CONT $tool
+wait $tool
+expect_report < expected
 
 # Nobody reads its log for a while, as with `2>&1 | less`.
 "$PROGRAM" plan.json --out unread --stall-timeout 4s 2>&1 > report | { sleep 5; cat > log; }
-diff expected report
+expect_report < expected

@@ -1,6 +1,6 @@
 #!/bin/sh
 # Runs README.md's pipelines for holes, with an exporter that dies once, after any of its bytes.
-set -eu
+. "$(dirname "$0")/helpers.sh"
 
 readme=$(dirname "$0")/../README.md
 recipe_under() {
@@ -21,18 +21,13 @@ awk -v from="$1" '$1 >= from' source
 END
 
 names=$(for end in 5000000000 9000000000; do seq -f "$end-%g" 0 "$(wc -c < source)"; done)
-entries=$(for name in $names; do
-  printf '{"name":"%s","start":0,"end":%s,"command":"bash replay.sh"}\n' "$name" "${name%-*}"
-done | paste -s -d ,)
-echo "{\"partitions\":[$entries]}" > plan.json
-for name in $names; do sed "s/^/$name /" source; done | tr ' ' '\t' | sort -s -k1,1 > expected
+for name in $names; do partition "$name" 0 "${name%-*}" 'bash replay.sh'; done | write_plan
 
 check() {
   rm -rf died-* "$1"
-  "$PROGRAM" plan.json --out "$1" --restart-delay 0s > report 2> log
-  for name in $names; do echo "$name retried 1 6/6 $((${name%-*} - 5))"; done > rows
-  tail -n +2 report | tr -s ' ' | diff rows -
-  sort -s -k1,1 "$1/records.tsv" | diff expected -
+  backfill --out "$1" --restart-delay 0s
+  for name in $names; do echo "$name retried 1 6/6 $((${name%-*} - 5))"; done | expect_rows
+  for name in $names; do sed "s/^/$name /" source; done | tr ' ' '\t' | expect_records "$1"
 }
 
 for heading in Holes 'Slow exporters'; do

@@ -1,6 +1,6 @@
 #!/bin/sh
 # Runs real children whose lines are at the default limit, just past it, or never end.
-set -eu
+. "$(dirname "$0")/helpers.sh"
 
 cat > big.sh <<'END'
 printf 'record %s 0 ' "$BACKFILL_PARTITION"
@@ -8,22 +8,16 @@ head -c "$1" /dev/zero | tr '\0' x
 echo
 END
 
-cat > plan.json <<'END'
-{"partitions": [
-  {"name": "fits", "start": 0, "end": 0, "command": "sh big.sh 16777202"},
-  {"name": "over", "start": 0, "end": 0, "command": "sh big.sh 16777203"},
-  {"name": "binary", "start": 0, "end": 0, "command": "head -c 3000000000 /dev/zero; sleep 30"},
-  {"name": "stopping", "start": 0, "end": 0,
-    "command": "trap '' TERM; echo junk; head -c 500000000 /dev/zero"},
-  {"name": "healthy", "start": 0, "end": 0, "command": "sleep 1; echo record healthy 0 x"}
-]}
-END
+{
+  partition fits 0 0 'sh big.sh 16777202'
+  partition over 0 0 'sh big.sh 16777203'
+  partition binary 0 0 'head -c 3000000000 /dev/zero; sleep 30'
+  partition stopping 0 0 "trap '' TERM; echo junk; head -c 500000000 /dev/zero"
+  partition healthy 0 0 'sleep 1; echo record healthy 0 x'
+} | write_plan
 
-code=0
-"$PROGRAM" plan.json --out out --max-restarts 0 > report 2> log || code=$?
-test "$code" = 1
-
-diff - report <<'END'
+expect_exit 1 backfill --out out --max-restarts 0
+expect_report <<'END'
 PARTITION  STATUS     RESTARTS  RECORDS  REASON
 fits       complete          0      1/1
 over       abandoned         0      0/1  printed a line longer than 16777216 bytes
@@ -33,22 +27,19 @@ healthy    complete          0      1/1
 END
 
 { BACKFILL_PARTITION=fits sh big.sh 16777202; echo record healthy 0 x; } |
-  cut -d ' ' -f 2- | tr ' ' '\t' > expected
-sort out/records.tsv | cmp expected -
+  cut -d ' ' -f 2- | tr ' ' '\t' | expect_records out
 
 # A record that a higher limit let in is kept by a run with a lower one.
 cat > replay.sh <<'END'
 if [ "$BACKFILL_FROM" = 0 ]; then sh big.sh 17000000; echo checkpoint a 1; exit 3; fi
 echo record a 1 x
 END
-echo '{"partitions": [{"name": "a", "start": 0, "end": 1, "command": "sh replay.sh"}]}' > plan.json
+partition a 0 1 'sh replay.sh' | write_plan
 
-code=0
-"$PROGRAM" plan.json --out kept --max-restarts 0 --max-line-bytes 20000000 > report 2> log || code=$?
-test "$code" = 1
-grep -qx 'a  *abandoned  *0  *1/2  exited with code 3' report
+expect_exit 1 backfill --out kept --max-restarts 0 --max-line-bytes 20000000
+echo 'a abandoned 0 1/2 exited with code 3' | expect_rows
 
-"$PROGRAM" plan.json --out kept --max-restarts 0 --max-line-bytes 20 > report 2> log
-grep -qx 'a  *complete  *0  *2/2' report
+backfill --out kept --max-restarts 0 --max-line-bytes 20
+echo 'a complete 0 2/2' | expect_rows
 { BACKFILL_PARTITION=a sh big.sh 17000000; echo record a 1 x; } |
-  cut -d ' ' -f 2- | tr ' ' '\t' | cmp kept/records.tsv -
+  cut -d ' ' -f 2- | tr ' ' '\t' | expect_records kept

@@ -1,6 +1,6 @@
 #!/bin/sh
 # Runs real commands whose filters and other processes outlive them.
-set -eu
+. "$(dirname "$0")/helpers.sh"
 
 cat > records.sh <<'END'
 for offset in $(seq "$BACKFILL_FROM" "$BACKFILL_END"); do
@@ -17,30 +17,18 @@ done
 [ "$due" -gt "$BACKFILL_END" ] || echo "empty $BACKFILL_PARTITION $due $BACKFILL_END"
 END
 
-# Takes a partition's name, its command and its end.
-entry() { printf '{"name":"%s","start":0,"end":%s,"command":"%s"}\n' "$1" "${3:-3}" "$2"; }
-write_plan() { echo "{\"partitions\":[$(paste -s -d ,)]}" > plan.json; }
-
-# Takes the exit code that's expected, and then the folder and any more options.
-replay() {
-  expected=$1 code=0
-  shift
-  timeout 100 "$PROGRAM" plan.json --max-restarts 0 --out "$@" > report 2> log || code=$?
-  diff - report
-  test "$code" = "$expected"
-}
-
 # What's printed after an exit with 0 is read until the output closes.
 echo 'exec > >(sleep 0.5; cat); sh records.sh' > relayed.sh
 echo '{ echo 0 v0; echo 1 v1; sleep 1; echo 3 v3; } | sh filter.sh & sleep 0.2' > paused.sh
 {
-  entry late '(sleep 2.5; sh records.sh) &'
-  entry relayed 'bash relayed.sh'
-  entry paused 'sh paused.sh'
-  entry litters 'sleep 300 > /dev/null & sh records.sh'
-  entry short '(sleep 0.5; echo record short 0 v0; echo record short 1 v1) &'
+  partition late 0 3 '(sleep 2.5; sh records.sh) &'
+  partition relayed 0 3 'bash relayed.sh'
+  partition paused 0 3 'sh paused.sh'
+  partition litters 0 3 'sleep 300 > /dev/null & sh records.sh'
+  partition short 0 3 '(sleep 0.5; echo record short 0 v0; echo record short 1 v1) &'
 } | write_plan
-replay 1 late <<'END'
+expect_exit 1 backfill --out late --max-restarts 0
+expect_report <<'END'
 PARTITION  STATUS     RESTARTS  RECORDS  EMPTY  REASON
 late       complete          0      4/4      0
 relayed    complete          0      4/4      0
@@ -53,8 +41,7 @@ written() { for offset in $2; do printf '%s\t%s\tv%s\n' "$1" "$offset" "$offset"
   for name in late litters relayed; do written $name '0 1 2 3'; done
   written paused '0 1 3'
   written short 0
-} | sort > expected
-sort late/records.tsv | diff expected -
+} | expect_records late
 
 # The shell exits a moment before the filter, which is in a process group of its own.
 cat > substituted.sh <<'END'
@@ -67,19 +54,21 @@ seq "$BACKFILL_FROM" "$BACKFILL_END" | gzip > >(zcat | timeout 600 awk \
     $1 >= due { due = $1 + 1 }
     END { if (due <= end) printf "empty %s %.0f %.0f\n", name, due, end }')
 END
-for name in $(seq -f p%g 10 49); do entry "$name" 'bash substituted.sh' 99999; done | write_plan
+for name in $(seq -f p%g 10 49); do partition "$name" 0 99999 'bash substituted.sh'; done | write_plan
+backfill --out substituted --max-restarts 0
 {
   echo 'PARTITION  STATUS    RESTARTS        RECORDS  REASON'
   seq -f 'p%g        complete         0  100000/100000' 10 49
-} | replay 0 substituted
+} | expect_report
 
 # A filter that's left waiting has stalled, and isn't believed when its exporter is stopped.
 echo "{ echo 0 v0; echo 1 v1; sleep 300; } | { trap '' TERM; sh filter.sh; } &" > hangs.sh
 {
-  entry hangs 'sh hangs.sh'
-  entry holds 'sleep 300 & sh records.sh'
+  partition hangs 0 3 'sh hangs.sh'
+  partition holds 0 3 'sleep 300 & sh records.sh'
 } | write_plan
-replay 1 stalled --stall-timeout 5s <<'END'
+expect_exit 1 backfill --out stalled --max-restarts 0 --stall-timeout 5s
+expect_report <<'END'
 PARTITION  STATUS     RESTARTS  RECORDS  REASON
 hangs      abandoned         0      1/4  stalled
 holds      abandoned         0      3/4  stalled

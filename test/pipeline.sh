@@ -1,6 +1,6 @@
 #!/bin/sh
 # Runs real pipelines whose exporter dies once, partway through a record.
-set -eu
+. "$(dirname "$0")/helpers.sh"
 
 printf '0 amount=5\n1 amount=1234\n2 amount=789\n' > source
 
@@ -30,12 +30,8 @@ END
 
 # The plain one is safe only up to its end record.
 names="$(seq -f plain-%g 0 "$(head -n 2 source | wc -c)") $(seq -f pipefail-%g 0 "$(wc -c < source)")"
-entries=$(for name in $names; do
-  printf '{"name":"%s","start":0,"end":2,"command":"bash %s.sh"}\n' "$name" "${name%-*}"
-done | paste -s -d ,)
-echo "{\"partitions\":[$entries]}" > plan.json
+for name in $names; do partition "$name" 0 2 "bash ${name%-*}.sh"; done | write_plan
 
-"$PROGRAM" plan.json --out out --restart-delay 0s > report 2> log
-test "$(grep -c ' retried  *1  *3/3$' report)" = "$(echo $names | wc -w)"
-for name in $names; do sed "s/^/$name /" source; done | tr ' ' '\t' | sort -s -k1,1 > expected
-sort -s -k1,1 out/records.tsv | diff expected -
+backfill --out out --restart-delay 0s
+for name in $names; do echo "$name retried 1 3/3"; done | expect_rows
+for name in $names; do sed "s/^/$name /" source; done | tr ' ' '\t' | expect_records out

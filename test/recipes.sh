@@ -1,6 +1,6 @@
 #!/bin/bash
 # Runs each pipeline in README.md on payloads with every byte, and checks that they arrive unchanged.
-set -eu
+. "$(dirname "$0")/helpers.sh"
 
 readme=$(dirname "$0")/../README.md
 awk '/^```$/ { file = "" } file { print > file } /^```bash$/ { file = "recipe-" ++count }' "$readme"
@@ -25,12 +25,11 @@ echo 'cat source' > export.sh
 # Takes a recipe, and any options.
 check() {
   echo "checking $1"
-  printf '{"partitions":[{"name":"a","start":0,"end":%s,"command":"bash %s"}]}' \
-    $((count - 1)) "$1" > plan.json
+  partition a 0 $((count - 1)) "bash $1" | write_plan
   rm -rf out
-  "$PROGRAM" plan.json --out out --max-restarts 0 "${@:2}" > report 2> log
-  echo "a complete 0 $count/$count" | diff - <(tail -n +2 report | tr -s ' ')
-  cmp expected out/records.tsv
+  backfill --out out --max-restarts 0 "${@:2}"
+  echo "a complete 0 $count/$count" | expect_rows
+  expect_records out < expected
 }
 
 for locale in C C.UTF-8; do
