@@ -61,3 +61,20 @@ expect_amounts() {
     $2 != first + step * seen[$1]++ || $3 != "amount=" $2 { print "bad line " NR ": " $0; exit 1 }
     END { if (NR != total) { print NR " lines"; exit 1 } }' "$1/records.tsv"
 }
+
+# Copies README.md's fenced blocks to files that are named for their heading and language, such as
+# readme/slow-exporters.bash. So what's tested is what a user would copy.
+extract_readme() {
+  mkdir readme
+  awk '
+    /^```$/ { file = ""; next }
+    file { print > file; next }
+    /^#+ / { heading = tolower($0); sub(/^#+ /, "", heading); gsub(/[^a-z]+/, "-", heading) }
+    /^```/ { file = "readme/" heading "." substr($0, 4) }' "$(dirname "$0")/../README.md"
+}
+
+# Takes one of README.md's pipelines, and prints it with a checkpoint for each record.
+with_every_checkpoint() {
+  grep -q '% 1000 == 0' "$1"
+  sed 's/% 1000 == 0//' "$1"
+}

@@ -2,12 +2,6 @@
 # Runs README.md's pipelines for holes, with an exporter that dies once, after any of its bytes.
 . "$(dirname "$0")/helpers.sh"
 
-readme=$(dirname "$0")/../README.md
-recipe_under() {
-  sed -n "/^### $1/,\$p" "$readme" |
-    awk '/^```$/ { exit } is_inside { print } /^```bash$/ { is_inside = 1 }'
-}
-
 # An offset that's cut short may be an earlier record's, an earlier hole or a new one.
 printf '2 a=5\n3 a=1234\n25 a=7\n47 a=89\n480 a=1\n5000000000 a=22\n' > source
 
@@ -30,12 +24,10 @@ check() {
   for name in $names; do sed "s/^/$name /" source; done | tr ' ' '\t' | expect_records "$1"
 }
 
-for heading in Holes 'Slow exporters'; do
-  recipe_under "$heading" > replay.sh
+extract_readme
+for pipeline in readme/holes.bash readme/slow-exporters.bash; do
+  cp $pipeline replay.sh
   check out
-
-  # Again, with a checkpoint for each record.
-  grep -q '% 1000 == 0' replay.sh
-  sed -i 's/% 1000 == 0//' replay.sh
+  with_every_checkpoint $pipeline > replay.sh
   check checkpointed
 done

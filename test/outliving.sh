@@ -43,16 +43,13 @@ written() { for offset in $2; do printf '%s\t%s\tv%s\n' "$1" "$offset" "$offset"
   written short 0
 } | expect_records late
 
-# The shell exits a moment before the filter, which is in a process group of its own.
-cat > substituted.sh <<'END'
+# The shell exits a moment before the filter, which is in a process group of its own. The filter is
+# the awk of README.md's pipeline for holes.
+extract_readme
+pipeline=$(cat readme/holes.bash)
+cat > substituted.sh <<END
 set -o pipefail
-seq "$BACKFILL_FROM" "$BACKFILL_END" | gzip > >(zcat | timeout 600 awk \
-  -v name="$BACKFILL_PARTITION" -v due="$BACKFILL_FROM" -v end="$BACKFILL_END" '
-    $1 > due { printf "empty %s %.0f %.0f\n", name, due, $1 - 1 }
-    NR % 1000 == 0 { print "checkpoint", name, $1 }
-    { print "record", name, $0 }
-    $1 >= due { due = $1 + 1 }
-    END { if (due <= end) printf "empty %s %.0f %.0f\n", name, due, end }')
+seq "\$BACKFILL_FROM" "\$BACKFILL_END" | gzip > >(zcat | timeout 600 awk${pipeline#*awk})
 END
 for name in $(seq -f p%g 10 49); do partition "$name" 0 99999 'bash substituted.sh'; done | write_plan
 backfill --out substituted --max-restarts 0

@@ -20,13 +20,9 @@ sh export.sh "$BACKFILL_FROM" | while read -r line || [ -n "$line" ]; do
 done
 END
 
-# This is README.md's, with a checkpoint for each record.
-cat > pipefail.sh <<'END'
-set -o pipefail
-sh export.sh "$BACKFILL_FROM" "$BACKFILL_END" | awk -v name="$BACKFILL_PARTITION" '
-  { print "checkpoint", name, $1 }
-  { print "record", name, $0 }'
-END
+# This one doesn't.
+extract_readme
+with_every_checkpoint readme/pipelines.bash > pipefail.sh
 
 # The plain one is safe only up to its end record.
 names="$(seq -f plain-%g 0 "$(head -n 2 source | wc -c)") $(seq -f pipefail-%g 0 "$(wc -c < source)")"

@@ -2,12 +2,10 @@
 # Runs each pipeline in README.md on payloads with every byte, and checks that they arrive unchanged.
 . "$(dirname "$0")/helpers.sh"
 
-readme=$(dirname "$0")/../README.md
-awk '/^```$/ { file = "" } file { print > file } /^```bash$/ { file = "recipe-" ++count }' "$readme"
+extract_readme
 
 # The one for slow exporters may also be used without its lines for holes.
-slow=$(grep -l perl recipe-*)
-grep -v 'print "empty' "$slow" > recipe-dense
+grep -v 'print "empty' readme/slow-exporters.bash > readme/slow-and-dense.bash
 
 # Each byte comes alone, and at the start, middle and end of a payload. One is longer than a pipe.
 {
@@ -22,7 +20,7 @@ seq 0 $((count - 1)) | paste -d ' ' - payloads > source
 seq 0 $((count - 1)) | sed 's/^/a\t/' | paste - payloads > expected
 echo 'cat source' > export.sh
 
-# Takes a recipe, and any options.
+# Takes a pipeline, and any options.
 check() {
   echo "checking $1"
   partition a 0 $((count - 1)) "bash $1" | write_plan
@@ -33,9 +31,9 @@ check() {
 }
 
 for locale in C C.UTF-8; do
-  for recipe in recipe-*; do LC_ALL=$locale check "$recipe"; done
+  for pipeline in readme/*.bash; do LC_ALL=$locale check "$pipeline"; done
 done
 
 # This exporter stalls unless the filter passes on its first two lines at once.
 echo 'head -n 2 source; until [ -s out/records.tsv ]; do sleep 0.1; done; tail -n +3 source' > export.sh
-for recipe in "$slow" recipe-dense; do check "$recipe" --stall-timeout 10s; done
+for pipeline in readme/slow-*.bash; do check "$pipeline" --stall-timeout 10s; done
