@@ -2,7 +2,7 @@
 import runtime
 
 // A child has two pipes, and the runtime takes three descriptors to watch it and its tree.
-// test/every_file_limit.sh fails if this is too low.
+// test/limit_open_files_each.sh fails if this is too low.
 const per_child = 5
 
 // Saving checkpoints takes three, and starting a child takes two more than it keeps, but those

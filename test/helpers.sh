@@ -1,4 +1,13 @@
 # What the scripts in this folder share. Each starts in an empty folder, with the tool in $PROGRAM.
+#
+# A script's name begins with its topic:
+#   child_ending  how one child ends, and what becomes of its processes and of what they print
+#   run_ending    how a whole run ends early
+#   restart       when a partition gets another child
+#   stall         when a child has stalled
+#   limit         the limits on jobs, lines and open files
+#   pipeline      replay commands that are pipelines, including README.md's
+#   scale         the largest runs
 set -eu
 
 # Takes a partition's name, start, end and command, and prints its entry for `write_plan`.
