@@ -3,6 +3,7 @@
 # A script's name begins with its topic:
 #   child_ending  how one child ends, and what becomes of its processes and of what they print
 #   run_ending    how a whole run ends early
+#   run_again     what a later run makes of the output folder
 #   restart       when a partition gets another child
 #   stall         when a child has stalled
 #   limit         the limits on jobs, lines and open files
