@@ -3,25 +3,28 @@ import exec { Script, ScriptStep }
 import tasks
 import unix { SignalKind }
 import server/scenarios { CommandResult, read_file, run_command, set_disk_fault, write_file }
+import ./helpers { next_child, plan_json, records, resumed_from, same_range, written }
 
 with scenarios
 
 fn with_tool(scene: fn()) { scenarios.run(main, autostart: false, scene) }
 
-// Each partition has the offsets 10 to `end`.
-fn write_plan(names: [Str], end: Int = 12) {
-  entries =
-    names.map(name => "\{\"name\":\"{name}\",\"start\":10,\"end\":{end},\"command\":\"{name}\"}")
-  write_file("plan.json", "\{\"partitions\":[{entries.join(",")}]}")
+// The same, where each child is a call of `replay` in place of a script.
+fn with_tool_and_children(replay: fn(Assignment) -> u8, scene: fn()) {
+  scenarios.run(main, autostart: false, other_programs: _ => replay(read_assignment()), scene)
 }
 
-fn records(name: Str, offsets: [Int]) -> ScriptStep {
-  :stdout(offsets.map(offset => "record {name} {offset} v{offset}\n").join(""))
+// What the tool tells a child.
+data Assignment { name: Text, from: Int, end: Int }
+
+fn read_assignment() -> Assignment {
+  name = Env.get("BACKFILL_PARTITION") else panic("a child is told its partition")
+  from = Env.get("BACKFILL_FROM")?.to_int() else panic("a child is told where to begin")
+  end = Env.get("BACKFILL_END")?.to_int() else panic("a child is told where to end")
+  Assignment { name: "{name}", from, end }
 }
 
-fn next_child(name: Str, steps: List<ScriptStep>, code: Int = 0) {
-  Exec.register_once("sh", Script { steps, code }, [name])
-}
+fn write_plan(partitions: [(Str, Int, Int)]) { write_file("plan.json", plan_json(partitions)) }
 
 fn unvouched(name: Str, offset: Int) -> Text {
   "\"dropped a record that wasn't vouched for\",\"partition\":\"{name}\",\"offset\":{offset}}"
@@ -29,11 +32,11 @@ fn unvouched(name: Str, offset: Int) -> Text {
 
 test "each partition is reported as complete, retried or abandoned" {
   with_tool(() => {
-    write_plan(["a", "b", "c"])
-    next_child("a", [records("a", [10, 11, 12])])
-    next_child("b", [records("b", [10, 11, 12])], code: 1)
-    next_child("b", [records("b", [10, 11, 12])])
-    for _ in 0..2 { next_child("c", [records("c", [10, 11])], code: 5) }
+    write_plan(same_range(["a", "b", "c"], 10, 12))
+    next_child("a", [records("a", 10, 12)])
+    next_child("b", [records("b", 10, 12)], code: 1)
+    next_child("b", [records("b", 10, 12)])
+    for _ in 0..2 { next_child("c", [records("c", 10, 11)], code: 5) }
 
     result = run_command("plan.json --out out --jobs 1 --max-restarts 1 --restart-delay 0s")
     expect result.exit_code == 1
@@ -46,7 +49,7 @@ test "each partition is reported as complete, retried or abandoned" {
       """
     expect result.stderr.contains(`"msg":"dropped a duplicate","partition":"b","offset":11}`)
     expect read_file("out/records.tsv")
-      == "a\t10\tv10\na\t11\tv11\na\t12\tv12\nb\t10\tv10\nb\t11\tv11\nb\t12\tv12\nc\t10\tv10\n"
+      == written("a", 10, 12) + written("b", 10, 12) + written("c", 10, 10)
   })
 }
 
@@ -65,13 +68,13 @@ fn refused(message: Str) -> CommandResult {
 test "a bad plan or option starts nothing" {
   with_tool(() => {
     expect run_command("plan.json --out out") == refused(`"plan.json": no such file or folder`)
-    write_plan(["a", "a"])
+    write_plan(same_range(["a", "a"], 10, 12))
     expect run_command("plan.json --out out")
       == refused(`plan.json: the partition a is listed twice`)
-    write_plan(["a"], end: 9)
+    write_plan([("a", 10, 9)])
     expect run_command("plan.json --out out")
       == refused(`plan.json: "partitions[0]": its start is after its end`)
-    write_plan(["a"])
+    write_plan([("a", 10, 12)])
     for option in ["--jobs 0", "--max-restarts -1", "--restart-delay -1s", "--stall-timeout 0s"] {
       expect run_command("plan.json --out out {option}").exit_code == 2
     }
@@ -92,7 +95,7 @@ test "the options and their defaults set the limit on children, the restarts and
     ("--max-restarts 0", 4, 5, 2 * 60),
   )
   with_tool(() => {
-    write_plan(["a", "b", "c", "d", "e"])
+    write_plan(same_range(["a", "b", "c", "d", "e"], 10, 12))
     Exec.register("sh", Script { steps: [:sleep(1h)] })
     began = Clock.monotonic()
     process = scenarios.start_command("plan.json --out out {options}")
@@ -113,8 +116,8 @@ test "jobs are lowered only if the children that could run don't fit" {
 
 test "a disk that fills up ends the run, and nothing is reported as complete" {
   with_tool(() => {
-    write_plan(["a"])
-    next_child("a", [:sleep(5s), records("a", [10, 11, 12])])
+    write_plan([("a", 10, 12)])
+    next_child("a", [:sleep(5s), records("a", 10, 12)])
     process = scenarios.start_command("plan.json --out out")
     scenarios.wait(1s)
     set_disk_fault(:full)
@@ -126,23 +129,22 @@ test "a disk that fills up ends the run, and nothing is reported as complete" {
 
 test "another run takes up what was abandoned, and repeats nothing" {
   with_tool(() => {
-    write_plan(["a", "b"])
-    next_child("a", [records("a", [10, 11, 12])])
-    next_child("b", [records("b", [10, 11]), :stdout("checkpoint b 11\n")], code: 1)
+    write_plan(same_range(["a", "b"], 10, 12))
+    next_child("a", [records("a", 10, 12)])
+    next_child("b", [records("b", 10, 11), :stdout("checkpoint b 11\n")], code: 1)
     expect run_command("plan.json --out out --jobs 1 --max-restarts 0").exit_code == 1
 
     // A partition is remembered through a run whose plan leaves it out.
-    write_plan(["b"])
-    next_child("b", [records("b", [11, 12])])
+    write_plan([("b", 10, 12)])
+    next_child("b", [records("b", 11, 12)])
     expect run_command("plan.json --out out").exit_code == 0
-    expect Exec.start_settings[2].env.any(it => it.name == "BACKFILL_FROM" and it.value == "11")
+    expect resumed_from("b") == ["10", "11"]
 
-    write_plan(["a", "b"])
+    write_plan(same_range(["a", "b"], 10, 12))
     expect run_command("plan.json --out out").exit_code == 0 and Exec.calls.size == 3
-    expect read_file("out/records.tsv")
-      == "a\t10\tv10\na\t11\tv11\na\t12\tv12\nb\t10\tv10\nb\t11\tv11\nb\t12\tv12\n"
+    expect read_file("out/records.tsv") == written("a", 10, 12) + written("b", 10, 12)
 
-    write_plan(["a"], end: 13)
+    write_plan([("a", 10, 13)])
     expect run_command("plan.json --out out")
       == refused("can't use out: an earlier run replayed a there as offsets 10 to 12")
   })
@@ -150,8 +152,8 @@ test "another run takes up what was abandoned, and repeats nothing" {
 
 test "a run doesn't cut finished records off a file that was edited since the last one" {
   with_tool(() => {
-    write_plan(["a"])
-    next_child("a", [records("a", [10, 11, 12])])
+    write_plan([("a", 10, 12)])
+    next_child("a", [records("a", 10, 12)])
     expect run_command("plan.json --out out").exit_code == 0
 
     edited = each(
@@ -167,13 +169,13 @@ test "a run doesn't cut finished records off a file that was edited since the la
 
 test "of two runs at once on one folder, the second is refused" {
   with_tool(() => {
-    write_plan(["a"])
-    next_child("a", [records("a", [10]), :sleep(5s), records("a", [11, 12])])
+    write_plan([("a", 10, 12)])
+    next_child("a", [records("a", 10, 10), :sleep(5s), records("a", 11, 12)])
     first = scenarios.start_command("plan.json --out out")
     scenarios.wait(500ms)
     expect run_command("plan.json --out out") == refused("can't use out: another run is using it")
     expect first.wait_for_exit(1m) == 0
-    expect read_file("out/records.tsv") == "a\t10\tv10\na\t11\tv11\na\t12\tv12\n"
+    expect read_file("out/records.tsv") == written("a", 10, 12)
   })
 }
 
@@ -185,13 +187,13 @@ fn lines_of(name: Str) -> List<Text> {
 test "whatever fails, another run leaves each record in the output once" {
   with_tool(() => {
     names = ["a", "b"]
-    write_plan(names)
+    write_plan(same_range(names, 10, 12))
     for name in names {
       steps: List<ScriptStep> = [
-        records(name, [10, 11]),
+        records(name, 10, 11),
         :stdout("checkpoint {name} 11\n"),
         :sleep(2s),
-        records(name, [12]),
+        records(name, 12, 12),
       ]
       Exec.register("sh", Script { steps }, [name])
     }
@@ -199,20 +201,14 @@ test "whatever fails, another run leaves each record in the output once" {
     simulate(() => { _ = run_command("plan.json --out out") })
     expect run_command("plan.json --out out").exit_code == 0
     scenarios.power_loss()
-    for name in names {
-      expect lines_of(name) == [10, 11, 12].map(offset => "{name}\t{offset}\tv{offset}")
-    }
-
-    expect read_file("out/records.tsv")?.size == 6 * "a\t10\tv10\n".size
+    expect_whole_output(names, end: 12)
   })
 }
 
 // Stands in for a replay command that sends nothing before BACKFILL_FROM. It's slow enough that
 // checkpoints are saved partway through, both level with the records and behind them.
-fn replay_from_checkpoint() -> u8 {
-  name = Env.get("BACKFILL_PARTITION") else panic("a child is told its partition")
-  from = Env.get("BACKFILL_FROM")?.to_int() else panic("a child is told where to begin")
-  end = Env.get("BACKFILL_END")?.to_int() else panic("a child is told where to end")
+fn replay_from_checkpoint(assignment: Assignment) -> u8 {
+  Assignment { name, from, end } = assignment
   for offset in from..=end {
     if offset % 2 == 0 { Console.print("checkpoint {name} {offset}") }
     _ = tasks.sleep(700ms)
@@ -232,8 +228,8 @@ fn expect_whole_output(names: [Str], end: Int) {
 
 // The second run gets no restarts, so it can't make up for a resume that's too late.
 test "whatever fails, another run resumes early enough for children that send only what's asked" {
-  scenarios.run(main, autostart: false, other_programs: _ => replay_from_checkpoint(), () => {
-    write_plan(["a", "b"], end: 14)
+  with_tool_and_children(replay_from_checkpoint, () => {
+    write_plan(same_range(["a", "b"], 10, 14))
     first = simulate(() => run_command("plan.json --out out"))
     if first.exit_code == 0 { expect_whole_output(["a", "b"], end: 14) }
 
@@ -245,32 +241,35 @@ test "whatever fails, another run resumes early enough for children that send on
 
 type Stop = kill | power_cut
 
+fn run_until(stop: Stop, after: Duration) {
+  _ = scenarios.start_command("plan.json --out out")
+  scenarios.wait(after)
+  match stop {
+    :kill => scenarios.kill()
+    :power_cut => scenarios.power_loss()
+  }
+}
+
 test "after a kill or a power cut at any time, each child resumes at its saved checkpoint" {
   (stop, after) = (each(Stop.all), 250ms * each(1..=13))
-  scenarios.run(main, autostart: false, other_programs: _ => replay_from_checkpoint(), () => {
-    write_plan(["a"], end: 14)
-    _ = scenarios.start_command("plan.json --out out")
-    scenarios.wait(after)
-    match stop {
-      :kill => scenarios.kill()
-      :power_cut => scenarios.power_loss()
-    }
-
+  with_tool_and_children(replay_from_checkpoint, () => {
+    write_plan([("a", 10, 14)])
+    run_until(stop, after)
     expect run_command("plan.json --out out --max-restarts 0").exit_code == 0
     expect_whole_output(["a"], end: 14)
 
     // The checkpoint at 12 comes after 1.4 s, and the save that has it about a second later.
     from = if after < 2400ms { "10" } else { "12" }
-    expect Exec.start_settings[1].env.any(it => it.name == "BACKFILL_FROM" and it.value == from)
+    expect resumed_from("a") == ["10", from]
   })
 }
 
 test "a signal stops the children, and still gets a report and checkpoints" {
   (signal, exit_code) = each((SignalKind.term, 143), (SignalKind.int, 130), (SignalKind.hup, 129))
   with_tool(() => {
-    write_plan(["a", "b", "c"])
-    next_child("a", [records("a", [10, 11, 12])])
-    next_child("b", [records("b", [10, 11]), :stdout("checkpoint b 12\n"), :sleep(1h)])
+    write_plan(same_range(["a", "b", "c"], 10, 12))
+    next_child("a", [records("a", 10, 12)])
+    next_child("b", [records("b", 10, 11), :stdout("checkpoint b 12\n"), :sleep(1h)])
     process = scenarios.start_command("plan.json --out out --jobs 1")
     scenarios.wait(500ms)
     process.signal(signal)
@@ -283,8 +282,8 @@ test "a signal stops the children, and still gets a report and checkpoints" {
 
       """
 
-    next_child("b", [records("b", [12])])
-    next_child("c", [records("c", [10, 11, 12])])
+    next_child("b", [records("b", 12, 12)])
+    next_child("c", [records("c", 10, 12)])
     expect run_command("plan.json --out out").exit_code == 0
     expect lines_of("b") == ["b\t10\tv10", "b\t11\tv11", "b\t12\tv12"]
   })
@@ -304,10 +303,10 @@ test "however a run ends early, each child gets SIGTERM, and SIGKILL 2 s later" 
     ([:term], 2s, 3s, 143),
   )
   with_tool(() => {
-    write_plan(["a", "b", "c"])
+    write_plan(same_range(["a", "b", "c"], 10, 12))
     children: List<(Str, List<ScriptStep>)> = [
       ("a", []),
-      ("b", [:sleep(5s), records("b", [10, 11])]),
+      ("b", [:sleep(5s), records("b", 10, 11)]),
       ("c", [:sleep(7s), :stdout("checkpoint c 10\n")]),
     ]
     for (name, steps) in children {
@@ -337,15 +336,15 @@ test "however a run ends early, each child gets SIGTERM, and SIGKILL 2 s later" 
 test "records that are read as a signal arrives are written, and counted just once" {
   signaled_at = 1ms * each(995..=1005)
   with_tool(() => {
-    write_plan(["a"])
-    next_child("a", [:sleep(1s), records("a", [10, 11]), :sleep(1h)])
+    write_plan([("a", 10, 12)])
+    next_child("a", [:sleep(1s), records("a", 10, 11), :sleep(1h)])
     process = scenarios.start_command("plan.json --out out")
     scenarios.wait(signaled_at)
     process.signal(:term)
     expect process.wait_for_exit(5s) == 143
     expect process.stdout().contains(" {lines_of("a").size}/3 ")
 
-    next_child("a", [records("a", [10, 11, 12])])
+    next_child("a", [records("a", 10, 12)])
     expect run_command("plan.json --out out").exit_code == 0
     expect_whole_output(["a"], end: 12)
   })
@@ -353,8 +352,8 @@ test "records that are read as a signal arrives are written, and counted just on
 
 test "a report that nobody can read isn't a success" {
   with_tool(() => {
-    write_plan(["a"])
-    next_child("a", [:sleep(1s), records("a", [10, 11, 12])])
+    write_plan([("a", 10, 12)])
+    next_child("a", [:sleep(1s), records("a", 10, 12)])
     process = scenarios.start_command("plan.json --out out", has_piped_output: true)
     process.close_output()
     expect process.wait_for_exit(1m) == 3 and process.stderr().contains("the report was lost")
@@ -365,7 +364,7 @@ test "a report that nobody can read isn't a success" {
 test "a record that's cut inside a pipeline is replaced by the whole one, in this run or the next" {
   is_same_run = each(true, false)
   with_tool(() => {
-    write_file("plan.json", `{"partitions":[{"name":"a","start":0,"end":2,"command":"a"}]}`)
+    write_plan([("a", 0, 2)])
     next_child("a", [:stdout("record a 0 amount=5\nrecord a 1 amount=12\n")])
     next_child("a", [:stdout("record a 0 amount=5\nrecord a 1 amount=1234\nrecord a 2 amount=7\n")])
     if is_same_run {
@@ -405,9 +404,9 @@ test "a later record or the very next checkpoint vouches for a record, and no ot
       ("noise", "export failed\n", 0),
       ("torn", "record torn 12 x", 3),
     ]
-    write_plan(children.map(child => child.0), end: 14)
+    write_plan(children.map(child => (child.0, 10, 14)))
     for (name, last_line, code) in children {
-      next_child(name, [records(name, [10, 11]), :stdout(last_line)], code)
+      next_child(name, [records(name, 10, 11), :stdout(last_line)], code)
     }
 
     result = run_command("plan.json --out out --max-restarts 0")
@@ -427,10 +426,10 @@ test "a later record or the very next checkpoint vouches for a record, and no ot
 
 test "a clean exit or a checkpoint past the end vouches for the end record" {
   with_tool(() => {
-    write_plan(["clean", "crash", "marked"], end: 11)
-    next_child("clean", [records("clean", [10, 11])])
-    next_child("crash", [records("crash", [10, 11])], code: 3)
-    next_child("marked", [records("marked", [10, 11]), :stdout("checkpoint marked 12\n")], code: 3)
+    write_plan(same_range(["clean", "crash", "marked"], 10, 11))
+    next_child("clean", [records("clean", 10, 11)])
+    next_child("crash", [records("crash", 10, 11)], code: 3)
+    next_child("marked", [records("marked", 10, 11), :stdout("checkpoint marked 12\n")], code: 3)
     result = run_command("plan.json --out out --max-restarts 0")
     expect result.exit_code == 1 and result.stdout == """
       PARTITION  STATUS     RESTARTS  RECORDS  REASON
@@ -445,8 +444,8 @@ test "a clean exit or a checkpoint past the end vouches for the end record" {
 test "a child that's stopped by a stall or a signal leaves its last record for the next run" {
   is_signaled = each(false, true)
   with_tool(() => {
-    write_plan(["a"])
-    next_child("a", [records("a", [10]), :stdout("record a 11 cut\n"), :sleep(30s)])
+    write_plan([("a", 10, 12)])
+    next_child("a", [records("a", 10, 10), :stdout("record a 11 cut\n"), :sleep(30s)])
     process = scenarios.start_command("plan.json --out out --max-restarts 0 --stall-timeout 2s")
     scenarios.wait(1500ms)
     if is_signaled { process.signal(:term) }
@@ -459,7 +458,7 @@ test "a child that's stopped by a stall or a signal leaves its last record for t
       """
     expect process.stderr().count(unvouched("a", 11)) == 1 and lines_of("a") == ["a\t10\tv10"]
 
-    next_child("a", [records("a", [10, 11, 12])])
+    next_child("a", [records("a", 10, 12)])
     expect run_command("plan.json --out out").exit_code == 0
     expect lines_of("a") == ["a\t10\tv10", "a\t11\tv11", "a\t12\tv12"]
   })
@@ -467,7 +466,7 @@ test "a child that's stopped by a stall or a signal leaves its last record for t
 
 test "a child that prints a line past the limit is restarted, and none of that line is written" {
   with_tool(() => {
-    write_file("plan.json", `{"partitions":[{"name":"a","start":0,"end":2,"command":"a"}]}`)
+    write_plan([("a", 0, 2)])
     next_child("a", [:stdout("record a 0 amount=5\nrecord a 1 amount=1\nrecord a 2 amount=999\n")])
     next_child("a", [:stdout("record a 0 amount=5\nrecord a 1 amount=12\nrecord a 2 amount=77\n")])
     result = run_command("plan.json --out out --max-line-bytes 20 --restart-delay 0s")
@@ -497,13 +496,9 @@ test "the limit counts the bytes of each line of standard output, and a first re
       ("errors", 0, 0, [:stderr("{"x".repeat(40)}\n"), :stdout("record errors 0 x\n")]),
       ("many", 1, 5000, [:stdout(many)]),
     ]
-    var entries = List<Text>()
-    for (name, start, end, steps) in children {
-      entries.push("\{\"name\":\"{name}\",\"start\":{start},\"end\":{end},\"command\":\"{name}\"}")
-      next_child(name, steps)
-    }
+    write_plan(children.map(child => (child.0, child.1, child.2)))
+    for (name, _, _, steps) in children { next_child(name, steps) }
 
-    write_file("plan.json", "\{\"partitions\":[{entries.join(",")}]}")
     result = run_command("plan.json --out out --max-restarts 0 --max-line-bytes 20")
     expect result.exit_code == 1 and result.stdout == """
       PARTITION  STATUS     RESTARTS    RECORDS  REASON
@@ -521,18 +516,6 @@ test "the limit counts the bytes of each line of standard output, and a first re
   })
 }
 
-// Each partition is given as its name, its start and its end.
-fn write_ranges(partitions: [(Str, Int, Int)]) {
-  entries = partitions.map(
-    ((
-      name,
-      start,
-      end,
-    )) => "\{\"name\":\"{name}\",\"start\":{start},\"end\":{end},\"command\":\"{name}\"}"
-  )
-  write_file("plan.json", "\{\"partitions\":[{entries.join(",")}]}")
-}
-
 // The child prints these lines, each with its partition's name after the first word.
 fn next_child_prints(name: Str, lines: [Str], code: Int = 0) {
   printed = lines.map(line => {
@@ -546,7 +529,7 @@ fn next_child_prints(name: Str, lines: [Str], code: Int = 0) {
 test "partitions with holes complete, and the report counts the holes of any run" {
   with_tool(() => {
     largest = 9_223_372_036_854_775_806
-    write_ranges([("holes", 0, 9), ("dense", 0, 1), ("none", 0, largest), ("wide", 10, 19)])
+    write_plan([("holes", 0, 9), ("dense", 0, 1), ("none", 0, largest), ("wide", 10, 19)])
     next_child_prints("holes", [
       "empty 0 1", "record 2 b", "record 3 c", "empty 4 6", "record 7 d", "empty 8 9",
     ])
@@ -565,7 +548,7 @@ test "partitions with holes complete, and the report counts the holes of any run
 
       """
 
-    write_ranges([("holes", 0, 9), ("dense", 0, 1)])
+    write_plan([("holes", 0, 9), ("dense", 0, 1)])
     expect run_command("plan.json --out out").stdout == """
       PARTITION  STATUS    RESTARTS  RECORDS  EMPTY  REASON
       holes      complete         0      3/3      7
@@ -573,7 +556,7 @@ test "partitions with holes complete, and the report counts the holes of any run
 
       """
 
-    write_ranges([("dense", 0, 1)])
+    write_plan([("dense", 0, 1)])
     expect run_command("plan.json --out out").stdout == """
       PARTITION  STATUS    RESTARTS  RECORDS  REASON
       dense      complete         0      2/2
@@ -587,7 +570,7 @@ test "partitions with holes complete, and the report counts the holes of any run
 test "empty offsets count only once they're vouched for, and put off a stall as records do" {
   with_tool(() => {
     names = ["tail", "next", "after", "inside", "ahead", "short", "slow", "stuck"]
-    write_ranges(names.map(name => (name, 0, if name == "slow" { 6 } else { 9 })))
+    write_plan(names.map(name => (name, 0, if name == "slow" { 6 } else { 9 })))
     next_child_prints("tail", ["record 0 x", "record 1 x", "empty 2 9"], code: 3)
     next_child_prints("next", ["record 0 x", "empty 1 4", "record 5 x"], code: 3)
     next_child_prints("after", ["record 0 x", "empty 1 2", "empty 3 4", "checkpoint 5"], code: 3)
@@ -621,7 +604,7 @@ test "empty offsets count only once they're vouched for, and put off a stall as 
 
 test "a bad empty line, or a record that contradicts one, fails the child" {
   with_tool(() => {
-    write_ranges(["gap", "back", "extra", "other", "clash"].map(name => (name, 0, 9)))
+    write_plan(same_range(["gap", "back", "extra", "other", "clash"], 0, 9))
     next_child_prints("gap", ["record 0 x", "record 1 x", "empty 3 9"])
     next_child_prints("back", ["empty 0 4", "empty 5 4", "empty 5 9"])
     next_child_prints("extra", ["empty 0 9 x"])
@@ -642,7 +625,7 @@ test "a bad empty line, or a record that contradicts one, fails the child" {
 
 test "a later child may send records at dropped holes, and can't take back what's written" {
   with_tool(() => {
-    write_ranges([("cut", 0, 5), ("from", 0, 7)])
+    write_plan([("cut", 0, 5), ("from", 0, 7)])
     next_child_prints(
       "cut",
       ["record 0 amount=5", "record 1 amount=6", "record 2 amount=12", "empty 3 5"],
@@ -678,7 +661,7 @@ test "a later child may send records at dropped holes, and can't take back what'
 
 test "another run carries on from the holes, and refuses a record in one" {
   with_tool(() => {
-    write_ranges([("a", 0, 5), ("b", 0, 5)])
+    write_plan([("a", 0, 5), ("b", 0, 5)])
     next_child_prints("a", ["record 0 x", "empty 1 2", "record 3 x", "record 4 x"], code: 3)
     next_child_prints("b", ["record 0 x", "empty 1 2", "record 4 x"])
     first = run_command("plan.json --out out --max-restarts 0")
@@ -689,7 +672,7 @@ test "another run carries on from the holes, and refuses a record in one" {
 
       """
 
-    next_child("a", [records("a", [0, 1, 2, 3, 4, 5])])
+    next_child("a", [records("a", 0, 5)])
     next_child_prints("b", ["record 0 x", "empty 1 2", "record 3 x", "record 4 x", "empty 5 5"])
     second = run_command("plan.json --out out --max-restarts 0")
     expect second.exit_code == 1 and second.stdout == """
@@ -702,10 +685,9 @@ test "another run carries on from the holes, and refuses a record in one" {
 }
 
 // Like `replay_from_checkpoint`, but only 11 and 14 have records.
-fn replay_with_holes() -> u8 {
-  name = Env.get("BACKFILL_PARTITION") else panic("a child is told its partition")
-  from = Env.get("BACKFILL_FROM")?.to_int() else panic("a child is told where to begin")
-  for offset in from..=16 {
+fn replay_with_holes(assignment: Assignment) -> u8 {
+  Assignment { name, from, end } = assignment
+  for offset in from..=end {
     if offset % 3 == 1 { Console.print("checkpoint {name} {offset}") }
     _ = tasks.sleep(500ms)
     Console.print(
@@ -734,8 +716,8 @@ fn expect_rerun_to_finish() {
 }
 
 test "whatever fails, another run leaves each offset written once or counted as empty" {
-  scenarios.run(main, autostart: false, other_programs: _ => replay_with_holes(), () => {
-    write_plan(["a", "b"], end: 16)
+  with_tool_and_children(replay_with_holes, () => {
+    write_plan(same_range(["a", "b"], 10, 16))
     simulate(() => { _ = run_command("plan.json --out out") })
     expect_rerun_to_finish()
   })
@@ -743,25 +725,18 @@ test "whatever fails, another run leaves each offset written once or counted as 
 
 test "after a kill or a power cut at any time, each offset is written once or counted as empty" {
   (stop, after) = (each(Stop.all), 250ms * each(1..=13))
-  scenarios.run(main, autostart: false, other_programs: _ => replay_with_holes(), () => {
-    write_plan(["a", "b"], end: 16)
-    _ = scenarios.start_command("plan.json --out out")
-    scenarios.wait(after)
-    match stop {
-      :kill => scenarios.kill()
-      :power_cut => scenarios.power_loss()
-    }
-
+  with_tool_and_children(replay_with_holes, () => {
+    write_plan(same_range(["a", "b"], 10, 16))
+    run_until(stop, after)
     expect_rerun_to_finish()
   })
 }
 
 // Prints a checkpoint at every hundredth offset, and dies after 105 records.
-fn replay_flakily() -> u8 {
-  name = Env.get("BACKFILL_PARTITION") else panic("a child is told its partition")
-  from = Env.get("BACKFILL_FROM")?.to_int() else panic("a child is told where to begin")
+fn replay_flakily(assignment: Assignment) -> u8 {
+  Assignment { name, from, end } = assignment
   if name == "dead" { return 3 }
-  for offset in from..=999 {
+  for offset in from..=end {
     if offset == from + 105 { return 1 }
     if offset % 100 == 0 { Console.print("checkpoint {name} {offset}") }
     Console.print("record {name} {offset} amount={offset}")
@@ -770,9 +745,9 @@ fn replay_flakily() -> u8 {
   0
 }
 
-test "a flaky replay finishes, while one that delivers nothing is abandoned as soon as ever" {
-  scenarios.run(main, autostart: false, other_programs: _ => replay_flakily(), () => {
-    write_ranges([("flaky", 0, 999), ("dead", 0, 4)])
+test "a flaky replay finishes, while one that delivers nothing is abandoned after 3 restarts" {
+  with_tool_and_children(replay_flakily, () => {
+    write_plan([("flaky", 0, 999), ("dead", 0, 4)])
     result = run_command("plan.json --out out --restart-delay 0s")
     expect result.exit_code == 1 and result.stdout == """
       PARTITION  STATUS     RESTARTS    RECORDS  REASON
@@ -786,8 +761,8 @@ test "a flaky replay finishes, while one that delivers nothing is abandoned as s
 }
 
 test "with no restarts allowed, headway earns none" {
-  scenarios.run(main, autostart: false, other_programs: _ => replay_flakily(), () => {
-    write_ranges([("flaky", 0, 999)])
+  with_tool_and_children(replay_flakily, () => {
+    write_plan([("flaky", 0, 999)])
     result = run_command("plan.json --out out --restart-delay 0s --max-restarts 0")
     expect result.exit_code == 1 and result.stdout == """
       PARTITION  STATUS     RESTARTS   RECORDS  REASON
@@ -814,7 +789,7 @@ fn next_children_step(name: Str, end: Int, steps: Str) {
 
 test "each partition has its own count of restarts in a row, which begins at 0 in each run" {
   with_tool(() => {
-    write_ranges([("first", 0, 5), ("third", 0, 3), ("fourth", 0, 5), ("fifth", 0, 1)])
+    write_plan([("first", 0, 5), ("third", 0, 3), ("fourth", 0, 5), ("fifth", 0, 1)])
     next_children_step("first", 5, "ok no no no no ok no no ok")
     next_children_step("third", 3, "no no ok no no no ok")
     next_children_step("fourth", 5, "no no no ok no no ok no no ok")
@@ -844,7 +819,7 @@ test "each partition has its own count of restarts in a row, which begins at 0 i
 // Each child prints the records from 0 to one of `lasts`. Only the one that reaches 9 exits with 0.
 fn next_children_begin_again(name: Str, lasts: [Int]) {
   for last in lasts {
-    next_child(name, [records(name, List.filled_by(last + 1, at => at))], code: Int(last != 9))
+    next_child(name, [records(name, 0, last)], code: Int(last != 9))
   }
 }
 
@@ -856,14 +831,14 @@ test "headway counts however the child fails, and needs no checkpoint" {
       ("junk", :stdout("junk\n"), 0),
       ("early", :sleep(0s), 0),
     ]
-    write_ranges(ways.map(way => (way.0, 10, 13)) + [("again", 0, 9)])
+    write_plan(ways.map(way => (way.0, 10, 13)) + [("again", 0, 9)])
     for (name, last_step, code) in ways {
       for from in 10..13 {
         checkpoint = ScriptStep.stdout("checkpoint {name} {from + 1}\n")
-        next_child(name, [records(name, [from]), checkpoint, last_step], code)
+        next_child(name, [records(name, from, from), checkpoint, last_step], code)
       }
 
-      next_child(name, [records(name, [13])])
+      next_child(name, [records(name, 13, 13)])
     }
 
     next_children_begin_again("again", [1, 3, 5, 7, 9])
@@ -883,7 +858,7 @@ test "headway counts however the child fails, and needs no checkpoint" {
 
 test "headway takes a checkpoint that's used or a record past the start, before any bad line" {
   with_tool(() => {
-    write_ranges([("holes", 0, 59), ("tail", 5, 9), ("one", 5, 9), ("after", 5, 9)])
+    write_plan([("holes", 0, 59), ("tail", 5, 9), ("one", 5, 9), ("after", 5, 9)])
     for from in 0..60 by 10 {
       lines = ["empty {from} {from + 9}", "checkpoint {from + 10}"]
       next_child_prints("holes", lines, code: Int(from != 50))
@@ -897,7 +872,7 @@ test "headway takes a checkpoint that's used or a record past the start, before 
     for _ in 0..4 {
       next_child_prints("tail", ["empty 5 9"], code: 3)
       next_child_prints("one", ["checkpoint 5", "record 5 x"], code: 3)
-      next_child("after", [:stdout("junk\n"), records("after", [5, 6])])
+      next_child("after", [:stdout("junk\n"), records("after", 5, 6)])
     }
 
     result = run_command("plan.json --out out --restart-delay 0s --max-restarts 2")
@@ -914,7 +889,7 @@ test "headway takes a checkpoint that's used or a record past the start, before 
 
 test "it doesn't matter to headway how far an earlier run got" {
   with_tool(() => {
-    write_ranges([("a", 0, 9)])
+    write_plan([("a", 0, 9)])
     next_children_begin_again("a", [8, 1, 3, 5, 7, 9])
     expect run_command("plan.json --out out --max-restarts 0").exit_code == 1
     expect run_command("plan.json --out out --max-restarts 1").stdout == """
@@ -927,7 +902,7 @@ test "it doesn't matter to headway how far an earlier run got" {
 
 test "a rising checkpoint that's ignored, or a growing hole that isn't vouched for, isn't headway" {
   with_tool(() => {
-    write_ranges([
+    write_plan([
       ("ahead", 0, 99),
       ("unvouched", 0, 99),
       ("both", 0, 99),
@@ -938,7 +913,7 @@ test "a rising checkpoint that's ignored, or a growing hole that isn't vouched f
       next_child_prints("ahead", ["checkpoint {child}"], code: 1)
       next_child_prints("unvouched", ["record 0 x", "record 1 x", "empty 2 {child + 1}"], code: 1)
       next_child_prints("both", ["record 0 x", "record 1 x", "checkpoint {child + 10}"], code: 1)
-      further = records("further", List.filled_by(child + 1, at => at))
+      further = records("further", 0, child)
       next_child("further", [:stdout("checkpoint further 9\n"), further], code: Int(child != 9))
       moves = ["empty {child - 1} {child - 1}", "checkpoint {child}"]
       next_child_prints("moves", moves, code: Int(child != 10))

@@ -5,6 +5,7 @@ import net
 import sim
 import sockets { FakeSignals }
 import system { FakeDisk, FakeLog }
+import ./helpers { next_child, plan_json, records, resumed_from, same_range, written }
 import ./output { Output }
 
 shared type FakeOutput { text: Text = "", delay_ms: Int = 0, append_ms: Int = 0 }
@@ -29,45 +30,25 @@ with Exec, Scripts = FakeExec.new(),
   Log = FakeLog.new(),
   Output = FakeOutput {}
 
+fn run_plan(partitions: [(Str, Int, Int)], options: Options) -> List<Outcome> {
+  listed = plan.parse(plan_json(partitions))
+  run(listed, listed.resume(Map()), options)
+}
+
 // Replays offsets 0 to 3 of each partition.
 fn replay(names: [Str], jobs: schedule.Jobs = 2, max_line_bytes: Limit = 250_000) -> List<Outcome> {
-  entries = names.map(name => "\{\"name\":\"{name}\",\"start\":0,\"end\":3,\"command\":\"{name}\"}")
-  listed = plan.parse("\{\"partitions\":[{entries.join(",")}]}")
-  run(listed, listed.resume(Map()), Options {
+  run_plan(same_range(names, 0, 3), Options {
     policy: Policy { jobs, max_restarts: 2, restart_delay: 5s },
     stall_timeout: 30s,
     max_line_bytes,
   })
 }
 
-fn next_child(name: Str, steps: List<ScriptStep>, code: Int = 0) {
-  Exec.register_once("sh", Script { steps, code }, [name])
-}
-
-fn records(name: Str, first: Int, last: Int) -> ScriptStep {
-  :stdout(
-    List.filled_by(last - first + 1, i => "record {name} {first + i} v{first + i}\n").join("")
-  )
-}
-
-fn whole(name: Str) -> Text {
-  [0, 1, 2, 3].map(offset => "{name}\t{offset}\tv{offset}\n").join("")
-}
-
-fn variable(start: exec.Start, name: Str) -> Text {
-  (start.env.first_where(it => it.name == name) else panic("the child has no {name}")).value
-}
-
-fn resumed_from(name: Str) -> List<Text> {
-  starts = Exec.start_settings.filter(start => variable(start, "BACKFILL_PARTITION") == name)
-  starts.map(start => variable(start, "BACKFILL_FROM"))
-}
-
 test "a crashed child is restarted from its checkpoint, and its repeats are dropped and logged" {
   next_child("a", [records("a", 0, 0), :stdout("checkpoint a 1\n"), records("a", 1, 2)], code: 7)
   next_child("a", [records("a", 1, 3)])
   expect replay(["a"]) is [Outcome { restarts: 1, failure: none, .. }]
-  expect Output.text == whole("a") and resumed_from("a") == ["0", "1"]
+  expect Output.text == written("a", 0, 3) and resumed_from("a") == ["0", "1"]
   expect Log.lines == [
     `warn: dropped a record that wasn't vouched for partition="a" offset=2`,
     `warn: the child failed partition="a" reason="exited with code 7"`,
@@ -107,7 +88,7 @@ test "a line may come in pieces, but one that's never ended isn't written" {
   )
   next_child("a", [records("a", 0, 3)])
   expect replay(["a"]) is [Outcome { restarts: 1, failure: none, .. }]
-  expect Output.text == whole("a")
+  expect Output.text == written("a", 0, 3)
 }
 
 type PieceSize = Int where 1 <= it <= 40
@@ -178,7 +159,7 @@ test "a line is used just if its bytes are within the limit, however they arrive
   failure = replay(["a"], max_line_bytes: limit)[0].failure.map(failure => "{failure}")
 
   // The record before a line that isn't read has nothing to vouch for it.
-  (written, reason): (Int, Text?) = if lines.find_where(line => line.size > limit) is some(at) {
+  (count, reason): (Int, Text?) = if lines.find_where(line => line.size > limit) is some(at) {
     (max(at - 1, 0), "printed a line longer than {limit} bytes")
   } else if is_last_line_ended {
     (4, none)
@@ -187,13 +168,13 @@ test "a line is used just if its bytes are within the limit, however they arrive
   }
 
   expect failure == reason
-  expect Output.text == List.filled_by(written, at => "a\t{at}\t{payloads[at]}\n").join("")
+  expect Output.text == List.filled_by(count, at => "a\t{at}\t{payloads[at]}\n").join("")
 }
 
 test "a record outside the range and an early checkpoint are logged, and do no harm" {
   next_child("a", [:stdout("checkpoint a 2\n"), records("a", 0, 4)])
   expect replay(["a"]) is [Outcome { restarts: 0, failure: none, .. }]
-  expect Output.text == whole("a")
+  expect Output.text == written("a", 0, 3)
   expect Log.lines == [
     `warn: ignored a checkpoint that's ahead of its records partition="a" offset=2`,
     `debug: dropped a record outside the range partition="a" offset=4`,
@@ -215,7 +196,7 @@ test "a crash after the end offset takes a restart that emits it again" {
   next_child("a", [])
   next_child("a", [records("a", 3, 3)])
   expect replay(["a"]) is [Outcome { restarts: 2, failure: none, .. }]
-  expect Output.text == whole("a") and resumed_from("a") == ["0", "3", "3"]
+  expect Output.text == written("a", 0, 3) and resumed_from("a") == ["0", "3", "3"]
 }
 
 test "a partition that keeps failing is abandoned, and the others go on" {
@@ -225,7 +206,7 @@ test "a partition that keeps failing is abandoned, and the others go on" {
     Outcome { restarts: 2, failure: some(:gap(1, 2)), .. },
     Outcome { restarts: 0, failure: none, .. },
   ]
-  expect Output.text == "a\t0\tv0\n" + whole("b")
+  expect Output.text == "a\t0\tv0\n" + written("b", 0, 3)
   expect Log.lines.has(`error: abandoned partition="a" reason="emitted offset 2 before 1"`)
   expect Log.lines.has(`info: the child's stderr partition="b" text="warming up"`)
 }
@@ -285,7 +266,7 @@ test "moving the checkpoint is headway, however far an earlier child got" {
   for to in 1..=3 { next_child("a", [:stdout("checkpoint a {to}\n")], code: 1) }
   next_child("a", [records("a", 3, 3)])
   expect replay(["a"]) is [Outcome { restarts: 4, failure: none, .. }]
-  expect Output.text == whole("a") and resumed_from("a") == ["0", "0", "1", "2", "3"]
+  expect Output.text == written("a", 0, 3) and resumed_from("a") == ["0", "0", "1", "2", "3"]
 }
 
 test "a shell that can't start counts as a failed child" {
@@ -315,7 +296,7 @@ test "a stalled child is stopped and restarted, and killed if it won't stop" {
   began = Clock.monotonic()
   expect replay(["a"]) is [Outcome { restarts: 1, failure: none, .. }]
   expect (Clock.monotonic() - began).seconds() == seconds
-  expect Output.text == whole("a") and resumed_from("a") == ["0", "2"]
+  expect Output.text == written("a", 0, 3) and resumed_from("a") == ["0", "2"]
   expect Log.lines.has(`warn: the child failed partition="a" reason="stalled"`)
 }
 
@@ -400,7 +381,7 @@ test "a slow child hasn't stalled, even while it repeats what's written" {
 test "a record puts off a stall as it arrives, before it's vouched for" {
   next_child("a", [:sleep(29s), records("a", 0, 0), :sleep(29s), records("a", 1, 3), :sleep(29s)])
   expect replay(["a"]) is [Outcome { restarts: 0, failure: none, .. }]
-  expect Output.text == whole("a")
+  expect Output.text == written("a", 0, 3)
 }
 
 test "a slow disk doesn't make a healthy child look stalled" {
@@ -467,17 +448,16 @@ fn pipefuls(count: Pipefuls) -> Text { "x".repeat(count * 65_536) }
 fn replay_under(load: Load, steps: List<ScriptStep>) -> Failure? {
   Output.append_ms = load.append_ms
   next_child("a", steps)
-  var entries: List<Text> = [`{"name":"a","start":0,"end":1,"command":"a"}`]
-  for other in 0..load.others {
-    name = "b{other}"
-    entries.push("\{\"name\":\"{name}\",\"start\":0,\"end\":199,\"command\":\"{name}\"}")
+  others = List.filled_by(load.others, other => "b{other}")
+  var partitions: List<(Str, Int, Int)> = [("a", 0, 1)]
+  for name in others {
+    partitions.push((name, 0, 199))
     var busy = List<ScriptStep>()
     for offset in 0..200 { busy.extend([records(name, offset, offset), :sleep(100ms)]) }
     next_child(name, busy)
   }
 
-  listed = plan.parse("\{\"partitions\":[{entries.join(",")}]}")
-  outcomes = run(listed, listed.resume(Map()), Options {
+  outcomes = run_plan(partitions, Options {
     policy: Policy { jobs: 5, max_restarts: 0, restart_delay: 0s },
     stall_timeout: 2s,
     max_line_bytes: 16 << 20,
@@ -722,16 +702,15 @@ test "two partitions side by side match a model, however their children behave" 
     Outcome { name, progress, restarts, failure } = outcomes[index]
     expect (failure is none) == expected.is_finished and restarts + 1 == expected.resumed_from.size
     expect resumed_from(name) == expected.resumed_from
-    var written = List<Text>()
+    var lines = List<Text>()
     for offset, slot in expected.settled {
-      if slot is :written(payload) { written.push("{name}\t{offset}\t{payload}") }
+      if slot is :written(payload) { lines.push("{name}\t{offset}\t{payload}") }
       expect progress.holes.contains(offset) == (slot is :hole)
     }
 
-    expect Output.text.lines().filter(line => line.starts_with(name)).join("\n")
-      == written.join("\n")
+    expect Output.text.lines().filter(line => line.starts_with(name)).join("\n") == lines.join("\n")
     expect progress.next == expected.settled.size
-    expect progress.holes.count == expected.settled.size - written.size
+    expect progress.holes.count == expected.settled.size - lines.size
     expect logged_empty_offsets(name) == expected.unvouched_empty
     expect logged_offsets("warn: dropped a record that wasn't vouched for", name)
       == expected.unvouched
@@ -768,5 +747,5 @@ test "wherever a pipeline's exporter dies, the output has each record once and w
   next_child("a", steps, code: if ending is :clean { 0 } else { 1 })
   next_child("a", [records("a", 0, 3)])
   expect replay(["a"]) is [Outcome { failure: none, .. }]
-  expect Output.text == whole("a")
+  expect Output.text == written("a", 0, 3)
 }
