@@ -6,6 +6,7 @@ import sim
 import sockets { FakeSignals }
 import system { FakeDisk, FakeLog }
 import ./helpers { next_child, plan_json, records, resumed_from, same_range, written }
+import ./model { Ending, Life }
 import ./output { Output }
 
 shared type FakeOutput { text: Text = "", delay_ms: Int = 0, append_ms: Int = 0 }
@@ -531,149 +532,6 @@ test "all that's held is dropped and logged when a run is interrupted" {
   ]
 }
 
-// A generated child prints runs of records and holes, which may repeat, skip or pass the end.
-type Near = Int where 0 <= it <= 4
-
-type Printed =
-  | records_from(Near)
-  | holes_among_records(from: Near, is_empty: [Bool; 4])
-  | line(Line)
-
-type Line = record(Near) | checkpoint(Near) | empty(first: Near, last: Near) | bad(BadLine)
-type BadLine = unreadable | other_partition | too_long
-type Ending = clean | crash | torn_line | hang
-data Life { printed: List<Printed>, ending: Ending }
-
-const model_line_limit = 30
-
-fn Life.lines(self) -> List<Line> {
-  var lines = List<Line>()
-  for item in @printed {
-    match item {
-      :records_from(first) => for offset in first..=3 { lines.push(:record(offset)) }
-      :holes_among_records(first, is_empty) => for offset in first..=3 {
-        lines.push(if is_empty[offset] { :empty(offset, offset) } else { :record(offset) })
-      }
-      :line(line) => lines.push(line)
-    }
-  }
-
-  lines
-}
-
-// A payload says which child sent it, and on which line.
-fn Life.register(self, name: Str, child: Int) {
-  var steps = List<ScriptStep>()
-  for at, line in @lines() {
-    steps.push(match line {
-      :record(offset) => :stdout("record {name} {offset} {child}.{at}\n")
-      :checkpoint(offset) => :stdout("checkpoint {name} {offset}\n")
-      :empty(first, last) => :stdout("empty {name} {first} {last}\n")
-      :bad(:unreadable) => :stdout("export failed\n")
-      :bad(:other_partition) => :stdout("record other 0 v\n")
-      :bad(:too_long) => :stdout("record {name} 0 ".pad_end(model_line_limit + 1) + "\n")
-    })
-
-    steps.push(:sleep(10ms))
-  }
-
-  if @ending is :torn_line { steps.push(:stdout("record {name} 3 v")) }
-  if @ending is :hang { steps.push(:sleep(1h)) }
-  next_child(name, steps, code: if @ending is :clean { 0 } else { 1 })
-}
-
-type Slot = written(payload: Text) | hole
-
-// What the spec asks for, given the children that a partition would get. It keeps every offset.
-data Model {
-  settled: List<Slot> = [],  // by offset
-  held: List<Slot> = [],     // for the offsets that come next
-  checkpoint: Int = 0,
-  has_emitted_end: Bool = false,
-  printed: List<Int> = [],  // the offsets of the good record lines of all the children so far
-  unvouched: List<Int> = [],
-  unvouched_empty: List<Int> = [],
-  duplicates: List<Int> = [],
-  resumed_from: List<Text> = [],
-  is_finished: Bool = false,
-}
-
-fn Model.vouch_below(edit self, offset: Int) {
-  while not @held.is_empty() and @settled.size < offset { @settled.push(@held.remove(0)) }
-}
-
-// Returns false if it's a bad line.
-fn Model.read(edit self, line: Line, payload: Str) -> Bool {
-  known = @settled + @held
-  match line {
-    :record(offset) => {
-      if known.get(offset) == :hole { return false }
-      @vouch_below(known.size)
-      if offset > known.size { return false }
-      if offset < known.size { @duplicates.push(offset) }
-      if offset == known.size and offset <= 3 { @held.push(:written(payload)) }
-      if offset == 3 { @has_emitted_end = true }
-    }
-    :checkpoint(named) => {
-      if named <= known.size { @vouch_below(named) }
-      if named <= min(@settled.size, 3) { @checkpoint = max(@checkpoint, named) }
-    }
-    :empty(first, last) => {
-      if first > last or first > known.size { return false }
-      for offset in first..=last {
-        if known.size <= offset <= 3 { @held.push(:hole) }
-        if offset == 3 { @has_emitted_end = true }
-      }
-    }
-    :bad(_) => return false
-  }
-
-  true
-}
-
-fn Model.drop_held(edit self) {
-  for at, slot in replace(edit @held, []) {
-    match slot {
-      :written(_) => @unvouched.push(@settled.size + at)
-      :hole => @unvouched_empty.push(@settled.size + at)
-    }
-  }
-}
-
-// Any children after those in `lives` can't start.
-fn model(lives: [Life]) -> Model {
-  var expected = Model {}, restarts_in_a_row = 0
-  loop {
-    child = expected.resumed_from.size
-    life = lives.get(child) else Life { printed: [], ending: :crash }
-    from = expected.checkpoint
-    earlier = copy expected.printed
-    expected.resumed_from.push("{from}")
-    expected.has_emitted_end = false
-    var has_behaved = true, has_new_record = false
-    for at, line in life.lines() {
-      has_behaved = expected.read(line, "{child}.{at}")
-      if not has_behaved { break }
-      :record(offset) = line else continue
-      if offset > from and earlier.all(other => offset > other) { has_new_record = true }
-      expected.printed.push(offset)
-    }
-
-    expected.is_finished = expected.has_emitted_end and has_behaved and life.ending is :clean
-    if expected.is_finished {
-      expected.vouch_below(4)
-      break
-    }
-
-    expected.drop_held()
-    if expected.checkpoint != from or has_new_record { restarts_in_a_row = 0 }
-    if restarts_in_a_row == 2 { break }
-    restarts_in_a_row += 1
-  }
-
-  expected
-}
-
 fn logged_offsets(message: Str, name: Str) -> List<Int> {
   prefix = "{message} partition=\"{name}\" offset="
   Log.lines.filter_map(line => (try line.strip_prefix(prefix)).to_int())
@@ -697,8 +555,8 @@ test "two partitions side by side match a model, however their children behave" 
 ) {
   for child, life in first { life.register("a", child) }
   for child, life in second { life.register("b", child) }
-  outcomes = replay(["a", "b"], max_line_bytes: model_line_limit)
-  for index, expected in [model(first), model(second)] {
+  outcomes = replay(["a", "b"], max_line_bytes: model.line_limit)
+  for index, expected in [model.predict(first), model.predict(second)] {
     Outcome { name, progress, restarts, failure } = outcomes[index]
     expect (failure is none) == expected.is_finished and restarts + 1 == expected.resumed_from.size
     expect resumed_from(name) == expected.resumed_from
