@@ -7,12 +7,63 @@ import ./helpers { next_child, plan_json, records, resumed_from, same_range, wri
 
 with scenarios
 
+// ---- Helpers that run the tool ----
+
 fn with_tool(scene: fn()) { scenarios.run(main, autostart: false, scene) }
 
 // The same, where each child is a call of `replay` in place of a script.
 fn with_tool_and_children(replay: fn(Assignment) -> u8, scene: fn()) {
   scenarios.run(main, autostart: false, other_programs: _ => replay(read_assignment()), scene)
 }
+
+fn write_plan(partitions: [(Str, Int, Int)]) { write_file("plan.json", plan_json(partitions)) }
+
+type Stop = kill | power_cut
+
+fn run_until(stop: Stop, after: Duration) {
+  _ = scenarios.start_command("plan.json --out out")
+  scenarios.wait(after)
+  match stop {
+    :kill => scenarios.kill()
+    :power_cut => scenarios.power_loss()
+  }
+}
+
+// ---- Helpers that script children ----
+
+// The child prints these lines, each with its partition's name after the first word.
+fn next_child_prints(name: Str, lines: [Str], code: Int = 0) {
+  printed = lines.map(line => {
+    (keyword, rest) = line.cut(' ')
+    "{keyword} {name} {rest else ""}\n"
+  })
+
+  next_child(name, [:stdout(printed.join(""))], code)
+}
+
+// Each "ok" is a child that delivers the next two records, and each "no" one that prints nothing.
+fn next_children_step(name: Str, end: Int, steps: Str) {
+  var from = 0
+  for step in steps.words() {
+    if step == "no" {
+      next_child(name, [], code: 4)
+      continue
+    }
+
+    lines = ["record {from} x", "record {from + 1} x", "checkpoint {from + 2}"]
+    next_child_prints(name, lines, code: if from + 1 == end { 0 } else { 3 })
+    from += 2
+  }
+}
+
+// Each child prints the records from 0 to one of `lasts`. Only the one that reaches 9 exits with 0.
+fn next_children_begin_again(name: Str, lasts: [Int]) {
+  for last in lasts {
+    next_child(name, [records(name, 0, last)], code: Int(last != 9))
+  }
+}
+
+// ---- Replay commands that do as the tool tells them ----
 
 // What the tool tells a child.
 data Assignment { name: Text, from: Int, end: Int }
@@ -24,11 +75,90 @@ fn read_assignment() -> Assignment {
   Assignment { name: "{name}", from, end }
 }
 
-fn write_plan(partitions: [(Str, Int, Int)]) { write_file("plan.json", plan_json(partitions)) }
+// Stands in for a replay command that sends nothing before BACKFILL_FROM. It's slow enough that
+// checkpoints are saved partway through, both level with the records and behind them.
+fn replay_from_checkpoint(assignment: Assignment) -> u8 {
+  Assignment { name, from, end } = assignment
+  for offset in from..=end {
+    if offset % 2 == 0 { Console.print("checkpoint {name} {offset}") }
+    _ = tasks.sleep(700ms)
+    Console.print("record {name} {offset} v{offset}")
+  }
 
+  0
+}
+
+// Like `replay_from_checkpoint`, but only 11 and 14 have records.
+fn replay_with_holes(assignment: Assignment) -> u8 {
+  Assignment { name, from, end } = assignment
+  for offset in from..=end {
+    if offset % 3 == 1 { Console.print("checkpoint {name} {offset}") }
+    _ = tasks.sleep(500ms)
+    Console.print(
+      if offset is 11 | 14 {
+        "record {name} {offset} v{offset}"
+      } else {
+        "empty {name} {offset} {offset}"
+      }
+    )
+  }
+
+  0
+}
+
+// Prints a checkpoint at every hundredth offset, and dies after 105 records.
+fn replay_flakily(assignment: Assignment) -> u8 {
+  Assignment { name, from, end } = assignment
+  if name == "dead" { return 3 }
+  for offset in from..=end {
+    if offset == from + 105 { return 1 }
+    if offset % 100 == 0 { Console.print("checkpoint {name} {offset}") }
+    Console.print("record {name} {offset} amount={offset}")
+  }
+
+  0
+}
+
+// ---- Helpers that check a run ----
+
+fn refused(message: Str) -> CommandResult {
+  CommandResult { exit_code: 2, stderr: "backfill: {message}\n" }
+}
+
+// What's logged for a record that is dropped.
 fn unvouched(name: Str, offset: Int) -> Text {
   "\"dropped a record that wasn't vouched for\",\"partition\":\"{name}\",\"offset\":{offset}}"
 }
+
+fn lines_of(name: Str) -> List<Text> {
+  text = read_file("out/records.tsv") else ""
+  text.lines().filter(line => line.starts_with(name)).map(line => copy line)
+}
+
+// Each partition has just the records from 10 to `end`.
+fn expect_whole_output(names: [Str], end: Int) {
+  for name in names {
+    expect lines_of(name) == List.filled_by(end - 9, at => "{name}\t{10 + at}\tv{10 + at}")
+  }
+
+  expect read_file("out/records.tsv")?.size == names.size * (end - 9) * "a\t10\tv10\n".size
+}
+
+// For the partitions a and b, when their children are `replay_with_holes`.
+fn expect_rerun_to_finish() {
+  result = run_command("plan.json --out out --max-restarts 0")
+  expect result.exit_code == 0 and result.stdout == """
+    PARTITION  STATUS    RESTARTS  RECORDS  EMPTY  REASON
+    a          complete         0      2/2      5
+    b          complete         0      2/2      5
+
+    """
+  scenarios.power_loss()
+  expect lines_of("").sorted() == ["a\t11\tv11", "a\t14\tv14", "b\t11\tv11", "b\t14\tv14"]
+  expect run_command("plan.json --out out").stdout == result.stdout
+}
+
+// ---- The plan, the options and the report ----
 
 test "each partition is reported as complete, retried or abandoned" {
   with_tool(() => {
@@ -59,10 +189,6 @@ test "an empty plan has an empty report" {
     expect run_command("plan.json --out out")
       == CommandResult { stdout: "PARTITION  STATUS  RESTARTS  RECORDS  REASON\n" }
   })
-}
-
-fn refused(message: Str) -> CommandResult {
-  CommandResult { exit_code: 2, stderr: "backfill: {message}\n" }
 }
 
 test "a bad plan or option starts nothing" {
@@ -114,251 +240,7 @@ test "jobs are lowered only if the children that could run don't fit" {
   expect fit_jobs(400, unfinished: 151, room: 150) == 150
 }
 
-test "a disk that fills up ends the run, and nothing is reported as complete" {
-  with_tool(() => {
-    write_plan([("a", 10, 12)])
-    next_child("a", [:sleep(5s), records("a", 10, 12)])
-    process = scenarios.start_command("plan.json --out out")
-    scenarios.wait(1s)
-    set_disk_fault(:full)
-    expect process.wait_for_exit(1m) == 3
-    expect process.stdout() == "" and process.stderr().contains("the output is incomplete")
-    expect process.stderr().count(unvouched("a", 12)) == 1
-  })
-}
-
-test "another run takes up what was abandoned, and repeats nothing" {
-  with_tool(() => {
-    write_plan(same_range(["a", "b"], 10, 12))
-    next_child("a", [records("a", 10, 12)])
-    next_child("b", [records("b", 10, 11), :stdout("checkpoint b 11\n")], code: 1)
-    expect run_command("plan.json --out out --jobs 1 --max-restarts 0").exit_code == 1
-
-    // A partition is remembered through a run whose plan leaves it out.
-    write_plan([("b", 10, 12)])
-    next_child("b", [records("b", 11, 12)])
-    expect run_command("plan.json --out out").exit_code == 0
-    expect resumed_from("b") == ["10", "11"]
-
-    write_plan(same_range(["a", "b"], 10, 12))
-    expect run_command("plan.json --out out").exit_code == 0 and Exec.calls.size == 3
-    expect read_file("out/records.tsv") == written("a", 10, 12) + written("b", 10, 12)
-
-    write_plan([("a", 10, 13)])
-    expect run_command("plan.json --out out")
-      == refused("can't use out: an earlier run replayed a there as offsets 10 to 12")
-  })
-}
-
-test "a run doesn't cut finished records off a file that was edited since the last one" {
-  with_tool(() => {
-    write_plan([("a", 10, 12)])
-    next_child("a", [records("a", 10, 12)])
-    expect run_command("plan.json --out out").exit_code == 0
-
-    edited = each(
-      "partition\toffset\tpayload\na\t10\tv10\na\t11\tv11\na\t12\tv12\n",
-      "a\t10\tcorrected\na\t11\tv11\na\t12\tv12\n",
-    )
-    write_file("out/records.tsv", edited)
-    expect run_command("plan.json --out out")
-      == refused("can't use out: its records.tsv has changed since checkpoints.json was saved")
-    expect read_file("out/records.tsv") == edited
-  })
-}
-
-test "of two runs at once on one folder, the second is refused" {
-  with_tool(() => {
-    write_plan([("a", 10, 12)])
-    next_child("a", [records("a", 10, 10), :sleep(5s), records("a", 11, 12)])
-    first = scenarios.start_command("plan.json --out out")
-    scenarios.wait(500ms)
-    expect run_command("plan.json --out out") == refused("can't use out: another run is using it")
-    expect first.wait_for_exit(1m) == 0
-    expect read_file("out/records.tsv") == written("a", 10, 12)
-  })
-}
-
-fn lines_of(name: Str) -> List<Text> {
-  text = read_file("out/records.tsv") else ""
-  text.lines().filter(line => line.starts_with(name)).map(line => copy line)
-}
-
-test "whatever fails, another run leaves each record in the output once" {
-  with_tool(() => {
-    names = ["a", "b"]
-    write_plan(same_range(names, 10, 12))
-    for name in names {
-      steps: List<ScriptStep> = [
-        records(name, 10, 11),
-        :stdout("checkpoint {name} 11\n"),
-        :sleep(2s),
-        records(name, 12, 12),
-      ]
-      Exec.register("sh", Script { steps }, [name])
-    }
-
-    simulate(() => { _ = run_command("plan.json --out out") })
-    expect run_command("plan.json --out out").exit_code == 0
-    scenarios.power_loss()
-    expect_whole_output(names, end: 12)
-  })
-}
-
-// Stands in for a replay command that sends nothing before BACKFILL_FROM. It's slow enough that
-// checkpoints are saved partway through, both level with the records and behind them.
-fn replay_from_checkpoint(assignment: Assignment) -> u8 {
-  Assignment { name, from, end } = assignment
-  for offset in from..=end {
-    if offset % 2 == 0 { Console.print("checkpoint {name} {offset}") }
-    _ = tasks.sleep(700ms)
-    Console.print("record {name} {offset} v{offset}")
-  }
-
-  0
-}
-
-fn expect_whole_output(names: [Str], end: Int) {
-  for name in names {
-    expect lines_of(name) == List.filled_by(end - 9, at => "{name}\t{10 + at}\tv{10 + at}")
-  }
-
-  expect read_file("out/records.tsv")?.size == names.size * (end - 9) * "a\t10\tv10\n".size
-}
-
-// The second run gets no restarts, so it can't make up for a resume that's too late.
-test "whatever fails, another run resumes early enough for children that send only what's asked" {
-  with_tool_and_children(replay_from_checkpoint, () => {
-    write_plan(same_range(["a", "b"], 10, 14))
-    first = simulate(() => run_command("plan.json --out out"))
-    if first.exit_code == 0 { expect_whole_output(["a", "b"], end: 14) }
-
-    expect run_command("plan.json --out out --max-restarts 0").exit_code == 0
-    scenarios.power_loss()
-    expect_whole_output(["a", "b"], end: 14)
-  })
-}
-
-type Stop = kill | power_cut
-
-fn run_until(stop: Stop, after: Duration) {
-  _ = scenarios.start_command("plan.json --out out")
-  scenarios.wait(after)
-  match stop {
-    :kill => scenarios.kill()
-    :power_cut => scenarios.power_loss()
-  }
-}
-
-test "after a kill or a power cut at any time, each child resumes at its saved checkpoint" {
-  (stop, after) = (each(Stop.all), 250ms * each(1..=13))
-  with_tool_and_children(replay_from_checkpoint, () => {
-    write_plan([("a", 10, 14)])
-    run_until(stop, after)
-    expect run_command("plan.json --out out --max-restarts 0").exit_code == 0
-    expect_whole_output(["a"], end: 14)
-
-    // The checkpoint at 12 comes after 1.4 s, and the save that has it about a second later.
-    from = if after < 2400ms { "10" } else { "12" }
-    expect resumed_from("a") == ["10", from]
-  })
-}
-
-test "a signal stops the children, and still gets a report and checkpoints" {
-  (signal, exit_code) = each((SignalKind.term, 143), (SignalKind.int, 130), (SignalKind.hup, 129))
-  with_tool(() => {
-    write_plan(same_range(["a", "b", "c"], 10, 12))
-    next_child("a", [records("a", 10, 12)])
-    next_child("b", [records("b", 10, 11), :stdout("checkpoint b 12\n"), :sleep(1h)])
-    process = scenarios.start_command("plan.json --out out --jobs 1")
-    scenarios.wait(500ms)
-    process.signal(signal)
-    expect process.wait_for_exit(1s) == exit_code and Exec.signals.has(:term)
-    expect process.stdout() == """
-      PARTITION  STATUS     RESTARTS  RECORDS  REASON
-      a          complete          0      3/3
-      b          abandoned         0      2/3  the run was interrupted
-      c          abandoned         0      0/3  the run was interrupted
-
-      """
-
-    next_child("b", [records("b", 12, 12)])
-    next_child("c", [records("c", 10, 12)])
-    expect run_command("plan.json --out out").exit_code == 0
-    expect lines_of("b") == ["b\t10\tv10", "b\t11\tv11", "b\t12\tv12"]
-  })
-}
-
-// In this test, `b` has a record to append after 5 s, and `c` has a checkpoint to save after 7 s.
-test "however a run ends early, each child gets SIGTERM, and SIGKILL 2 s later" {
-  (signals, fills_at, ends_at, exit_code): (List<SignalKind>, Duration?, Duration, Int) = each(
-    ([], 4s, 5s, 3),
-    ([], 6500ms, 8s, 3),
-    ([:term], none, 3s, 143),
-    ([:int], none, 3s, 130),
-    ([:hup], none, 3s, 129),
-    ([:quit], none, 3s, 131),
-    ([:xcpu], none, 3s, 152),
-    ([:int, :int], none, 3s, 130),
-    ([:term], 2s, 3s, 143),
-  )
-  with_tool(() => {
-    write_plan(same_range(["a", "b", "c"], 10, 12))
-    children: List<(Str, List<ScriptStep>)> = [
-      ("a", []),
-      ("b", [:sleep(5s), records("b", 10, 11)]),
-      ("c", [:sleep(7s), :stdout("checkpoint c 10\n")]),
-    ]
-    for (name, steps) in children {
-      Exec.register("sh", Script { steps: steps + [:sleep(1h)], ignores_signals: true }, [name])
-    }
-
-    ending = Clock.monotonic() + ends_at
-    process = scenarios.start_command("plan.json --out out")
-    if fills_at is some(time) {
-      scenarios.wait(time)
-      set_disk_fault(:full)
-    }
-
-    scenarios.wait(ending - Clock.monotonic())
-    for signal in signals {
-      process.signal(signal)
-      scenarios.wait(500ms)
-    }
-
-    scenarios.wait(ending + 1900ms - Clock.monotonic())
-    expect Exec.signals.count(it => it is :term) == 3 and not Exec.signals.has(:kill)
-    expect process.wait_for_exit(500ms) == exit_code and Exec.signals.count(it => it is :kill) == 3
-    expect (process.stdout() == "") == (fills_at is not none)
-  })
-}
-
-test "records that are read as a signal arrives are written, and counted just once" {
-  signaled_at = 1ms * each(995..=1005)
-  with_tool(() => {
-    write_plan([("a", 10, 12)])
-    next_child("a", [:sleep(1s), records("a", 10, 11), :sleep(1h)])
-    process = scenarios.start_command("plan.json --out out")
-    scenarios.wait(signaled_at)
-    process.signal(:term)
-    expect process.wait_for_exit(5s) == 143
-    expect process.stdout().contains(" {lines_of("a").size}/3 ")
-
-    next_child("a", [records("a", 10, 12)])
-    expect run_command("plan.json --out out").exit_code == 0
-    expect_whole_output(["a"], end: 12)
-  })
-}
-
-test "a report that nobody can read isn't a success" {
-  with_tool(() => {
-    write_plan([("a", 10, 12)])
-    next_child("a", [:sleep(1s), records("a", 10, 12)])
-    process = scenarios.start_command("plan.json --out out", has_piped_output: true)
-    process.close_output()
-    expect process.wait_for_exit(1m) == 3 and process.stderr().contains("the report was lost")
-  })
-}
+// ---- A record is written only once its child vouches for it ----
 
 // The exporter dies within `1 amount=1234`, and the filter after it ends the line and exits with 0.
 test "a record that's cut inside a pipeline is replaced by the whole one, in this run or the next" {
@@ -464,6 +346,8 @@ test "a child that's stopped by a stall or a signal leaves its last record for t
   })
 }
 
+// ---- No part of a line past the limit is used ----
+
 test "a child that prints a line past the limit is restarted, and none of that line is written" {
   with_tool(() => {
     write_plan([("a", 0, 2)])
@@ -516,15 +400,7 @@ test "the limit counts the bytes of each line of standard output, and a first re
   })
 }
 
-// The child prints these lines, each with its partition's name after the first word.
-fn next_child_prints(name: Str, lines: [Str], code: Int = 0) {
-  printed = lines.map(line => {
-    (keyword, rest) = line.cut(' ')
-    "{keyword} {name} {rest else ""}\n"
-  })
-
-  next_child(name, [:stdout(printed.join(""))], code)
-}
+// ---- An offset is counted as empty only once its child vouches for that ----
 
 test "partitions with holes complete, and the report counts the holes of any run" {
   with_tool(() => {
@@ -659,91 +535,7 @@ test "a later child may send records at dropped holes, and can't take back what'
   })
 }
 
-test "another run carries on from the holes, and refuses a record in one" {
-  with_tool(() => {
-    write_plan([("a", 0, 5), ("b", 0, 5)])
-    next_child_prints("a", ["record 0 x", "empty 1 2", "record 3 x", "record 4 x"], code: 3)
-    next_child_prints("b", ["record 0 x", "empty 1 2", "record 4 x"])
-    first = run_command("plan.json --out out --max-restarts 0")
-    expect first.exit_code == 1 and first.stdout == """
-      PARTITION  STATUS     RESTARTS  RECORDS  EMPTY  REASON
-      a          abandoned         0      2/4      2  exited with code 3
-      b          abandoned         0      1/4      2  emitted offset 4 before 3
-
-      """
-
-    next_child("a", [records("a", 0, 5)])
-    next_child_prints("b", ["record 0 x", "empty 1 2", "record 3 x", "record 4 x", "empty 5 5"])
-    second = run_command("plan.json --out out --max-restarts 0")
-    expect second.exit_code == 1 and second.stdout == """
-      PARTITION  STATUS     RESTARTS  RECORDS  EMPTY  REASON
-      a          abandoned         0      2/4      2  emitted offset 1, which was declared empty
-      b          complete          0      3/3      3
-
-      """
-  })
-}
-
-// Like `replay_from_checkpoint`, but only 11 and 14 have records.
-fn replay_with_holes(assignment: Assignment) -> u8 {
-  Assignment { name, from, end } = assignment
-  for offset in from..=end {
-    if offset % 3 == 1 { Console.print("checkpoint {name} {offset}") }
-    _ = tasks.sleep(500ms)
-    Console.print(
-      if offset is 11 | 14 {
-        "record {name} {offset} v{offset}"
-      } else {
-        "empty {name} {offset} {offset}"
-      }
-    )
-  }
-
-  0
-}
-
-fn expect_rerun_to_finish() {
-  result = run_command("plan.json --out out --max-restarts 0")
-  expect result.exit_code == 0 and result.stdout == """
-    PARTITION  STATUS    RESTARTS  RECORDS  EMPTY  REASON
-    a          complete         0      2/2      5
-    b          complete         0      2/2      5
-
-    """
-  scenarios.power_loss()
-  expect lines_of("").sorted() == ["a\t11\tv11", "a\t14\tv14", "b\t11\tv11", "b\t14\tv14"]
-  expect run_command("plan.json --out out").stdout == result.stdout
-}
-
-test "whatever fails, another run leaves each offset written once or counted as empty" {
-  with_tool_and_children(replay_with_holes, () => {
-    write_plan(same_range(["a", "b"], 10, 16))
-    simulate(() => { _ = run_command("plan.json --out out") })
-    expect_rerun_to_finish()
-  })
-}
-
-test "after a kill or a power cut at any time, each offset is written once or counted as empty" {
-  (stop, after) = (each(Stop.all), 250ms * each(1..=13))
-  with_tool_and_children(replay_with_holes, () => {
-    write_plan(same_range(["a", "b"], 10, 16))
-    run_until(stop, after)
-    expect_rerun_to_finish()
-  })
-}
-
-// Prints a checkpoint at every hundredth offset, and dies after 105 records.
-fn replay_flakily(assignment: Assignment) -> u8 {
-  Assignment { name, from, end } = assignment
-  if name == "dead" { return 3 }
-  for offset in from..=end {
-    if offset == from + 105 { return 1 }
-    if offset % 100 == 0 { Console.print("checkpoint {name} {offset}") }
-    Console.print("record {name} {offset} amount={offset}")
-  }
-
-  0
-}
+// ---- Headway starts the count of restarts again ----
 
 test "a flaky replay finishes, while one that delivers nothing is abandoned after 3 restarts" {
   with_tool_and_children(replay_flakily, () => {
@@ -770,21 +562,6 @@ test "with no restarts allowed, headway earns none" {
 
       """
   })
-}
-
-// Each "ok" is a child that delivers the next two records, and each "no" one that prints nothing.
-fn next_children_step(name: Str, end: Int, steps: Str) {
-  var from = 0
-  for step in steps.words() {
-    if step == "no" {
-      next_child(name, [], code: 4)
-      continue
-    }
-
-    lines = ["record {from} x", "record {from + 1} x", "checkpoint {from + 2}"]
-    next_child_prints(name, lines, code: if from + 1 == end { 0 } else { 3 })
-    from += 2
-  }
 }
 
 test "each partition has its own count of restarts in a row, which begins at 0 in each run" {
@@ -814,13 +591,6 @@ test "each partition has its own count of restarts in a row, which begins at 0 i
 
       """
   })
-}
-
-// Each child prints the records from 0 to one of `lasts`. Only the one that reaches 9 exits with 0.
-fn next_children_begin_again(name: Str, lasts: [Int]) {
-  for last in lasts {
-    next_child(name, [records(name, 0, last)], code: Int(last != 9))
-  }
 }
 
 test "headway counts however the child fails, and needs no checkpoint" {
@@ -887,19 +657,6 @@ test "headway takes a checkpoint that's used or a record past the start, before 
   })
 }
 
-test "it doesn't matter to headway how far an earlier run got" {
-  with_tool(() => {
-    write_plan([("a", 0, 9)])
-    next_children_begin_again("a", [8, 1, 3, 5, 7, 9])
-    expect run_command("plan.json --out out --max-restarts 0").exit_code == 1
-    expect run_command("plan.json --out out --max-restarts 1").stdout == """
-      PARTITION  STATUS   RESTARTS  RECORDS  REASON
-      a          retried         4    10/10
-
-      """
-  })
-}
-
 test "a rising checkpoint that's ignored, or a growing hole that isn't vouched for, isn't headway" {
   with_tool(() => {
     write_plan([
@@ -929,5 +686,273 @@ test "a rising checkpoint that's ignored, or a growing hole that isn't vouched f
       moves      retried           9      0/0     10
 
       """
+  })
+}
+
+test "it doesn't matter to headway how far an earlier run got" {
+  with_tool(() => {
+    write_plan([("a", 0, 9)])
+    next_children_begin_again("a", [8, 1, 3, 5, 7, 9])
+    expect run_command("plan.json --out out --max-restarts 0").exit_code == 1
+    expect run_command("plan.json --out out --max-restarts 1").stdout == """
+      PARTITION  STATUS   RESTARTS  RECORDS  REASON
+      a          retried         4    10/10
+
+      """
+  })
+}
+
+// ---- A run that ends early stops its children, and claims no success ----
+
+test "a signal stops the children, and still gets a report and checkpoints" {
+  (signal, exit_code) = each((SignalKind.term, 143), (SignalKind.int, 130), (SignalKind.hup, 129))
+  with_tool(() => {
+    write_plan(same_range(["a", "b", "c"], 10, 12))
+    next_child("a", [records("a", 10, 12)])
+    next_child("b", [records("b", 10, 11), :stdout("checkpoint b 12\n"), :sleep(1h)])
+    process = scenarios.start_command("plan.json --out out --jobs 1")
+    scenarios.wait(500ms)
+    process.signal(signal)
+    expect process.wait_for_exit(1s) == exit_code and Exec.signals.has(:term)
+    expect process.stdout() == """
+      PARTITION  STATUS     RESTARTS  RECORDS  REASON
+      a          complete          0      3/3
+      b          abandoned         0      2/3  the run was interrupted
+      c          abandoned         0      0/3  the run was interrupted
+
+      """
+
+    next_child("b", [records("b", 12, 12)])
+    next_child("c", [records("c", 10, 12)])
+    expect run_command("plan.json --out out").exit_code == 0
+    expect lines_of("b") == ["b\t10\tv10", "b\t11\tv11", "b\t12\tv12"]
+  })
+}
+
+// In this test, `b` has a record to append after 5 s, and `c` has a checkpoint to save after 7 s.
+test "however a run ends early, each child gets SIGTERM, and SIGKILL 2 s later" {
+  (signals, fills_at, ends_at, exit_code): (List<SignalKind>, Duration?, Duration, Int) = each(
+    ([], 4s, 5s, 3),
+    ([], 6500ms, 8s, 3),
+    ([:term], none, 3s, 143),
+    ([:int], none, 3s, 130),
+    ([:hup], none, 3s, 129),
+    ([:quit], none, 3s, 131),
+    ([:xcpu], none, 3s, 152),
+    ([:int, :int], none, 3s, 130),
+    ([:term], 2s, 3s, 143),
+  )
+  with_tool(() => {
+    write_plan(same_range(["a", "b", "c"], 10, 12))
+    children: List<(Str, List<ScriptStep>)> = [
+      ("a", []),
+      ("b", [:sleep(5s), records("b", 10, 11)]),
+      ("c", [:sleep(7s), :stdout("checkpoint c 10\n")]),
+    ]
+    for (name, steps) in children {
+      Exec.register("sh", Script { steps: steps + [:sleep(1h)], ignores_signals: true }, [name])
+    }
+
+    ending = Clock.monotonic() + ends_at
+    process = scenarios.start_command("plan.json --out out")
+    if fills_at is some(time) {
+      scenarios.wait(time)
+      set_disk_fault(:full)
+    }
+
+    scenarios.wait(ending - Clock.monotonic())
+    for signal in signals {
+      process.signal(signal)
+      scenarios.wait(500ms)
+    }
+
+    scenarios.wait(ending + 1900ms - Clock.monotonic())
+    expect Exec.signals.count(it => it is :term) == 3 and not Exec.signals.has(:kill)
+    expect process.wait_for_exit(500ms) == exit_code and Exec.signals.count(it => it is :kill) == 3
+    expect (process.stdout() == "") == (fills_at is not none)
+  })
+}
+
+test "records that are read as a signal arrives are written, and counted just once" {
+  signaled_at = 1ms * each(995..=1005)
+  with_tool(() => {
+    write_plan([("a", 10, 12)])
+    next_child("a", [:sleep(1s), records("a", 10, 11), :sleep(1h)])
+    process = scenarios.start_command("plan.json --out out")
+    scenarios.wait(signaled_at)
+    process.signal(:term)
+    expect process.wait_for_exit(5s) == 143
+    expect process.stdout().contains(" {lines_of("a").size}/3 ")
+
+    next_child("a", [records("a", 10, 12)])
+    expect run_command("plan.json --out out").exit_code == 0
+    expect_whole_output(["a"], end: 12)
+  })
+}
+
+test "a disk that fills up ends the run, and nothing is reported as complete" {
+  with_tool(() => {
+    write_plan([("a", 10, 12)])
+    next_child("a", [:sleep(5s), records("a", 10, 12)])
+    process = scenarios.start_command("plan.json --out out")
+    scenarios.wait(1s)
+    set_disk_fault(:full)
+    expect process.wait_for_exit(1m) == 3
+    expect process.stdout() == "" and process.stderr().contains("the output is incomplete")
+    expect process.stderr().count(unvouched("a", 12)) == 1
+  })
+}
+
+test "a report that nobody can read isn't a success" {
+  with_tool(() => {
+    write_plan([("a", 10, 12)])
+    next_child("a", [:sleep(1s), records("a", 10, 12)])
+    process = scenarios.start_command("plan.json --out out", has_piped_output: true)
+    process.close_output()
+    expect process.wait_for_exit(1m) == 3 and process.stderr().contains("the report was lost")
+  })
+}
+
+// ---- Another run repeats nothing and skips nothing ----
+
+test "another run takes up what was abandoned, and repeats nothing" {
+  with_tool(() => {
+    write_plan(same_range(["a", "b"], 10, 12))
+    next_child("a", [records("a", 10, 12)])
+    next_child("b", [records("b", 10, 11), :stdout("checkpoint b 11\n")], code: 1)
+    expect run_command("plan.json --out out --jobs 1 --max-restarts 0").exit_code == 1
+
+    // A partition is remembered through a run whose plan leaves it out.
+    write_plan([("b", 10, 12)])
+    next_child("b", [records("b", 11, 12)])
+    expect run_command("plan.json --out out").exit_code == 0
+    expect resumed_from("b") == ["10", "11"]
+
+    write_plan(same_range(["a", "b"], 10, 12))
+    expect run_command("plan.json --out out").exit_code == 0 and Exec.calls.size == 3
+    expect read_file("out/records.tsv") == written("a", 10, 12) + written("b", 10, 12)
+
+    write_plan([("a", 10, 13)])
+    expect run_command("plan.json --out out")
+      == refused("can't use out: an earlier run replayed a there as offsets 10 to 12")
+  })
+}
+
+test "another run carries on from the holes, and refuses a record in one" {
+  with_tool(() => {
+    write_plan([("a", 0, 5), ("b", 0, 5)])
+    next_child_prints("a", ["record 0 x", "empty 1 2", "record 3 x", "record 4 x"], code: 3)
+    next_child_prints("b", ["record 0 x", "empty 1 2", "record 4 x"])
+    first = run_command("plan.json --out out --max-restarts 0")
+    expect first.exit_code == 1 and first.stdout == """
+      PARTITION  STATUS     RESTARTS  RECORDS  EMPTY  REASON
+      a          abandoned         0      2/4      2  exited with code 3
+      b          abandoned         0      1/4      2  emitted offset 4 before 3
+
+      """
+
+    next_child("a", [records("a", 0, 5)])
+    next_child_prints("b", ["record 0 x", "empty 1 2", "record 3 x", "record 4 x", "empty 5 5"])
+    second = run_command("plan.json --out out --max-restarts 0")
+    expect second.exit_code == 1 and second.stdout == """
+      PARTITION  STATUS     RESTARTS  RECORDS  EMPTY  REASON
+      a          abandoned         0      2/4      2  emitted offset 1, which was declared empty
+      b          complete          0      3/3      3
+
+      """
+  })
+}
+
+test "a run doesn't cut finished records off a file that was edited since the last one" {
+  with_tool(() => {
+    write_plan([("a", 10, 12)])
+    next_child("a", [records("a", 10, 12)])
+    expect run_command("plan.json --out out").exit_code == 0
+
+    edited = each(
+      "partition\toffset\tpayload\na\t10\tv10\na\t11\tv11\na\t12\tv12\n",
+      "a\t10\tcorrected\na\t11\tv11\na\t12\tv12\n",
+    )
+    write_file("out/records.tsv", edited)
+    expect run_command("plan.json --out out")
+      == refused("can't use out: its records.tsv has changed since checkpoints.json was saved")
+    expect read_file("out/records.tsv") == edited
+  })
+}
+
+test "of two runs at once on one folder, the second is refused" {
+  with_tool(() => {
+    write_plan([("a", 10, 12)])
+    next_child("a", [records("a", 10, 10), :sleep(5s), records("a", 11, 12)])
+    first = scenarios.start_command("plan.json --out out")
+    scenarios.wait(500ms)
+    expect run_command("plan.json --out out") == refused("can't use out: another run is using it")
+    expect first.wait_for_exit(1m) == 0
+    expect read_file("out/records.tsv") == written("a", 10, 12)
+  })
+}
+
+test "whatever fails, another run leaves each record in the output once" {
+  with_tool(() => {
+    names = ["a", "b"]
+    write_plan(same_range(names, 10, 12))
+    for name in names {
+      steps: List<ScriptStep> = [
+        records(name, 10, 11),
+        :stdout("checkpoint {name} 11\n"),
+        :sleep(2s),
+        records(name, 12, 12),
+      ]
+      Exec.register("sh", Script { steps }, [name])
+    }
+
+    simulate(() => { _ = run_command("plan.json --out out") })
+    expect run_command("plan.json --out out").exit_code == 0
+    scenarios.power_loss()
+    expect_whole_output(names, end: 12)
+  })
+}
+
+// The second run gets no restarts, so it can't make up for a resume that's too late.
+test "whatever fails, another run resumes early enough for children that send only what's asked" {
+  with_tool_and_children(replay_from_checkpoint, () => {
+    write_plan(same_range(["a", "b"], 10, 14))
+    first = simulate(() => run_command("plan.json --out out"))
+    if first.exit_code == 0 { expect_whole_output(["a", "b"], end: 14) }
+
+    expect run_command("plan.json --out out --max-restarts 0").exit_code == 0
+    scenarios.power_loss()
+    expect_whole_output(["a", "b"], end: 14)
+  })
+}
+
+test "whatever fails, another run leaves each offset written once or counted as empty" {
+  with_tool_and_children(replay_with_holes, () => {
+    write_plan(same_range(["a", "b"], 10, 16))
+    simulate(() => { _ = run_command("plan.json --out out") })
+    expect_rerun_to_finish()
+  })
+}
+
+test "after a kill or a power cut at any time, each child resumes at its saved checkpoint" {
+  (stop, after) = (each(Stop.all), 250ms * each(1..=13))
+  with_tool_and_children(replay_from_checkpoint, () => {
+    write_plan([("a", 10, 14)])
+    run_until(stop, after)
+    expect run_command("plan.json --out out --max-restarts 0").exit_code == 0
+    expect_whole_output(["a"], end: 14)
+
+    // The checkpoint at 12 comes after 1.4 s, and the save that has it about a second later.
+    from = if after < 2400ms { "10" } else { "12" }
+    expect resumed_from("a") == ["10", from]
+  })
+}
+
+test "after a kill or a power cut at any time, each offset is written once or counted as empty" {
+  (stop, after) = (each(Stop.all), 250ms * each(1..=13))
+  with_tool_and_children(replay_with_holes, () => {
+    write_plan(same_range(["a", "b"], 10, 16))
+    run_until(stop, after)
+    expect_rerun_to_finish()
   })
 }
