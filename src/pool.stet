@@ -34,6 +34,7 @@ pub fn Pool.wait(edit self, limit: Duration) -> Duration {
   idle
 }
 
+// Waits once, reads what's ready and does what's due. Returns how long it waited.
 fn Pool.poll(edit self) -> Duration {
   var targets = List<Awaited>(), sources = List<(Size, Source)>()
   for at, tree in @trees {
@@ -46,6 +47,9 @@ fn Pool.poll(edit self) -> Duration {
   began = Clock.monotonic()
   limit = @trees.filter_map(tree => (try tree.due(began)) - began).min() else forever
   answer = tasks.limit_waits(limit, () => Exec.wait_for_any(targets))
+
+  // The runtime answers `unknown` at once if it can't tell what's ready. Every child is then tried,
+  // and without a sleep the loop would spin.
   if answer is :unknown { _ = tasks.sleep(1ms) }
   idle = Clock.monotonic() - began
   if answer is :ready(indexes) {

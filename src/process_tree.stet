@@ -7,7 +7,7 @@ import exec { Awaited, Exec, ExitStatus }
 import net { ConnId, Net }
 import tasks
 import unix { SignalKind }
-import ./command { Ending }
+import ./exit_watch { ExitWatch }
 
 // `exited` is a child's last event, and comes once all its processes are gone.
 pub type Event = output(Text, List<u8>) | errors(Text, List<u8>) | exited(Text, ExitStatus)
@@ -23,74 +23,81 @@ const turn_bytes = 65_536
 // The most that a pipe holds, if the child has made it as large as Linux normally allows.
 const largest_pipe_bytes = 1_048_576
 
-// Nothing says when a command exits and leaves processes behind, so that has to be looked up. The
-// pause between looks doubles each time.
-const longest_pause = 250ms
+// Where a child is in its life. It only moves down this list, and may skip any but the last.
+type State =
+  | running(ExitWatch)                // Its command hasn't been seen to exit.
+  | draining                          // Its command has succeeded, but other processes are left.
+  | ended(ExitStatus)                 // It ended with no signal, but there may be more to read.
+  | stopping(kill_at: MonotonicTime)  // It has had SIGTERM.
+  | killed                            // It has had SIGKILL.
+  | over(ExitStatus)                  // Its processes are gone, and only its last event is left.
 
-// The first pause, and the least time that's waited for a look while the output is still open. So
-// one wake serves many children.
-const usual_pause = 50ms
+// Whether what comes from the standard output is passed on.
+fn State.is_believed(self) -> Bool {
+  claim result == (self is not :stopping(_) | :killed | :over(_))
 
-type Phase = running | stopping(kill_at: MonotonicTime) | killed
+  self is :running(_) | :draining | :ended(_)
+}
+
+fn State.has_processes(self) -> Bool { self is not :ended(_) | :over(_) }
 
 pub type ProcessTree {
   pub readonly name: Text,
   child: exec.Child,
-  output: ConnId?,  // Each stream is none once it has closed.
-  errors: ConnId?,
-  phase: Phase = :running,
-  status: ExitStatus? = none,  // the command's, once all the processes are gone
+  state: State,
+  stdout: ConnId?,  // Each stream is none once it has closed.
+  stderr: ConnId?,
   has_used_terminal: Bool = false,
-  ending: Ending = :unknown,
-  looked_at: MonotonicTime,
-  pause: Duration = usual_pause,
 }
   claim every method {
-    if old @phase is not :running { @phase is not :running }
+    if not (old @state).is_believed() { not @state.is_believed() }
   }
 
 pub fn ProcessTree.new(name: Str, take child: exec.Child) -> ProcessTree {
-  output = Exec.stream(child, :output)
-  errors = Exec.stream(child, :error)
-  ProcessTree { name, child, output, errors, looked_at: Clock.monotonic() }
+  stdout = Exec.stream(child, :output)
+  stderr = Exec.stream(child, :error)
+  watch = ExitWatch.new(Exec.pid(child), Clock.monotonic())
+  ProcessTree { name, child, state: :running(watch), stdout, stderr }
 }
 
 // What to wait for before `read`, or none if the source has nothing more to give.
 pub fn ProcessTree.awaited(self, source: Source) -> Awaited? {
   match source {
-    :output => :readable(try @output)
-    :errors => :readable(try @errors)
-    :status => if @status is none { :child(@child.id()) } else { none }
+    :output => :readable(try @stdout)
+    :errors => :readable(try @stderr)
+    :status => if @state.has_processes() { :child(@child.id()) } else { none }
   }
 }
 
 pub fn ProcessTree.read(edit self, source: Source, edit events: Deque<Event>) {
   match source {
-    :output => @read_output(turn_bytes, edit events)
-    :errors => @read_errors(turn_bytes, edit events)
+    :output => @read_stdout(turn_bytes, edit events)
+    :errors => @read_stderr(turn_bytes, edit events)
     :status => @read_status()
   }
 }
 
 // Reads what's there, when it isn't known which sources are ready.
 pub fn ProcessTree.read_any(edit self, edit events: Deque<Event>) {
-  @read_output(turn_bytes, edit events)
-  @read_errors(turn_bytes, edit events)
-  if @status is none and Exec.has_ended(@child) { @read_status() }
+  @read_stdout(turn_bytes, edit events)
+  @read_stderr(turn_bytes, edit events)
+  if @state.has_processes() and Exec.has_ended(@child) { @read_status() }
 }
 
 // A tree that's being stopped is still read, so that it isn't held up as it cleans up.
-fn ProcessTree.read_output(edit self, limit: Size, edit events: Deque<Event>) {
-  claim if old @phase is not :running { identical(events, old events) }
+fn ProcessTree.read_stdout(edit self, limit: Size, edit events: Deque<Event>) {
+  claim if not (old @state).is_believed() { identical(events, old events) }
 
-  if @output is none { return }
-  bytes = read_stream(edit @output, limit)
-  if @output is none { @pause = 0s }  // Most commands exit as their output closes.
-  if @phase is :running and not bytes.is_empty() { events.push_back(:output(@name, bytes)) }
+  if @stdout is none { return }
+  bytes = read_stream(edit @stdout, limit)
+
+  // Most commands exit as their output closes.
+  if @stdout is none and edit @state is :running(watch) { watch.expect_exit() }
+  if @state.is_believed() and not bytes.is_empty() { events.push_back(:output(@name, bytes)) }
 }
 
-fn ProcessTree.read_errors(edit self, limit: Size, edit events: Deque<Event>) {
-  bytes = read_stream(edit @errors, limit)
+fn ProcessTree.read_stderr(edit self, limit: Size, edit events: Deque<Event>) {
+  bytes = read_stream(edit @stderr, limit)
   if not bytes.is_empty() { events.push_back(:errors(@name, bytes)) }
 }
 
@@ -115,8 +122,8 @@ fn ProcessTree.read_status(edit self) {
   // If the tree hasn't ended, its command may have been suspended, or there may be nothing to read.
   limit = if Exec.has_ended(@child) { forever } else { 1ms }
   match tasks.uncanceled(limit, () => Exec.wait(@child)) {
-    :exited(code) => @status = :exited(code)
-    :killed(signal) => @status = :killed(signal)
+    :exited(code) => @note_gone(:exited(code))
+    :killed(signal) => @note_gone(:killed(signal))
     :stopped(signal) => if SignalKind.of_number(signal) is some(:ttin | :ttou) {
       @has_used_terminal = true
       @stop()
@@ -126,33 +133,45 @@ fn ProcessTree.read_status(edit self) {
   }
 }
 
+fn ProcessTree.note_gone(edit self, status: ExitStatus) {
+  @state = if @state.is_believed() { :ended(status) } else { :over(status) }
+}
+
 // Sends SIGTERM. `advance` sends SIGKILL once the grace period is over.
 pub fn ProcessTree.stop(edit self) {
-  if @phase is not :running { return }
-  @phase = :stopping(Clock.monotonic() + grace)
-  @signal(:term)
-  @signal(:cont)  // A suspended process can't clean up.
+  match @state {
+    :running(_) | :draining => {
+      @state = :stopping(Clock.monotonic() + grace)
+      @signal(:term)
+      @signal(:cont)  // A suspended process can't clean up.
+    }
+    :ended(status) => @state = :over(status)
+    :stopping(_) | :killed | :over(_) => {}
+  }
 }
 
 fn ProcessTree.kill(edit self) {
-  @phase = :killed
-  if @status is none { @signal(:kill) }
+  @state = :killed
+  @signal(:kill)
 }
 
-// This fails only if the processes are gone already.
 fn ProcessTree.signal(self, kind: SignalKind) {
-  proved require @phase is not :running
+  proved require not @state.is_believed()
 
-  _ = Exec.signal(@child, kind, true)
+  // `group` sends it to all of the tree's processes, and not just to the command. This fails only
+  // if they're gone already.
+  _ = Exec.signal(@child, kind, group: true)
 }
 
 // When to call `advance` again, if nothing is read meanwhile.
 pub fn ProcessTree.due(self, now: MonotonicTime) -> MonotonicTime? {
-  match @phase {
-    :running if @ending is :unknown =>
-      max(@looked_at + @pause, if @output is none { now } else { now + usual_pause })
+  match @state {
+    :running(watch) => watch.due(now)
     :stopping(kill_at) => kill_at
-    :running | :killed => none
+
+    // It was stopped after it had ended, and its streams may be held open and silent from outside.
+    :over(_) => now + grace
+    :draining | :ended(_) | :killed => none
   }
 }
 
@@ -160,45 +179,49 @@ pub fn ProcessTree.due(self, now: MonotonicTime) -> MonotonicTime? {
 pub fn ProcessTree.advance(edit self, now: MonotonicTime, edit events: Deque<Event>) -> Bool {
   // Nothing is killed that's within its grace period, or that may still print after a success.
   claim before ProcessTree.kill(tree) {
-    match tree.phase {
-      :running => tree.ending is :failed or (tree.ending is :succeeded and tree.output is none)
+    match tree.state {
+      :running(_) => last ExitWatch.look returned :failed
+      :draining => tree.stdout is none
       :stopping(kill_at) => kill_at <= now
-      :killed => false
+      :ended(_) | :killed | :over(_) => false
     }
   }
 
-  match @phase {
-    :running => @kill_leftovers_when_done(now, edit events)
-    :stopping(kill_at) => if kill_at <= now { @kill() }
-    :killed => {}
+  // Nor is a child that has succeeded given up on while its output is open.
+  claim if old @state is :ended(:exited(0)) and old @stdout is not none { @state is :ended(_) }
+
+  // What a command starts may go on printing after it succeeds, but not after it fails.
+  if edit @state is :running(watch) {
+    match watch.look(now) {
+      :unknown => {}
+      :succeeded => @state = :draining
+      :failed => {
+        @read_last_of_stdout(edit events)
+        @kill()
+      }
+    }
   }
 
-  // A process from outside the tree may still hold the standard output.
-  status = @status else return true
-  if @phase is :running { return true }
+  match @state {
+    :draining => if @stdout is none { @kill() }
 
-  @read_errors(largest_pipe_bytes, edit events)
+    // A process from outside the tree may still hold the standard output.
+    :ended(:exited(0)) => if @stdout is none { @state = :over(:exited(0)) }
+    :ended(status) => {
+      @read_last_of_stdout(edit events)
+      @state = :over(status)
+    }
+    :stopping(kill_at) => if kill_at <= now { @kill() }
+    :running(_) | :killed | :over(_) => {}
+  }
+
+  :over(status) = @state else return true
+  @read_stderr(largest_pipe_bytes, edit events)
   events.push_back(:exited(@name, if @has_used_terminal { :needs_terminal } else { status }))
   false
 }
 
-// What a command starts may go on printing after it succeeds, but not after it fails.
-fn ProcessTree.kill_leftovers_when_done(edit self, now: MonotonicTime, edit events: Deque<Event>) {
-  if @status is some(status) {
-    @ending = if status is :exited(0) { :succeeded } else { :failed }
-  } else if @ending is :unknown and @looked_at + @pause <= now {
-    @ending = command.ending(Exec.pid(@child))
-    @looked_at = now
-    @pause = min(@pause * 2 + 1ms, longest_pause)
-  }
-
-  match @ending {
-    :unknown => {}
-    :succeeded => if @output is none { @kill() }
-    :failed => {
-      // What the command printed before it failed may still be in the pipe.
-      @read_output(largest_pipe_bytes, edit events)
-      @kill()
-    }
-  }
+// What a command printed before it failed may still be in the pipe.
+fn ProcessTree.read_last_of_stdout(edit self, edit events: Deque<Event>) {
+  @read_stdout(largest_pipe_bytes, edit events)
 }
