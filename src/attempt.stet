@@ -48,11 +48,13 @@ pub type Action =
   | nothing
 
 pub type Attempt {
-  // The highest offset that this child has emitted, up to the end. A stall is put off only while
-  // this rises, so a child that repeats itself or runs on past the end will count as stalled.
-  pub readonly highest: Offset? = none,
-  // How far this child's records got before any fault, as src/headway.stet counts that.
-  pub readonly reach: Int = 0,
+  // The highest offset that this child has emitted, as a record or as empty, up to the end. It has
+  // to be the end for the child to finish, and a stall is put off only while it rises.
+  pub readonly emitted_up_to: Offset? = none,
+  // The highest offset that this child printed a record for before any fault, or 0 if there's none.
+  // It's what headway is judged by. All offsets past the end count as the first of them, or a child
+  // could get further forever.
+  pub readonly furthest_record: Int = 0,
   // Why the child is being stopped.
   pub readonly fault: Failure? = none,
   // A new record that the child has yet to vouch for. A line feed doesn't show that it's whole,
@@ -64,26 +66,30 @@ pub type Attempt {
 }
 
 pub fn Attempt.new() -> Attempt {
-  claim result.highest is none and result.fault is none and result.held is none
-  claim result.held_empty is none and result.reach == 0
+  claim result.emitted_up_to is none and result.fault is none and result.held is none
+  claim result.held_empty is none and result.furthest_record == 0
 
   Attempt {}
 }
 
 // What's held carries on from the progress, and the child has come no further than that.
 pub spec fn Attempt.is_in_step(self, progress: Progress) -> Bool {
-  due = @due(progress)
+  expected = @expected_offset(progress)
   (if @held is some(record) { record.offset == progress.next })
     and (if @held_empty is some(stretch) {
       stretch.first == progress.next + Int(@held is not none)
     })
-    and due <= progress.end + 1
-    and @reach <= progress.next
-    and if due > progress.next { (@highest else -1) == due - 1 } else { (@highest else -1) < due }
+    and expected <= progress.end + 1
+    and @furthest_record <= progress.next
+    and if expected > progress.next {
+      (@emitted_up_to else -1) == expected - 1
+    } else {
+      (@emitted_up_to else -1) < expected
+    }
 }
 
 // The first offset that isn't written, held or counted as empty.
-fn Attempt.due(self, progress: Progress) -> Int {
+fn Attempt.expected_offset(self, progress: Progress) -> Int {
   if @held_empty is some(stretch) { return stretch.last + 1 }
   if @held is some(record) { record.offset + 1 } else { progress.next }
 }
@@ -134,8 +140,8 @@ spec fn Attempt.is_skip(self, progress: Progress, offset: Int) -> Bool {
   before >= progress.next and not @holds(before)
 }
 
-// Whether the line is unreadable, is for another partition, skips an offset that's still due, or
-// has a record at an empty offset.
+// Whether the line is unreadable, is for another partition, skips an offset that's still expected,
+// or has a record at an empty offset.
 spec fn Attempt.is_bad_line(self, line: [u8], name: Str, progress: Progress) -> Bool {
   message = protocol.parse(line) else return true
   message.partition != name.bytes or match message.kind {
@@ -203,7 +209,7 @@ pub fn Attempt.read_line(
       and message.kind == :record(record.offset, record.payload)
   }
 
-  // The record that's due is always taken from a child in good standing.
+  // The record that's expected is always taken from a child in good standing.
   claim if old @fault is none and protocol.parse(line) is some(message) {
     if message.partition == name.bytes
         and message.kind is :record(offset, _)
@@ -215,25 +221,25 @@ pub fn Attempt.read_line(
   }
 
   // A child only gets credit for an offset by emitting its record, or by declaring it empty.
-  claim if @highest != old @highest {
+  claim if @emitted_up_to != old @emitted_up_to {
     protocol.parse(line) is some(message)
       and message.partition == name.bytes
       and match message.kind {
-        :record(offset, _) => @highest == offset
+        :record(offset, _) => @emitted_up_to == offset
         :checkpoint(_) => false
-        :empty(stretch) => @highest == min(stretch.last, progress.end)
+        :empty(stretch) => @emitted_up_to == min(stretch.last, progress.end)
           and stretch.first <= progress.end
           and stretch.last >= progress.start
       }
   }
 
-  // A child's reach is the highest offset that it printed a record for in good standing.
+  // A child's furthest record is the highest that it printed in good standing.
   claim if @fault is none
       and protocol.parse(line) is some(message)
       and message.kind is :record(offset, _) {
-    @reach == max(old @reach, min(offset, progress.end + 1))
+    @furthest_record == max(old @furthest_record, min(offset, progress.end + 1))
   } else {
-    @reach == old @reach
+    @furthest_record == old @furthest_record
   }
 
   // The checkpoint moves to the offset that a child in good standing names, unless that's behind
@@ -256,12 +262,16 @@ pub fn Attempt.read_line(
   claim if result.1 is :stop_child { @fault is not none } else { @fault == old @fault }
 
   // A child in good standing gets credit for the end offset when it emits it, and keeps that.
-  claim if old @highest == progress.end { @highest == progress.end }
+  claim if old @emitted_up_to == progress.end { @emitted_up_to == progress.end }
   claim if @fault is none and protocol.parse(line) is some(message) {
-    if message.kind is :record(offset, _) and offset == progress.end { @highest == progress.end }
+    if message.kind is :record(offset, _) and offset == progress.end {
+      @emitted_up_to == progress.end
+    }
   }
 
-  claim if @fault is none and declares_empty(line, name, progress.end) { @highest == progress.end }
+  claim if @fault is none and declares_empty(line, name, progress.end) {
+    @emitted_up_to == progress.end
+  }
 
   // A child that's being stopped can't vouch for anything.
   if @fault is not none { return (none, :nothing) }
@@ -277,11 +287,16 @@ fn Attempt.read_message(edit self, edit progress: Progress, kind: Kind) -> (Reco
   match kind {
     :record(offset, payload) => {
       if @is_declared_empty(progress, offset) { return (none, @give_up(:declared_empty(offset))) }
-      vouched = @release(edit progress, until: @due(progress))
+      vouched = @release(edit progress, until: @expected_offset(progress))
       (vouched, @read_record(progress, offset, payload))
     }
     :checkpoint(offset) => {
-      vouched = if offset <= @due(progress) { @release(edit progress, until: offset) } else { none }
+      vouched = if offset <= @expected_offset(progress) {
+        @release(edit progress, until: offset)
+      } else {
+        none
+      }
+
       is_early = not progress.add_checkpoint(offset)
       (vouched, if is_early { :ignore_early_checkpoint(offset) } else { :nothing })
     }
@@ -302,22 +317,25 @@ fn Attempt.read_record(edit self, progress: Progress, offset: Offset, payload: [
     :gap => return @give_up(:gap(progress.next, offset))
   }
 
-  if offset <= progress.end { @highest = max(offset, @highest else offset) }
-  @reach = max(@reach, min(offset, progress.end + 1))
+  if offset <= progress.end { @emitted_up_to = max(offset, @emitted_up_to else offset) }
+  @furthest_record = max(@furthest_record, min(offset, progress.end + 1))
   action
 }
 
 fn Attempt.read_empty(edit self, progress: Progress, declared: Stretch) -> Action {
-  due = @due(progress)
-  if declared.first > due and due <= progress.end { return @give_up(:gap(due, declared.first)) }
+  expected = @expected_offset(progress)
+  if declared.first > expected and expected <= progress.end {
+    return @give_up(:gap(expected, declared.first))
+  }
+
   if declared.first > progress.end or declared.last < progress.start { return :nothing }
 
   last = min(declared.last, progress.end)
-  if last >= due {
-    @held_empty = Stretch { first: @held_empty?.first else due, last }
+  if last >= expected {
+    @held_empty = Stretch { first: @held_empty?.first else expected, last }
   }
 
-  @highest = max(last, @highest else last)
+  @emitted_up_to = max(last, @emitted_up_to else last)
   :nothing
 }
 
@@ -341,24 +359,27 @@ pub fn Attempt.read_exit(edit self, edit progress: Progress, status: ExitStatus)
 
   // A child isn't failed for want of the end offset that it emitted.
   claim (@failure(progress, status) is none)
-    == (status is :exited(0) and old @fault is none and old @highest == progress.end)
+    == (status is :exited(0) and old @fault is none and old @emitted_up_to == progress.end)
 
   claim progress.written() == (old progress).written() + offsets_in(result)
   claim old progress.next <= progress.next
 
   // An exit changes nothing else.
-  claim @reach == old @reach
+  claim @furthest_record == old @furthest_record
   claim progress.checkpoint == old progress.checkpoint
   claim progress.start == old progress.start and progress.end == old progress.end
   claim progress.is_finished == old progress.is_finished
 
-  if status is not :exited(0) or @fault is not none or @highest != progress.end { return none }
-  @release(edit progress, until: @due(progress))
+  if status is not :exited(0) or @fault is not none or @emitted_up_to != progress.end {
+    return none
+  }
+
+  @release(edit progress, until: @expected_offset(progress))
 }
 
 // Counts what's held below `until`, and returns the record among that.
 fn Attempt.release(edit self, edit progress: Progress, until: Int) -> Record? {
-  proved require @is_in_step(progress) and until <= @due(progress)
+  proved require @is_in_step(progress) and until <= @expected_offset(progress)
 
   if until <= progress.next { return none }
   vouched = @held.take()
@@ -388,7 +409,7 @@ pub fn Attempt.mark_line_too_long(edit self, limit: Int) {
 pub fn Attempt.failure(self, progress: Progress, status: ExitStatus) -> Failure? {
   claim (result is none)
     == (status is :exited(0)
-      and @highest == progress.end
+      and @emitted_up_to == progress.end
       and @fault is none
       and progress.next > progress.end)
 
@@ -401,6 +422,6 @@ pub fn Attempt.failure(self, progress: Progress, status: ExitStatus) -> Failure?
 
   if @fault is some(fault) { return fault }
   if status is not :exited(0) { return :crashed(status) }
-  if @highest != progress.end or progress.next <= progress.end { return :ended_early }
+  if @emitted_up_to != progress.end or progress.next <= progress.end { return :ended_early }
   none
 }

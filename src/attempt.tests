@@ -58,8 +58,9 @@ test "nothing is taken from a child after its first fault" {
 
 test "repeats, checkpoints and records past the end don't put off a stall" {
   var progress = Progress.new(1, 2)
-  expect play(edit progress, ["checkpoint a 1"]).highest is none
-  expect play(edit progress, ["record a 1", "record a 2", "record a 1", "record a 3"]).highest == 2
+  expect play(edit progress, ["checkpoint a 1"]).emitted_up_to is none
+  expect play(edit progress, ["record a 1", "record a 2", "record a 1", "record a 3"]).emitted_up_to
+    == 2
 }
 
 test "a checkpoint one past the largest offset vouches for its record" {
@@ -107,33 +108,35 @@ test "an empty line that skips an offset fails the child, even past the end" {
 test "an empty line counts as emitting its last offset within the range" {
   var progress = Progress.new(5, 9)
   _ = play(edit progress, ["record a 5", "empty a 6 9", "checkpoint a 10"])
-  expect play(edit progress, ["empty a 0 4", "empty a 10 12"]).highest is none
-  expect play(edit progress, ["empty a 0 7", "empty a 5 6"]).highest == 7
+  expect play(edit progress, ["empty a 0 4", "empty a 10 12"]).emitted_up_to is none
+  expect play(edit progress, ["empty a 0 7", "empty a 5 6"]).emitted_up_to == 7
   expect play(edit progress, ["empty a 9 12"]).failure(progress, :exited(0)) is none
 }
 
-test "only a record has a reach, whether or not it's used" {
+test "only a record counts as the furthest, whether or not it's used" {
   var progress = Progress.new(1, 9)
-  expect play(edit progress, ["record a 1", "checkpoint a 8", "record a 2", "empty a 3 5"]).reach
-    == 2
-  expect play(edit progress, ["record a 1", "record a 0", "checkpoint a 2", "checkpoint a 1"]).reach
-    == 1
+  expect play(edit progress, [
+    "record a 1", "checkpoint a 8", "record a 2", "empty a 3 5",
+  ]).furthest_record == 2
+  expect play(edit progress, [
+    "record a 1", "record a 0", "checkpoint a 2", "checkpoint a 1",
+  ]).furthest_record == 1
 }
 
-test "every offset past the end has the same reach" {
+test "every record past the end counts as equally far" {
   var progress = Progress.new(1, 1)
   past = each(2, 3, 9_223_372_036_854_775_806)
   lines: List<Text> = ["record a {past}", "checkpoint a {past}", "empty a 1 {past}"]
-  expect play(edit progress, ["record a 1", lines[0], lines[1], lines[2]]).reach == 2
+  expect play(edit progress, ["record a 1", lines[0], lines[1], lines[2]]).furthest_record == 2
 }
 
-test "a bad line has no reach, and nor does a line after one or after a stall" {
+test "the furthest record isn't a bad line, or a line after one or after a stall" {
   var progress = Progress.new(1, 9)
   bad = each("record a 5", "record a 3", "empty a 5 6", "record b 4", "junk")
-  expect play(edit progress, ["record a 1", "empty a 2 3", bad, "record a 4"]).reach == 1
+  expect play(edit progress, ["record a 1", "empty a 2 3", bad, "record a 4"]).furthest_record == 1
 
   var attempt = Attempt.new()
   attempt.mark_stalled()
   _ = attempt.read_line("a", edit progress, "record a 1\n")
-  expect attempt.reach == 0
+  expect attempt.furthest_record == 0
 }

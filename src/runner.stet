@@ -127,7 +127,8 @@ spec fn Runner.has_made_headway(self, name: Str) -> Bool {
   @children.get(name) is some(child)
     and @progress.get(name) is some(progress)
     and (progress.checkpoint != child.from
-      or (child.attempt.reach > child.from and child.attempt.reach > @reach_of(name)))
+      or (child.attempt.furthest_record > child.from
+        and child.attempt.furthest_record > @reach_of(name)))
 }
 
 // The checkpoint and the records can each gain ground just once for each offset of the range.
@@ -367,7 +368,7 @@ fn Runner.handle_events(edit self) {
 
     match take event {
       :output(name, bytes) => {
-        highest_before = @children[name].attempt.highest
+        highest_before = @children[name].attempt.emitted_up_to
         @read_output(name, bytes)
         @review_child(name, bytes, highest_before)
       }
@@ -536,7 +537,7 @@ fn Runner.review_child(edit self, name: Str, bytes: [u8], highest_before: Offset
   edit child = @children[name]
   if child.attempt.fault is not none {
     @processes.stop(name)
-  } else if child.attempt.highest != highest_before {
+  } else if child.attempt.emitted_up_to != highest_before {
     child.timer = StallTimer.new(@stopwatch.elapsed(Clock.monotonic()) + @stall_timeout)
   } else {
     child.timer.note_read(bytes, @stopwatch.last_round_busy)
@@ -553,7 +554,9 @@ fn Runner.end_child(edit self, name: Str, status: exec.ExitStatus) {
   claim if succeeds {
     attempt = (old @children)[name].attempt
     @progress[name].is_finished
-      == (status is :exited(0) and attempt.fault is none and attempt.highest == @progress[name].end)
+      == (status is :exited(0)
+        and attempt.fault is none
+        and attempt.emitted_up_to == @progress[name].end)
   }
 
   claim every other: Text { other == name or @has_left_alone(other, old self) }
@@ -570,7 +573,8 @@ fn Runner.end_child(edit self, name: Str, status: exec.ExitStatus) {
           (old @schedule).forgiven_restarts(name)
         })
       and @failures.has(name) == (restarts >= @schedule.allowed_restarts(name))
-      and @reach_of(name) == max((old self).reach_of(name), (old @children)[name].attempt.reach)
+      and @reach_of(name)
+        == max((old self).reach_of(name), (old @children)[name].attempt.furthest_record)
   }
 
   // A child that made headway is never the last, unless there are no restarts at all.
@@ -623,11 +627,16 @@ fn Runner.judge_headway(edit self, name: Str) {
 
   child = @children[name]
   earlier = @reached.get(name) else 0
-  if headway.is_headway(child.attempt.reach, earlier, child.from, @progress[name].checkpoint) {
+  if headway.is_headway(
+    child.attempt.furthest_record,
+    earlier,
+    child.from,
+    @progress[name].checkpoint,
+  ) {
     @schedule.note_headway(name)
   }
 
-  @reached[name] = max(earlier, child.attempt.reach)
+  @reached[name] = max(earlier, child.attempt.furthest_record)
 }
 
 fn log_unvouched(name: Str, attempt: Attempt) {
