@@ -14,8 +14,7 @@ import ./pool { Pool }
 import ./progress { Offset, Progress }
 import ./protocol
 import ./schedule { Policy, Schedule }
-import ./stall { StallTimer }
-import ./stopwatch { Stopwatch, longest_wait }
+import ./stall { StallWatch }
 
 pub data Options { policy: Policy, stall_timeout: Duration, max_line_bytes: Limit }
 
@@ -28,13 +27,12 @@ const checkpoint_interval = 1s
 // A wait that runs out has to try every child, so they mustn't come too often.
 const shortest_wait = 50ms
 
-type Child { from: Offset, attempt: Attempt, lines: Splitter, timer: StallTimer }
+type Child { from: Offset, attempt: Attempt, lines: Splitter }
 
 type Runner {
   plan: Plan,
-  stall_timeout: Duration,
   max_line_bytes: Limit,
-  stopwatch: Stopwatch,
+  stalls: StallWatch,
   schedule: Schedule,
   progress: Map<Text, Progress>,
   processes: Pool = Pool.new(),
@@ -242,9 +240,8 @@ pub fn run(plan: Plan, take progress: Map<Text, Progress>, options: Options) -> 
   unfinished = plan.partitions.keys().filter(name => not progress[name].is_finished)
   var runner = Runner {
     plan,
-    stall_timeout: options.stall_timeout,
     max_line_bytes: options.max_line_bytes,
-    stopwatch: Stopwatch.new(Clock.monotonic()),
+    stalls: StallWatch.new(options.stall_timeout, Clock.monotonic()),
     schedule: Schedule.new(unfinished, options.policy),
     initial: proof_only(progress),
     progress,
@@ -338,11 +335,10 @@ fn Runner.run_round(edit self) {
     invariant @has_counted_starts(old @schedule.starts) and @vouched == old @vouched
   }
 
-  @stopwatch.begin_round(Clock.monotonic())
-  polled_at = @stopwatch.elapsed(Clock.monotonic())
-  @stopwatch.note_idle(@processes.wait(@time_to_wait()))
+  @stalls.begin_round(Clock.monotonic())
+  @stalls.note_idle(@processes.wait(@time_to_wait()))
   @handle_events()
-  @stop_stalled(polled_at)
+  @stop_stalled()
   if @checkpoints_due is some(due) and due <= Clock.monotonic() {
     @save()
     @checkpoints_due = none
@@ -368,9 +364,8 @@ fn Runner.handle_events(edit self) {
 
     match take event {
       :output(name, bytes) => {
-        highest_before = @children[name].attempt.emitted_up_to
         @read_output(name, bytes)
-        @review_child(name, bytes, highest_before)
+        @stalls.note_output(name, bytes, @children[name].attempt.emitted_up_to, Clock.monotonic())
       }
       :errors(name, bytes) => log_errors(name, bytes)
       :exited(name, status) => @end_child(name, status)
@@ -380,25 +375,22 @@ fn Runner.handle_events(edit self) {
 
 fn Runner.time_to_wait(self) -> Duration {
   now = Clock.monotonic()
-  elapsed = @stopwatch.elapsed(now)
   var waits = [@schedule.next_due(), @checkpoints_due].filter_map(due => (try due) - now)
-  for _, child in @children {
-    if child.attempt.fault is none {
-      waits.push(min(child.timer.stalls_at() - elapsed, longest_wait))
-    }
-  }
-
+  if @stalls.time_to_wait(now) is some(wait) { waits.push(wait) }
   max(waits.min() else forever, shortest_wait)
 }
 
-// A child has stalled only if a poll that began after its deadline found no further offset.
-fn Runner.stop_stalled(edit self, polled_at: Duration) {
-  for name, edit child in @children {
-    if child.attempt.fault is none and child.timer.stalls_at() <= polled_at {
-      child.attempt.mark_stalled()
-      @processes.stop(name)
-    }
+fn Runner.stop_stalled(edit self) {
+  for name in @stalls.stalled() {
+    @children[name].attempt.mark_stalled()
+    @stop_child(name)
   }
+}
+
+// Begins to stop a child that has a fault. Its exit comes later, as an event.
+fn Runner.stop_child(edit self, name: Str) {
+  @stalls.forget(name)
+  @processes.stop(name)
 }
 
 // Returns false if no partition can start now.
@@ -456,13 +448,9 @@ fn Runner.start_next_child(edit self) -> Bool {
   }
 
   @processes.add(name, launch.start(@plan.partitions[name], from))
-  @children[name] = Child {
-    from,
-    attempt: Attempt.new(),
-    lines: Splitter.new(@max_line_bytes),
-    timer: StallTimer.new(@stopwatch.elapsed(Clock.monotonic()) + @stall_timeout),
-  }
+  @children[name] = Child { from, attempt: Attempt.new(), lines: Splitter.new(@max_line_bytes) }
 
+  @stalls.start_timer(name, emitted_up_to: none, now: Clock.monotonic())
   true
 }
 
@@ -530,18 +518,7 @@ fn Runner.read_output(edit self, name: Str, bytes: [u8]) {
 
   if not fresh.is_empty() { output.append(fresh) }
   @note_progress()
-}
-
-// Stops a child that has misbehaved in the `bytes` that were just read, or else keeps its time.
-fn Runner.review_child(edit self, name: Str, bytes: [u8], highest_before: Offset?) {
-  edit child = @children[name]
-  if child.attempt.fault is not none {
-    @processes.stop(name)
-  } else if child.attempt.emitted_up_to != highest_before {
-    child.timer = StallTimer.new(@stopwatch.elapsed(Clock.monotonic()) + @stall_timeout)
-  } else {
-    child.timer.note_read(bytes, @stopwatch.last_round_busy)
-  }
+  if @children[name].attempt.fault is not none { @stop_child(name) }
 }
 
 fn Runner.note_progress(edit self) {
@@ -607,6 +584,7 @@ fn Runner.end_child(edit self, name: Str, status: exec.ExitStatus) {
   failure = child.attempt.failure(progress, status)
   if failure is none { progress.finish() } else { @judge_headway(name) }
   _ = @children.swap_remove(name)
+  @stalls.forget(name)
   will_restart = @schedule.end(name, failure is not none, Clock.monotonic())
   reason = failure else {
     @note_progress()

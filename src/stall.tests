@@ -18,3 +18,21 @@ test "a round was busy for the part that counts, less the time that it was idle"
   watch.begin_round(began + round + 10ms)
   expect watch.last_round_busy == 10ms
 }
+
+test "a child has stalled in the first round that begins after its time has run out" {
+  began = Clock.monotonic()
+  var watch = StallWatch.new(400ms, began)
+  for name in ["silent", "repeats", "further", "stopped"] { watch.start_timer(name, 5, began) }
+  watch.forget("stopped")
+  expect watch.time_to_wait(began) == longest_wait
+
+  watch.begin_round(began + 300ms)
+  expect watch.time_to_wait(began + 300ms) == 100ms
+  for (name, offset) in [("repeats", 5), ("further", 6), ("stopped", 6)] {
+    watch.note_output(name, "\n", Offset.of(offset), began + 450ms)
+  }
+
+  expect watch.stalled().is_empty()
+  watch.begin_round(began + 500ms)
+  expect watch.stalled() == ["silent", "repeats"]
+}
