@@ -6,6 +6,10 @@ import ./protocol
 
 pub spec data Entry { name: Text, record: Record }
 
+pub spec fn entries_of(name: Str, vouched: Record?) -> [Entry] {
+  if vouched is some(record) { [Entry { name, record }] } else { [] }
+}
+
 // All that has been passed to the output, in order.
 pub spec fn appended() -> [u8] { Output.append.calls.flat_map(call => call.args.lines) }
 

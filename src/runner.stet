@@ -1,18 +1,19 @@
 // The event loop, which starts children, reads them and restarts them.
 import exec
-import logging
 import sockets
 import tasks
-import ./attempt { Attempt, Failure, Record }
+import ./attempt { Attempt, Failure }
+import ./batch { Batch }
+import ./child { Child }
 import ./headway
 import ./launch
 import ./ledger { Entry, accounts_for, appended, has_no_failed_append, lines_of }
 import ./lines { Limit, Splitter }
+import ./log
 import ./output { Output }
 import ./plan { Partition, Plan }
 import ./pool { Pool }
 import ./progress { Offset, Progress }
-import ./protocol
 import ./schedule { Policy, Schedule }
 import ./stall { StallWatch }
 
@@ -26,8 +27,6 @@ const checkpoint_interval = 1s
 
 // A wait that runs out has to try every child, so they mustn't come too often.
 const shortest_wait = 50ms
-
-type Child { from: Offset, attempt: Attempt, lines: Splitter }
 
 type Runner {
   plan: Plan,
@@ -206,7 +205,8 @@ pub fn run(plan: Plan, take progress: Map<Text, Progress>, options: Options) -> 
 
   claim before Runner.start_next_child(runner) { runner.has_appended([]) }
   claim never uses Output.record_checkpoints except [Runner.save]
-  claim never uses Output.append except [Runner.read_output, Runner.end_child]
+  claim never uses Output.append except [Batch.write]
+  claim never uses Batch.write except [Runner.read_output, Runner.end_child]
 
   // The same is so of the progress that's reported, which has been saved.
   claim if succeeds {
@@ -230,7 +230,8 @@ pub fn run(plan: Plan, take progress: Map<Text, Progress>, options: Options) -> 
   // Nothing gets around the claims on reading a child's lines and its exit.
   claim never uses Progress.add_checkpoint except [Attempt.read_line]
   claim never uses Progress.add_empty except [Attempt.read_line, Attempt.read_exit]
-  claim never uses Attempt.read_line except [Runner.read_output]
+  claim never uses Attempt.read_line except [Child.read_lines]
+  claim never uses Child.read_lines except [Runner.read_output]
   claim never uses Runner.read_output except [Runner.handle_events]
   claim never uses Runner.end_child except [Runner.handle_events]
   claim never uses Attempt.new except [Runner.start_next_child]
@@ -288,7 +289,7 @@ fn Runner.save(self) {
 fn Runner.stop_children(edit self) {
   // A second Ctrl-C would cut their grace period short.
   sockets.ignore_signals([:int], () => @processes.stop_all())
-  for name, child in @children { log_unvouched(name, child.attempt) }
+  for name, child in @children { log.unvouched(name, child.attempt) }
 }
 
 fn Runner.outcomes(self) -> List<Outcome> {
@@ -367,7 +368,7 @@ fn Runner.handle_events(edit self) {
         @read_output(name, bytes)
         @stalls.note_output(name, bytes, @children[name].attempt.emitted_up_to, Clock.monotonic())
       }
-      :errors(name, bytes) => log_errors(name, bytes)
+      :errors(name, bytes) => log.child_stderr(name, bytes)
       :exited(name, status) => @end_child(name, status)
     }
   }
@@ -382,7 +383,7 @@ fn Runner.time_to_wait(self) -> Duration {
 
 fn Runner.stop_stalled(edit self) {
   for name in @stalls.stalled() {
-    @children[name].attempt.mark_stalled()
+    @children[name].mark_stalled()
     @stop_child(name)
   }
 }
@@ -444,79 +445,29 @@ fn Runner.start_next_child(edit self) -> Bool {
   from = @progress[name].checkpoint
   if turn.restarts > 0 {
     @restarts[name] = turn.restarts
-    log(:warn, "restarting", name, [("from", from), ("restarts", turn.restarts)])
+    log.restarting(name, from, turn.restarts)
   }
 
   @processes.add(name, launch.start(@plan.partitions[name], from))
-  @children[name] = Child { from, attempt: Attempt.new(), lines: Splitter.new(@max_line_bytes) }
-
+  @children[name] = Child.new(from, @max_line_bytes)
   @stalls.start_timer(name, emitted_up_to: none, now: Clock.monotonic())
   true
-}
-
-spec fn vouched_by_lines(name: Str) -> [Entry] {
-  Attempt.read_line.calls.flat_map(call => entries_of(name, (call.result else (none, :nothing)).0))
-}
-
-spec fn entries_of(name: Str, vouched: Record?) -> [Entry] {
-  if vouched is some(record) { [Entry { name, record }] } else { [] }
 }
 
 // Vouched records are appended before this returns, so neither a restart nor the recorded
 // checkpoints can get ahead of them.
 fn Runner.read_output(edit self, name: Str, bytes: [u8]) {
-  claim before Attempt.read_line(_, partition, _, _) { partition == name }
-  claim @vouched == old @vouched + vouched_by_lines(name)
+  claim before Child.read_lines(_, partition, _, passed) { partition == name and passed == bytes }
+  claim Child.read_lines.calls.size == 1
+  claim every Child.read_lines(_, _, _, _) returned batch {
+    @vouched == old @vouched + batch.entries
+  }
+
   claim every other: Text { other == name or @has_left_alone(other, old self) }
   claim if succeeds { @has_appended(old @vouched) }
 
-  // A line that's past the limit is never read, so it can't be written or vouch for anything.
-  claim before Attempt.read_line(_, _, _, line) { line.size - 1 <= old @max_line_bytes }
-
-  edit child = @children[name]
-  edit progress = @progress[name]
-  var fresh = List<u8>(), at: Size = 0
-
-  // What a child prints while it's being stopped is thrown away.
-  while child.attempt.fault is none {
-    invariant @vouched == old @vouched + vouched_by_lines(name)
-    invariant lines_of(old @vouched) + fresh == lines_of(@vouched)
-    invariant child.attempt.is_in_step(progress)
-    invariant progress.start == (old @progress)[name].start
-      and progress.end == (old @progress)[name].end
-    invariant progress.is_finished == (old @progress)[name].is_finished
-      and (old @progress)[name].next <= progress.next
-    invariant @initial[name].written() + ledger.offsets_of(@vouched, name) == progress.written()
-    invariant every other: Text {
-      other == name or ledger.offsets_of(@vouched, other) == ledger.offsets_of(old @vouched, other)
-    }
-
-    found = child.lines.read(bytes, edit at)
-    if found is :too_long {
-      child.attempt.mark_line_too_long(@max_line_bytes)
-      log(:warn, "stopping the child at a long line", name, [("limit", @max_line_bytes)])
-    }
-
-    line = found.line() else break
-    (vouched, action) = child.attempt.read_line(name, edit progress, line)
-    if vouched is some(record) {
-      protocol.add_output_line(edit fresh, name, record.offset, record.payload)
-      @vouched = proof_only(@vouched + [Entry { name, record }])
-    }
-
-    match action {
-      :drop_duplicate(offset) => log(:info, "dropped a duplicate", name, [("offset", offset)])
-      :drop_out_of_range(offset) =>
-        log(:debug, "dropped a record outside the range", name, [("offset", offset)])
-      :ignore_early_checkpoint(offset) =>
-        log(:warn, "ignored a checkpoint that's ahead of its records", name, [("offset", offset)])
-      :stop_child =>
-        log_text(:warn, "stopping the child at a bad line", name, "line", excerpt(line))
-      :nothing => {}
-    }
-  }
-
-  if not fresh.is_empty() { output.append(fresh) }
+  batch = @children[name].read_lines(name, edit @progress[name], bytes)
+  batch.write(edit @vouched)
   @note_progress()
   if @children[name].attempt.fault is not none { @stop_child(name) }
 }
@@ -560,27 +511,21 @@ fn Runner.end_child(edit self, name: Str, status: exec.ExitStatus) {
   }
 
   // All that's appended is the record that this child's exit vouches for.
-  claim before Attempt.read_exit(attempt, _, judged) {
-    attempt == (old @children)[name].attempt and judged == status
+  claim before Child.read_exit(child, partition, _, judged) {
+    child.attempt == (old @children)[name].attempt and partition == name and judged == status
   }
 
-  claim Attempt.read_exit.calls.size == 1
-  claim every Attempt.read_exit(_, _, _) returned record {
-    @vouched == old @vouched + entries_of(name, record)
+  claim Child.read_exit.calls.size == 1
+  claim every Child.read_exit(_, _, _, _) returned batch {
+    @vouched == old @vouched + batch.entries
   }
 
   claim if succeeds { @has_appended(old @vouched) }
 
   edit child = @children.get(name) else panic("only a running child can end")
   edit progress = @progress[name]
-  if child.attempt.read_exit(edit progress, status) is some(record) {
-    var line = List<u8>()
-    protocol.add_output_line(edit line, name, record.offset, record.payload)
-    @vouched = proof_only(@vouched + [Entry { name, record }])
-    output.append(line)
-  }
-
-  log_unvouched(name, child.attempt)
+  child.read_exit(name, edit progress, status).write(edit @vouched)
+  log.unvouched(name, child.attempt)
   failure = child.attempt.failure(progress, status)
   if failure is none { progress.finish() } else { @judge_headway(name) }
   _ = @children.swap_remove(name)
@@ -588,14 +533,12 @@ fn Runner.end_child(edit self, name: Str, status: exec.ExitStatus) {
   will_restart = @schedule.end(name, failure is not none, Clock.monotonic())
   reason = failure else {
     @note_progress()
-    return log(:info, "finished", name)
+    return log.finished(name)
   }
 
-  if will_restart {
-    return log_text(:warn, "the child failed", name, "reason", "{reason}")
-  }
+  if will_restart { return log.child_failed(name, reason) }
 
-  log_text(:error, "abandoned", name, "reason", "{reason}")
+  log.abandoned(name, reason)
   @failures[name] = reason
 }
 
@@ -615,36 +558,4 @@ fn Runner.judge_headway(edit self, name: Str) {
   }
 
   @reached[name] = max(earlier, child.attempt.furthest_record)
-}
-
-fn log_unvouched(name: Str, attempt: Attempt) {
-  if attempt.held is some(record) {
-    log(:warn, "dropped a record that wasn't vouched for", name, [("offset", record.offset)])
-  }
-
-  if attempt.held_empty is some(stretch) {
-    numbers: List<(LogLine, Int)> = [("first", stretch.first), ("last", stretch.last)]
-    log(:warn, "dropped empty offsets that weren't vouched for", name, numbers)
-  }
-}
-
-fn excerpt(line: [u8]) -> Text {
-  text = line.strip_suffix("\r\n") else line.strip_suffix("\n") else line
-  text.first_items(80).utf8_lossy()
-}
-
-fn log_errors(name: Str, bytes: [u8]) {
-  for line in bytes.split('\n') {
-    if not line.is_empty() {
-      log_text(:info, "the child's stderr", name, "text", line.utf8_lossy())
-    }
-  }
-}
-
-fn log(level: logging.Level, message: LogLine, name: Str, numbers: [(LogLine, Int)] = []) {
-  logging.log(level, message, [("partition", "{name}")], numbers)
-}
-
-fn log_text(level: logging.Level, message: LogLine, name: Str, field: LogLine, text: Str) {
-  logging.log(level, message, [("partition", "{name}"), (field, "{text}")])
 }
