@@ -25,13 +25,13 @@ pub fn Batch.add(edit self, name: Str, vouched: Record?) {
   @entries = proof_only(@entries + [Entry { name, record }])
 }
 
-// Appends the records to the output. `ledger` is the run's list of them, for proofs.
-pub fn Batch.write(self, edit ledger: ProofOnly<List<Entry>>) {
-  claim ledger == old ledger + @entries
+// Appends the records to the output. `vouched` is the run's list of all such records, for proofs.
+pub fn Batch.write(self, edit vouched: ProofOnly<List<Entry>>) {
+  claim vouched == old vouched + @entries
   claim if succeeds {
-    has_no_failed_append() and lines_of(old ledger) + appended() == lines_of(ledger)
+    has_no_failed_append() and lines_of(old vouched) + appended() == lines_of(vouched)
   }
 
-  ledger = proof_only(ledger + @entries)
+  vouched = proof_only(vouched + @entries)
   if not @lines.is_empty() { output.append(@lines) }
 }

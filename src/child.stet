@@ -6,20 +6,15 @@ import ./batch { Batch }
 import ./ledger { Entry, entries_of, offsets_of }
 import ./lines { Limit, Splitter }
 import ./log
-import ./progress { Offset, Progress }
+import ./progress { Progress }
 
-pub type Child {
-  pub readonly from: Offset,
-  pub readonly attempt: Attempt,
-  pub readonly lines: Splitter,
-}
-  claim every method { @lines.limit == old @lines.limit and @from == old @from }
+pub type Child { pub readonly attempt: Attempt, pub readonly lines: Splitter }
+  claim every method { @lines.limit == old @lines.limit }
 
-pub fn Child.new(from: Offset, max_line_bytes: Limit) -> Child {
+pub fn Child.new(max_line_bytes: Limit) -> Child {
   claim result.attempt == Attempt.new() and result.lines.limit == max_line_bytes
-  claim result.from == from
 
-  Child { from, attempt: Attempt.new(), lines: Splitter.new(max_line_bytes) }
+  Child { attempt: Attempt.new(), lines: Splitter.new(max_line_bytes) }
 }
 
 spec fn vouched_by_lines(name: Str) -> [Entry] {

@@ -13,15 +13,16 @@ import ./output { Output }
 import ./plan { Plan }
 import ./progress { Progress }
 import ./report
+import ./restarts
 import ./runner { Outcome }
-import ./schedule { Jobs, Policy, Restarts }
+import ./schedule { Jobs }
 
 // Replays late partitions in parallel, and writes each record once.
 data Arguments {
   plan: cli.File,  // the partitions to replay, in JSON
   out: cli.File,  // the folder for records.tsv and checkpoints.json
   jobs: Jobs = 4,  // how many children may run at once
-  max_restarts: Restarts = 3,  // how many restarts in a row a partition gets without headway
+  max_restarts: restarts.Count = 3,  // how many restarts in a row a partition gets without headway
   restart_delay: Delay = 1s,  // how long to wait before a restart
   stall_timeout: Timeout = 1m,  // stop a child that goes this long without a further offset
   max_line_bytes: lines.Limit = 16_777_216,  // stop a child that prints a longer line than this
@@ -90,8 +91,8 @@ fn replay(arguments: Arguments) -> List<Outcome> {
 
   claim never uses files except [files.read, output.Folder.open, Output, exec.start]
   claim before runner.run(_, _, options) {
-    options.policy.jobs <= arguments.jobs
-      and options.policy.max_restarts == arguments.max_restarts
+    options.jobs <= arguments.jobs
+      and options.max_restarts == arguments.max_restarts
       and options.max_line_bytes == arguments.max_line_bytes
   }
 
@@ -100,9 +101,9 @@ fn replay(arguments: Arguments) -> List<Outcome> {
     unfinished = listed.partitions.keys().count(name => not progress[name].is_finished)
     last open_files.room_for_children returned found
       and if found is some(room) and room < min(arguments.jobs, unfinished) {
-        options.policy.jobs == room
+        options.jobs == room
       } else {
-        options.policy.jobs == arguments.jobs
+        options.jobs == arguments.jobs
       }
   }
 
@@ -121,8 +122,7 @@ fn replay(arguments: Arguments) -> List<Outcome> {
   }
 
   Arguments { max_restarts, restart_delay, stall_timeout, max_line_bytes, .. } = arguments
-  policy = Policy { jobs, max_restarts, restart_delay }
-  options = runner.Options { policy, stall_timeout, max_line_bytes }
+  options = runner.Options { jobs, max_restarts, restart_delay, stall_timeout, max_line_bytes }
   with Output = take folder {
     runner.run(partitions, progress, options) catch e {
       fail Fatal { exit: :output_failed, message: "the output is incomplete: {e}" }

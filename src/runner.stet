@@ -1,11 +1,14 @@
-// The event loop, which starts children, reads them and restarts them.
+// The event loop. Each round starts what it can, waits for the children, and handles what they did.
+// src/runner/children.stet has the steps in a child's life, and src/runner/terms.stet has the terms
+// that the claims use.
+part runner/children, runner/terms
+
 import exec
 import sockets
 import tasks
 import ./attempt { Attempt, Failure }
 import ./batch { Batch }
 import ./child { Child }
-import ./headway
 import ./launch
 import ./ledger { Entry, accounts_for, appended, has_no_failed_append, lines_of }
 import ./lines { Limit, Splitter }
@@ -13,11 +16,18 @@ import ./log
 import ./output { Output }
 import ./plan { Partition, Plan }
 import ./pool { Pool }
-import ./progress { Offset, Progress }
-import ./schedule { Policy, Schedule }
+import ./progress { Progress }
+import ./restarts { Restarts }
+import ./schedule { Jobs, Schedule }
 import ./stall { StallWatch }
 
-pub data Options { policy: Policy, stall_timeout: Duration, max_line_bytes: Limit }
+pub data Options {
+  jobs: Jobs,
+  max_restarts: restarts.Count,
+  restart_delay: Duration,
+  stall_timeout: Duration,
+  max_line_bytes: Limit,
+}
 
 // How a partition's replay ended. It's finished if there's no failure.
 pub data Outcome { name: Text, progress: Progress, restarts: Int, failure: Failure? }
@@ -30,14 +40,13 @@ const shortest_wait = 50ms
 
 type Runner {
   plan: Plan,
-  max_line_bytes: Limit,
+  options: Options,
   stalls: StallWatch,
   schedule: Schedule,
   progress: Map<Text, Progress>,
   processes: Pool = Pool.new(),
   children: Map<Text, Child> = Map(),
-  restarts: Map<Text, Int> = Map(),
-  reached: Map<Text, Int> = Map(),  // the furthest reach of each partition's failed children
+  restarts: Map<Text, Restarts> = Map(),  // for each partition that has had a child
   failures: Map<Text, Failure> = Map(),
   checkpoints_due: MonotonicTime? = none,
 
@@ -45,22 +54,26 @@ type Runner {
   initial: ProofOnly<Map<Text, Progress>>,
   vouched: ProofOnly<List<Entry>> = proof_only([]),
 }
+  // The progress has gained just the records that were vouched for.
   claim accounts_for(@vouched, @initial, @progress)
   claim has_ranges_of(@plan, @progress)
-  claim every method except [run_round, handle_events, read_output, end_child] {
-    @vouched == old @vouched
-  }
-  // Only a child's exit finishes a partition.
-  claim every method except [run_round, handle_events, end_child] {
-    every name, progress in @progress { progress.is_finished == (old @progress)[name].is_finished }
-  }
+  // Each child has a slot, carries on from its partition's progress, and has its restarts counted.
+  claim every name: Text { @children.has(name) == @schedule.running.has(name) }
+  claim @children.size == @schedule.running.size and @schedule.jobs == @options.jobs
   claim every name, child in @children {
     @progress.has(name) and child.attempt.is_in_step(@progress[name])
   }
-  claim every _, child in @children { child.lines.limit == @max_line_bytes }
-  // The partitions that have a child are those that have a slot.
-  claim every name: Text { @children.has(name) == @schedule.running.has(name) }
-  claim @children.size == @schedule.running.size
+  claim every _, child in @children { child.lines.limit == @options.max_line_bytes }
+  claim every name, _ in @children { @restarts.has(name) }
+  claim every name, own in @restarts {
+    own.limit == @options.max_restarts and @progress.has(name) and own.is_in_step(@progress[name])
+  }
+  // A partition that's waiting has a restart left, and its next child will begin where that says.
+  claim every name, own in @restarts {
+    if not @children.has(name) and not @schedule.retired.has(name) {
+      own.has_any_left() and own.from == @progress[name].checkpoint
+    }
+  }
   // A partition is given up only when it's finished, or has failed with no restart left.
   claim every name: Text {
     if @schedule.names.has(name) {
@@ -69,33 +82,27 @@ type Runner {
         and @schedule.retired.has(name) == (@progress[name].is_finished or @failures.has(name))
     }
   }
-  claim every name, _ in @failures {
-    @schedule.starts.count_of(name) == 1 + @schedule.allowed_restarts(name)
+  claim every name, _ in @failures { @restarts_in_a_row(name) == @options.max_restarts }
+  // Only a child's lines or its exit add a record.
+  claim every method except [run_round, handle_events, read_output, end_child, read_exit] {
+    @vouched == old @vouched
   }
-  claim every method except [run_round, handle_events, end_child] {
-    every name, child in old @children { @children.get(name)?.from == child.from }
+  // Only a child's exit finishes a partition.
+  claim every method except [run_round, handle_events, end_child, finish_partition] {
+    every name, progress in @progress { progress.is_finished == (old @progress)[name].is_finished }
   }
-  // Only a child's failure starts a count again, or changes what later children have to beat.
-  claim every method except [run_round, handle_events, end_child, judge_headway] {
-    identical(@reached, old @reached) and identical(@schedule.forgiven, old @schedule.forgiven)
-  }
-  // A count only starts again for ground that's gained, and there's only so much of that.
-  claim every name, progress in @progress {
-    @reach_of(name) <= progress.next and @has_earned_resets(name, progress.checkpoint)
-  }
-  claim every name, child in @children {
-    @progress[name].start <= child.from <= @progress[name].checkpoint
-      and (@schedule.forgiven_restarts(name) == @schedule.running[name]
-        or @has_earned_resets(name, child.from))
-  }
-  claim every name: Text {
-    (@restarts.get(name) else 0) == max(@schedule.starts.count_of(name) - 1, 0)
-  }
+  // Only a child's start or its failure changes a count of restarts, or what counts as headway.
+  claim every method except [
+    run_round,
+    start_next_child,
+    handle_events,
+    end_child,
+    retry_or_abandon,
+  ] { identical(@restarts, old @restarts) }
   claim every method {
     identical(@plan, old @plan)
       and identical(@initial, old @initial)
-      and @max_line_bytes == old @max_line_bytes
-      and @schedule.policy == old @schedule.policy
+      and @options == old @options
       and @schedule.names == old @schedule.names
   }
   // A partition that isn't in this run is left as it was.
@@ -104,64 +111,6 @@ type Runner {
       @schedule.names.has(name) or @progress.get(name) == (old @progress).get(name)
     }
   }
-
-spec fn has_ranges_of(plan: Plan, progress: Map<Text, Progress>) -> Bool {
-  every name, partition in plan.partitions {
-    progress.get(name) is some(own) and own.start == partition.start and own.end == partition.end
-  }
-}
-
-spec fn Runner.reach_of(self, name: Str) -> Int { @reached.get(name) else 0 }
-
-spec fn Runner.has_earned_resets(self, name: Str, from: Offset) -> Bool {
-  @progress.get(name) is some(progress)
-    and @schedule.resets.count_of(name) <= headway.distance(progress.start, from, @reach_of(name))
-}
-
-// Whether the partition's running child would have made headway if it failed now: it has moved the
-// checkpoint, or printed a record past its start and past every record of the earlier children.
-spec fn Runner.has_made_headway(self, name: Str) -> Bool {
-  @children.get(name) is some(child)
-    and @progress.get(name) is some(progress)
-    and (progress.checkpoint != child.from
-      or (child.attempt.furthest_record > child.from
-        and child.attempt.furthest_record > @reach_of(name)))
-}
-
-// The checkpoint and the records can each gain ground just once for each offset of the range.
-spec fn most_restarts(policy: Policy, partition: Partition) -> Int {
-  policy.max_restarts * (2 * (partition.end - partition.start + 1))
-}
-
-// The schedule has counted just the children that were started since its starts were `earlier`.
-spec fn Runner.has_counted_starts(self, earlier: [Text]) -> Bool {
-  every name, partition in @plan.partitions {
-    @schedule.starts.count_of(name) == earlier.count_of(name) + launch.start(partition).calls.size
-  }
-}
-
-// The output has taken just the records that were vouched for since those in `earlier`.
-spec fn Runner.has_appended(self, earlier: [Entry]) -> Bool {
-  has_no_failed_append() and lines_of(earlier) + appended() == lines_of(@vouched)
-}
-
-// A partition that has finished since `earlier` had a child that exited with 0.
-spec fn finished_only_by_exit(earlier: Map<Text, Progress>, now: Map<Text, Progress>) -> Bool {
-  every name, progress in now {
-    not progress.is_finished
-      or earlier.get(name)?.is_finished == true
-      or any Runner.end_child(_, ended, status) returned _ {
-        ended == name and status is :exited(0)
-      }
-  }
-}
-
-spec fn Runner.has_left_alone(self, name: Str, earlier: Runner) -> Bool {
-  @progress.get(name) == earlier.progress.get(name)
-    and @children.get(name)?.attempt == earlier.children.get(name)?.attempt
-    and @reach_of(name) == earlier.reach_of(name)
-    and @schedule.forgiven_restarts(name) == earlier.schedule.forgiven_restarts(name)
-}
 
 // Replays what isn't finished yet, unless the task is canceled first. `progress` has every
 // partition of the plan, and the result has an outcome for each, in the plan's order.
@@ -175,10 +124,10 @@ pub fn run(plan: Plan, take progress: Map<Text, Progress>, options: Options) -> 
   // run is interrupted.
   claim if succeeds {
     last Runner.save(runner) returned _ and every outcome in result {
-      in_a_row = outcome.restarts - runner.schedule.forgiven_restarts(outcome.name)
-      in_a_row <= options.policy.max_restarts
+      in_a_row = runner.restarts_in_a_row(outcome.name)
+      in_a_row <= options.max_restarts
         and (outcome.failure is none
-          or in_a_row == options.policy.max_restarts
+          or in_a_row == options.max_restarts
           or is_interrupted returned true)
     }
   }
@@ -194,7 +143,7 @@ pub fn run(plan: Plan, take progress: Map<Text, Progress>, options: Options) -> 
 
   // Whatever its children print, no partition is restarted forever.
   claim before launch.start(partition, _) {
-    launch.start(partition).calls.size <= most_restarts(options.policy, partition)
+    launch.start(partition).calls.size <= most_restarts(options, partition)
   }
 
   // Whenever checkpoints are saved or a child is started, the output has taken each vouched record
@@ -206,7 +155,7 @@ pub fn run(plan: Plan, take progress: Map<Text, Progress>, options: Options) -> 
   claim before Runner.start_next_child(runner) { runner.has_appended([]) }
   claim never uses Output.record_checkpoints except [Runner.save]
   claim never uses Output.append except [Batch.write]
-  claim never uses Batch.write except [Runner.read_output, Runner.end_child]
+  claim never uses Batch.write except [Runner.read_output, Runner.read_exit]
 
   // The same is so of the progress that's reported, which has been saved.
   claim if succeeds {
@@ -234,23 +183,24 @@ pub fn run(plan: Plan, take progress: Map<Text, Progress>, options: Options) -> 
   claim never uses Child.read_lines except [Runner.read_output]
   claim never uses Runner.read_output except [Runner.handle_events]
   claim never uses Runner.end_child except [Runner.handle_events]
+  claim never uses Runner.read_exit except [Runner.end_child]
   claim never uses Attempt.new except [Runner.start_next_child]
-  claim never uses Schedule.note_headway except [Runner.end_child]
+  claim never uses Restarts.note_failure except [Runner.end_child]
   claim never uses exec.start except [Runner.start_next_child]
 
   unfinished = plan.partitions.keys().filter(name => not progress[name].is_finished)
   var runner = Runner {
     plan,
-    max_line_bytes: options.max_line_bytes,
+    options,
     stalls: StallWatch.new(options.stall_timeout, Clock.monotonic()),
-    schedule: Schedule.new(unfinished, options.policy),
+    schedule: Schedule.new(unfinished, options.jobs, options.restart_delay),
     initial: proof_only(progress),
     progress,
   }
 
   while not runner.schedule.is_done() and not is_interrupted() {
-    invariant identical(runner.plan, plan) and runner.schedule.policy == options.policy
-    invariant runner.schedule.names == unfinished and runner.has_counted_starts([])
+    invariant identical(runner.plan, plan) and runner.options == options
+    invariant runner.schedule.names == unfinished and runner.has_counted_starts(Map())
     invariant finished_only_by_exit(old progress, runner.progress)
     invariant runner.has_appended([]) and identical(runner.initial, old progress)
     invariant every name: Text {
@@ -263,11 +213,8 @@ pub fn run(plan: Plan, take progress: Map<Text, Progress>, options: Options) -> 
     }
   }
 
-  prove runner.has_appended([])
   runner.stop_children()
-  prove runner.has_appended([])
   runner.save()
-  prove runner.has_appended([])
   prove every name, _ in plan.partitions {
     unfinished.has(name) or runner.progress[name].is_finished
   }
@@ -275,53 +222,9 @@ pub fn run(plan: Plan, take progress: Map<Text, Progress>, options: Options) -> 
   runner.outcomes()
 }
 
-// A signal cancels the task. Claims can name this function, but not the one that it calls.
-fn is_interrupted() -> Bool { tasks.is_canceled() }
-
-fn Runner.save(self) {
-  claim before Output.record_checkpoints(partitions) { identical(partitions, @progress) }
-  claim if succeeds { Output.record_checkpoints returned :done }
-
-  output.record_checkpoints(@progress)
-}
-
-// The run is ending, so the children that are left won't be heard from again.
-fn Runner.stop_children(edit self) {
-  // A second Ctrl-C would cut their grace period short.
-  sockets.ignore_signals([:int], () => @processes.stop_all())
-  for name, child in @children { log.unvouched(name, child.attempt) }
-}
-
-fn Runner.outcomes(self) -> List<Outcome> {
-  claim result.map(outcome => outcome.name) == @plan.partitions.keys()
-  claim every outcome in result {
-    @plan.partitions.has(outcome.name)
-      and @progress.get(outcome.name) == outcome.progress
-      and (outcome.failure is none) == outcome.progress.is_finished
-      and outcome.restarts == max(@schedule.starts.count_of(outcome.name) - 1, 0)
-  }
-
-  @plan.partitions.keys().map(name => @outcome(name))
-}
-
-fn Runner.outcome(self, name: Str) -> Outcome {
-  claim (result.failure is none) == @progress[name].is_finished
-  claim result.name == name and result.progress == @progress[name]
-  claim result.restarts == max(@schedule.starts.count_of(name) - 1, 0)
-
-  progress = @progress[name]
-  failure: Failure? = if progress.is_finished {
-    none
-  } else {
-    @failures.get(name) else :interrupted
-  }
-
-  Outcome { name, progress, restarts: @restarts.get(name) else 0, failure }
-}
-
 fn Runner.run_round(edit self) {
   // These carry the claims on `run` through one round.
-  claim @has_counted_starts(old @schedule.starts)
+  claim @has_counted_starts(old @restarts)
   claim if succeeds { @has_appended(old @vouched) }
   claim before Runner.save(runner) {
     runner.has_appended(old @vouched) and identical(runner.initial, old @initial)
@@ -332,8 +235,8 @@ fn Runner.run_round(edit self) {
   claim before Runner.save(runner) { finished_only_by_exit(old @progress, runner.progress) }
 
   while not is_interrupted() and @start_next_child() {
-    invariant identical(@plan, old @plan) and @schedule.policy == old @schedule.policy
-    invariant @has_counted_starts(old @schedule.starts) and @vouched == old @vouched
+    invariant identical(@plan, old @plan) and @options == old @options
+    invariant @has_counted_starts(old @restarts) and @vouched == old @vouched
   }
 
   @stalls.begin_round(Clock.monotonic())
@@ -347,7 +250,7 @@ fn Runner.run_round(edit self) {
 }
 
 fn Runner.handle_events(edit self) {
-  claim @schedule.starts == old @schedule.starts
+  claim every name: Text { starts_of(@restarts, name) == starts_of(old @restarts, name) }
   claim if succeeds { @has_appended(old @vouched) }
   claim if succeeds { finished_only_by_exit(old @progress, @progress) }
 
@@ -381,181 +284,51 @@ fn Runner.time_to_wait(self) -> Duration {
   max(waits.min() else forever, shortest_wait)
 }
 
-fn Runner.stop_stalled(edit self) {
-  for name in @stalls.stalled() {
-    @children[name].mark_stalled()
-    @stop_child(name)
-  }
-}
-
-// Begins to stop a child that has a fault. Its exit comes later, as an event.
-fn Runner.stop_child(edit self, name: Str) {
-  @stalls.forget(name)
-  @processes.stop(name)
-}
-
-// Returns false if no partition can start now.
-fn Runner.start_next_child(edit self) -> Bool {
-  // A child is never told to begin past an offset that's neither written nor counted as empty.
-  claim before launch.start(partition, resume_at) {
-    resume_at == (old @progress)[partition.name].checkpoint
-      and resume_at <= (old @progress)[partition.name].next
-  }
-
-  // It's started only within the limits, and for an unfinished partition that has no child.
-  claim before launch.start(partition, _) {
-    old @children.size < old @schedule.policy.jobs
-      and (old @plan).partitions.get(partition.name) == partition
-      and not (old @children).has(partition.name)
-      and not (old @progress)[partition.name].is_finished
-      and (old @schedule.starts).count_of(partition.name)
-        <= (old @schedule).allowed_restarts(partition.name)
-  }
-
-  claim before launch.start(partition, _) {
-    (old @schedule.starts).count_of(partition.name)
-      <= most_restarts(old @schedule.policy, partition)
-  }
-
-  // Only offsets that are written or counted as empty can earn restarts. So whatever its children
-  // print, a partition with none of those gets just the usual number.
-  claim before launch.start(partition, _) {
-    progress = (old @progress)[partition.name]
-    (old @schedule.starts).count_of(partition.name)
-      <= old @schedule.policy.max_restarts * (1 + 2 * (progress.next - progress.start))
-  }
-
-  // Its headway is measured from where it was told to begin.
-  claim every launch.start(partition, resume_at) returned _ {
-    @children.get(partition.name)?.from == resume_at
-  }
-
-  claim @has_counted_starts(old @schedule.starts)
-  claim launch.start.calls.size == Int(result)
-
-  // A new child inherits nothing from the last one.
-  claim identical(@progress, old @progress)
-  claim every name, child in @children {
-    child.attempt
-      == if (old @children).get(name) is some(earlier) { earlier.attempt } else { Attempt.new() }
-  }
-
-  turn = @schedule.start_next(Clock.monotonic()) else return false
-  name = turn.name
-  from = @progress[name].checkpoint
-  if turn.restarts > 0 {
-    @restarts[name] = turn.restarts
-    log.restarting(name, from, turn.restarts)
-  }
-
-  @processes.add(name, launch.start(@plan.partitions[name], from))
-  @children[name] = Child.new(from, @max_line_bytes)
-  @stalls.start_timer(name, emitted_up_to: none, now: Clock.monotonic())
-  true
-}
-
-// Vouched records are appended before this returns, so neither a restart nor the recorded
-// checkpoints can get ahead of them.
-fn Runner.read_output(edit self, name: Str, bytes: [u8]) {
-  claim before Child.read_lines(_, partition, _, passed) { partition == name and passed == bytes }
-  claim Child.read_lines.calls.size == 1
-  claim every Child.read_lines(_, _, _, _) returned batch {
-    @vouched == old @vouched + batch.entries
-  }
-
-  claim every other: Text { other == name or @has_left_alone(other, old self) }
-  claim if succeeds { @has_appended(old @vouched) }
-
-  batch = @children[name].read_lines(name, edit @progress[name], bytes)
-  batch.write(edit @vouched)
-  @note_progress()
-  if @children[name].attempt.fault is not none { @stop_child(name) }
-}
-
+// Has the checkpoints saved soon.
 fn Runner.note_progress(edit self) {
   if @checkpoints_due is none { @checkpoints_due = Clock.monotonic() + checkpoint_interval }
 }
 
-fn Runner.end_child(edit self, name: Str, status: exec.ExitStatus) {
-  // The partition is finished just if this child emitted its end offset, and exited with 0 in good
-  // standing.
-  claim if succeeds {
-    attempt = (old @children)[name].attempt
-    @progress[name].is_finished
-      == (status is :exited(0)
-        and attempt.fault is none
-        and attempt.emitted_up_to == @progress[name].end)
-  }
+// A signal cancels the task. Claims can name this function, but not the one that it calls.
+fn is_interrupted() -> Bool { tasks.is_canceled() }
 
-  claim every other: Text { other == name or @has_left_alone(other, old self) }
-  claim if succeeds { not @children.has(name) }
+fn Runner.save(self) {
+  claim before Output.record_checkpoints(partitions) { identical(partitions, @progress) }
+  claim if succeeds { Output.record_checkpoints returned :done }
 
-  // Headway starts the count again, however the child failed. The partition is then abandoned just
-  // if the count is at the limit.
-  claim if succeeds and not @progress[name].is_finished {
-    restarts = (old @schedule).running[name]
-    @schedule.forgiven_restarts(name)
-        == (if (old self).has_made_headway(name) {
-          restarts
-        } else {
-          (old @schedule).forgiven_restarts(name)
-        })
-      and @failures.has(name) == (restarts >= @schedule.allowed_restarts(name))
-      and @reach_of(name)
-        == max((old self).reach_of(name), (old @children)[name].attempt.furthest_record)
-  }
-
-  // A child that made headway is never the last, unless there are no restarts at all.
-  claim if succeeds and not @progress[name].is_finished and @schedule.policy.max_restarts > 0 {
-    if (old self).has_made_headway(name) { not @schedule.retired.has(name) }
-  }
-
-  // All that's appended is the record that this child's exit vouches for.
-  claim before Child.read_exit(child, partition, _, judged) {
-    child.attempt == (old @children)[name].attempt and partition == name and judged == status
-  }
-
-  claim Child.read_exit.calls.size == 1
-  claim every Child.read_exit(_, _, _, _) returned batch {
-    @vouched == old @vouched + batch.entries
-  }
-
-  claim if succeeds { @has_appended(old @vouched) }
-
-  edit child = @children.get(name) else panic("only a running child can end")
-  edit progress = @progress[name]
-  child.read_exit(name, edit progress, status).write(edit @vouched)
-  log.unvouched(name, child.attempt)
-  failure = child.attempt.failure(progress, status)
-  if failure is none { progress.finish() } else { @judge_headway(name) }
-  _ = @children.swap_remove(name)
-  @stalls.forget(name)
-  will_restart = @schedule.end(name, failure is not none, Clock.monotonic())
-  reason = failure else {
-    @note_progress()
-    return log.finished(name)
-  }
-
-  if will_restart { return log.child_failed(name, reason) }
-
-  log.abandoned(name, reason)
-  @failures[name] = reason
+  output.record_checkpoints(@progress)
 }
 
-// Call this for a child that has failed, before it gives up its slot.
-fn Runner.judge_headway(edit self, name: Str) {
-  proved require @children.has(name)
+// The run is ending, so the children that are left won't be heard from again.
+fn Runner.stop_children(edit self) {
+  // A second Ctrl-C would cut their grace period short.
+  sockets.ignore_signals([:int], () => @processes.stop_all())
+  for name, child in @children { log.unvouched(name, child.attempt) }
+}
 
-  child = @children[name]
-  earlier = @reached.get(name) else 0
-  if headway.is_headway(
-    child.attempt.furthest_record,
-    earlier,
-    child.from,
-    @progress[name].checkpoint,
-  ) {
-    @schedule.note_headway(name)
+fn Runner.outcomes(self) -> List<Outcome> {
+  claim result.map(outcome => outcome.name) == @plan.partitions.keys()
+  claim every outcome in result {
+    @plan.partitions.has(outcome.name)
+      and @progress.get(outcome.name) == outcome.progress
+      and (outcome.failure is none) == outcome.progress.is_finished
+      and outcome.restarts == max(starts_of(@restarts, outcome.name) - 1, 0)
   }
 
-  @reached[name] = max(earlier, child.attempt.furthest_record)
+  @plan.partitions.keys().map(name => @outcome(name))
+}
+
+fn Runner.outcome(self, name: Str) -> Outcome {
+  claim (result.failure is none) == @progress[name].is_finished
+  claim result.name == name and result.progress == @progress[name]
+  claim result.restarts == max(starts_of(@restarts, name) - 1, 0)
+
+  progress = @progress[name]
+  failure: Failure? = if progress.is_finished {
+    none
+  } else {
+    @failures.get(name) else :interrupted
+  }
+
+  Outcome { name, progress, restarts: @restarts.get(name)?.total else 0, failure }
 }

@@ -39,9 +39,11 @@ fn run_plan(partitions: [(Str, Int, Int)], options: Options) -> List<Outcome> {
 }
 
 // Replays offsets 0 to 3 of each partition.
-fn replay(names: [Str], jobs: schedule.Jobs = 2, max_line_bytes: Limit = 250_000) -> List<Outcome> {
+fn replay(names: [Str], jobs: Jobs = 2, max_line_bytes: Limit = 250_000) -> List<Outcome> {
   run_plan(same_range(names, 0, 3), Options {
-    policy: Policy { jobs, max_restarts: 2, restart_delay: 5s },
+    jobs,
+    max_restarts: 2,
+    restart_delay: 5s,
     stall_timeout: 30s,
     max_line_bytes,
   })
@@ -70,7 +72,9 @@ fn replay_under(load: Load, steps: List<ScriptStep>) -> Failure? {
   }
 
   outcomes = run_plan(partitions, Options {
-    policy: Policy { jobs: 5, max_restarts: 0, restart_delay: 0s },
+    jobs: 5,
+    max_restarts: 0,
+    restart_delay: 0s,
     stall_timeout: 2s,
     max_line_bytes: 16 << 20,
   })

@@ -1,19 +1,19 @@
 import sim
+import ./restarts { Restarts }
 
 test "a restart waits out its delay without a slot, and then goes first" {
   now = Clock.monotonic()
-  var schedule =
-    Schedule.new(["a", "b", "c"], Policy { jobs: 1, max_restarts: 1, restart_delay: 5s })
-  expect schedule.start_next(now) == Turn { name: "a", restarts: 0 }
+  var schedule = Schedule.new(["a", "b", "c"], jobs: 1, restart_delay: 5s)
+  expect schedule.start_next(now) == "a"
   expect schedule.start_next(now) is none
-  expect schedule.end("a", has_failed: true, now: now)
+  schedule.retry_later("a", now)
   expect schedule.next_due() == now + 5s
 
-  expect schedule.start_next(now + 4s) == Turn { name: "b", restarts: 0 }
+  expect schedule.start_next(now + 4s) == "b"
   expect schedule.next_due() is none
-  expect not schedule.end("b", has_failed: false, now: now + 5s)
-  expect schedule.start_next(now + 5s) == Turn { name: "a", restarts: 1 }
-  expect not schedule.end("a", has_failed: true, now: now + 5s)
+  schedule.retire("b")
+  expect schedule.start_next(now + 5s) == "a"
+  schedule.retire("a")
   expect not schedule.is_done()
 }
 
@@ -39,13 +39,14 @@ test "each partition runs until it succeeds or has used its restarts, in any ord
   max_restarts: Few,
 ) {
   names = List.filled_by(failures.size, index => "{index}")
-  var schedule =
-    Schedule.new(names, Policy { jobs: 1 + extra_jobs, max_restarts, restart_delay: 2s })
+  var schedule = Schedule.new(names, jobs: 1 + extra_jobs, restart_delay: 2s)
+  var restarts = List.filled(failures.size, Restarts.new(max_restarts, from: 0))
   var now = Clock.monotonic(), running = List<Int>(), starts = List.filled(failures.size, 0)
   while not schedule.is_done() {
-    while schedule.start_next(now) is some(turn) {
-      index = turn.name.to_int() else panic("the names are numbers")
-      expect not running.has(index) and turn.restarts == starts[index]
+    while schedule.start_next(now) is some(name) {
+      index = name.to_int() else panic("the names are numbers")
+      if starts[index] > 0 { restarts[index].note_restart() }
+      expect not running.has(index) and restarts[index].total == starts[index]
       running.push(index)
       starts[index] += 1
     }
@@ -55,8 +56,16 @@ test "each partition runs until it succeeds or has used its restarts, in any ord
     if running.is_empty() { continue }
     ended = running.remove(Sim.below(running.size))
     failure = failures[ended].get(starts[ended] - 1)
-    if failure == true { schedule.note_headway(names[ended]) }
-    _ = schedule.end(names[ended], failure is not none, now)
+    edit own = restarts[ended]
+    if failure is some(has_made_headway) {
+      own.note_failure(checkpoint: own.from + Int(has_made_headway), furthest_record: 0)
+    }
+
+    if failure is not none and own.has_any_left() {
+      schedule.retry_later(names[ended], now)
+    } else {
+      schedule.retire(names[ended])
+    }
   }
 
   expect starts == failures.map(own => children_needed(own, max_restarts))
