@@ -49,6 +49,7 @@ pub fn Child.read_lines(edit self, name: Str, edit progress: Progress, bytes: [u
 
   // What a child prints while it's being stopped is thrown away.
   while @attempt.fault is none {
+    // The progress and the batch gain each record together.
     invariant @attempt.is_in_step(progress) and has_gained(name, old progress, progress, batch)
     invariant batch.entries == vouched_by_lines(name)
 
