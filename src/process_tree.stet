@@ -139,6 +139,8 @@ fn ProcessTree.note_gone(edit self, status: ExitStatus) {
 
 // Sends SIGTERM. `advance` sends SIGKILL once the grace period is over.
 pub fn ProcessTree.stop(edit self) {
+  claim before Exec.signal(_, kind, _) { kind is not :kill }
+
   match @state {
     :running(_) | :draining => {
       @state = :stopping(Clock.monotonic() + grace)
@@ -186,6 +188,8 @@ pub fn ProcessTree.advance(edit self, now: MonotonicTime, edit events: Deque<Eve
       :ended(_) | :killed | :over(_) => false
     }
   }
+
+  claim never uses Exec.signal except [ProcessTree.kill]
 
   // Nor is a child that has succeeded given up on while its output is open.
   claim if old @state is :ended(:exited(0)) and old @stdout is not none { @state is :ended(_) }

@@ -16,6 +16,7 @@ import ./log
 import ./output { Output }
 import ./plan { Partition, Plan }
 import ./pool { Pool }
+import ./process_tree { ProcessTree }
 import ./progress { Progress }
 import ./restarts { Restarts }
 import ./schedule { Jobs, Schedule }
@@ -170,8 +171,10 @@ pub fn run(plan: Plan, take progress: Map<Text, Progress>, options: Options) -> 
     every outcome in result { (outcome.failure is none) == outcome.progress.is_finished }
   }
 
-  // However the run ends, its children are stopped.
+  // However the run ends, its children are stopped. No signal gets around the claims on killing
+  // them.
   claim Pool.stop_all.calls.size == 1
+  claim never uses exec.Exec.signal except [ProcessTree.stop, ProcessTree.advance]
 
   // Each child's lines have the limit that was asked for.
   claim before Splitter.new(limit) { limit == options.max_line_bytes }
