@@ -13,8 +13,8 @@
    offset and exited cleanly, and all of its records are in the output. The restarts that are reported
    are just those that were made.
 5. **Headway earns restarts, and nothing else does.** Unless `--max-restarts` is 0, a partition whose
-   children each make headway, as README.md defines it, is never abandoned. A child that keeps crashing
-   or stalling can't hold up the run forever, whatever it prints.
+   children each make headway, as README.md defines it, is never abandoned for want of restarts. A child
+   that keeps crashing or stalling can't hold up the run forever, whatever it prints.
 6. **A healthy child isn't stopped.** One that prints a record within the line limit as fast as the tool
    reads it hasn't stalled, however busy the others are.
 7. **There are never too many children.** No more run at once than `--jobs` allows. No partition loses a
@@ -29,20 +29,14 @@
 
 ## Other rules
 
-### The plan and the report
-- "Complete" is finished with no restart, "retried" is finished after one or more, and "abandoned" is
-  anything that didn't finish.
-- Offsets go from 0 to 2^63 − 2, and a checkpoint may name one more. An `empty` line may not.
-- A name can't be empty, be listed twice, or have a space or an ASCII control character. A plan with an
-  unknown field is refused.
+### The output
 - Each partition's records are in order in the output, but partitions are interleaved. An abandoned
   partition's records stay there.
 
 ### A child's lines
 - A record line that skips an offset still vouches for all that's held. An `empty` line that skips one
   doesn't. Either fails the child even if it lies past the end, so long as an offset is still expected.
-- A record at an offset that's held or counted as empty fails the child, and vouches for nothing. One at
-  the offset of a held record vouches, and is a duplicate.
+- A record at the offset of a held record vouches for it, and is a duplicate.
 - Records before the start, or after the end once that's written, are dropped, and logged at `debug`.
 - The part of an `empty` line that's outside the range, or at offsets already written, held or counted as
   empty, is ignored, and isn't logged. One that covers the end offset always counts as emitting it.
@@ -51,7 +45,8 @@
 - A checkpoint is ignored if it's ahead of what's written or counted as empty (with a warning), behind an
   earlier one, or past the end. So a child that crashes after its end offset is restarted, and has to emit
   it again, even if a checkpoint just past the end vouched for it.
-- A blank line is a bad line. A last line with no line feed is dropped, even after a clean exit.
+- A checkpoint may name one more than the largest offset. An `empty` line may not.
+- A last line with no line feed is dropped, even after a clean exit.
 - The line limit is at least 1, and counts a carriage return. It may change between runs, and a folder
   with longer records still resumes and keeps them.
 - What isn't vouched for is logged at `warn`, even if a signal or failed output ends the run.
@@ -84,8 +79,7 @@
 - A child that's already being stopped keeps its first reason.
 - A command that closes its standard output isn't killed for that. Its exit is still waited for.
 - SIGINT, SIGTERM, SIGHUP, SIGQUIT and SIGXCPU stop the children, save, and report what's unfinished as
-  abandoned. The tool then ends by that signal. A run whose output fails stops the children in the same
-  way, and prints no report.
+  abandoned. The tool then ends by that signal.
 - Ctrl-C is ignored while the children are being stopped at the end of a run. At other times a second one
   kills the tool outright. So does any other fatal signal, or being held up for 30 s after the first.
 
@@ -95,8 +89,7 @@
 - Restarts and headway are counted for each run, so it doesn't matter how far an earlier run's children
   got. A partition that an earlier run finished is reported as complete with 0 restarts, and isn't run
   again.
-- An output folder is refused if another run has it, if its two files disagree, or if it has one of the
-  plan's partitions with another range. A partition's command may change between runs.
+- An output folder is refused if another run has it, or if its two files disagree.
 - The two files agree if records.tsv, up to its saved size, has a whole line for each written offset and
   no other, so none at an empty offset, with each partition's in order.
 - If checkpoints.json has no count of a partition's empty offsets, it resumes with none counted as empty.

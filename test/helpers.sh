@@ -8,6 +8,7 @@
 #   stall         when a child has stalled
 #   limit         the limits on jobs, lines and open files
 #   pipeline      replay commands that are pipelines, including README.md's
+#   readme        README.md's example
 #   scale         the largest runs
 set -eu
 
