@@ -68,7 +68,11 @@ fn Restarts.is_headway(self, checkpoint: Offset, furthest_record: Int) -> Bool {
 }
 
 // Whether the partition gets another child after a failure.
-pub fn Restarts.has_any_left(self) -> Bool { @in_a_row < @limit }
+pub fn Restarts.has_any_left(self) -> Bool {
+  claim result == (@in_a_row != @limit)
+
+  @in_a_row < @limit
+}
 
 // Call this as that child starts, so that a restart that's never made isn't reported.
 pub fn Restarts.note_restart(edit self) {
