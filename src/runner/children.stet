@@ -122,15 +122,8 @@ fn Runner.end_child(edit self, name: Str, status: exec.ExitStatus) {
   claim starts_of(@restarts, name) == starts_of(old @restarts, name)
   claim if succeeds { not @children.has(name) }
 
-  // Headway starts the count again, however the child failed. The partition is then abandoned just
-  // if the count is at the limit.
-  claim if succeeds and not @progress[name].is_finished {
-    @restarts_in_a_row(name)
-        == (if (old self).has_made_headway(name) { 0 } else { (old self).restarts_in_a_row(name) })
-      and @failures.has(name) == (@restarts_in_a_row(name) >= @options.max_restarts)
-      and @furthest_record(name)
-        == max((old self).furthest_record(name), (old @children)[name].attempt.furthest_record)
-  }
+  // Any other child has failed, and the rule for restarts decides what becomes of its partition.
+  claim if succeeds and not @progress[name].is_finished { @has_judged_failure(name, old self) }
 
   // A child that made headway is never the last, unless there are no restarts at all.
   claim if succeeds and not @progress[name].is_finished and @options.max_restarts > 0 {
@@ -168,6 +161,14 @@ fn Runner.read_exit(edit self, name: Str, status: exec.ExitStatus) {
   claim every other: Text { other == name or @has_left_alone(other, old self) }
   claim if succeeds { @has_appended(old @vouched) }
 
+  // An exit changes nothing that the child is judged by.
+  claim @children.has(name) and @progress[name].checkpoint == (old @progress)[name].checkpoint
+  claim @children[name].attempt.furthest_record == (old @children)[name].attempt.furthest_record
+  claim (@children[name].attempt.failure(@progress[name], status) is none)
+    == (status is :exited(0)
+      and (old @children)[name].attempt.fault is none
+      and (old @children)[name].attempt.emitted_up_to == @progress[name].end)
+
   batch = @children[name].read_exit(name, edit @progress[name], status)
   batch.write(edit @vouched)
 }
@@ -187,6 +188,7 @@ fn Runner.finish_partition(edit self, name: Str) {
 
 fn Runner.retry_or_abandon(edit self, name: Str, reason: Failure) {
   proved require @children.has(name)
+  claim @has_judged_failure(name, old self) and not @progress[name].is_finished
   claim every other: Text { other == name or @has_left_alone(other, old self) }
   claim starts_of(@restarts, name) == starts_of(old @restarts, name)
   claim identical(@progress, old @progress) and not @children.has(name)

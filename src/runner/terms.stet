@@ -29,6 +29,16 @@ spec fn Runner.has_made_headway(self, name: Str) -> Bool {
         and running.attempt.furthest_record > own.furthest_record))
 }
 
+// The child that was running in `earlier` has failed. Headway starts the count again, however it
+// failed, and the partition is then abandoned just if the count is at the limit.
+spec fn Runner.has_judged_failure(self, name: Str, earlier: Runner) -> Bool {
+  in_a_row = if earlier.has_made_headway(name) { 0 } else { earlier.restarts_in_a_row(name) }
+  earlier.children.get(name) is some(failed)
+    and @restarts_in_a_row(name) == in_a_row
+    and @failures.has(name) == (in_a_row >= @options.max_restarts)
+    and @furthest_record(name) == max(earlier.furthest_record(name), failed.attempt.furthest_record)
+}
+
 // The checkpoint and the records can each make headway just once for each offset of the range.
 spec fn most_restarts(options: Options, partition: Partition) -> Int {
   options.max_restarts * (2 * (partition.end - partition.start + 1))
