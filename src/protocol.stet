@@ -94,7 +94,10 @@ pub spec fn output_line(partition: [u8], offset: Int, payload: [u8]) -> [u8] {
 pub fn add_output_line(edit lines: List<u8>, partition: Str, offset: Offset, payload: [u8]) {
   claim lines == old lines + output_line(partition, offset, payload)
 
-  lines.extend("{partition}\t{offset}\t")
+  lines.extend(partition)
+  lines.push('\t')
+  lines.extend_number(offset, radix: 10)
+  lines.push('\t')
   lines.extend(payload)
   lines.push('\n')
 }
